@@ -1,0 +1,152 @@
+// The school's students, and the ways to spell each one's name.
+import json { Json }
+import unicode
+
+// A student keeps this number through any correction, and it's never given to another.
+pub type Id = distinct Int
+pub Id is Json
+
+// What the school says about a student. Only `first` is needed, since some people have one name.
+pub data Details {
+  first: Text,
+  last: Text = "",
+  preferred: Text = "",
+  grade: Text = "",
+  // Anything that tells namesakes apart, such as a homeroom.
+  note: Text = "",
+}
+
+pub table Form | is_full: Bool {
+  full         | true   // Bobby Diaz, with the preferred name if there is one
+  formal       | true   // Robert Diaz
+  surname      | false  // Diaz
+  given        | false  // Bobby
+  first        | false  // Robert
+}
+
+// One way to refer to one student.
+pub data Name { student: Id, form: Form }
+
+pub table NameProblem | message: LogLine {
+  no_first_name       | "a student needs a first name"
+  no_letters          | "a name needs at least one letter"
+}
+
+// The spellings are worked out once, since every mention is compared with them.
+pub type Student {
+  pub readonly details: Details,
+  pub readonly given_name: Text,
+  pub readonly full_name: Text,
+  pub readonly formal_name: Text,
+  // The surname as it begins a sentence, such as "De la Cruz".
+  pub readonly capital_surname: Text,
+}
+
+pub fn Student.new(typed: Details) -> Student {
+  details = Details {
+    first: tidy(typed.first),
+    last: tidy(typed.last),
+    preferred: tidy(typed.preferred),
+    grade: tidy(typed.grade),
+    note: tidy(typed.note),
+  }
+
+  if details.first.is_empty() { fail NameProblem.no_first_name }
+  for part in [details.first, details.last, details.preferred] {
+    if not part.is_empty() and not part.char_list().any(c => unicode.is_letter(c)) {
+      fail NameProblem.no_letters
+    }
+  }
+
+  given_name = if details.preferred.is_empty() { details.first } else { details.preferred }
+  ending: Text = if details.last.is_empty() { "" } else { " {details.last}" }
+  Student {
+    details,
+    given_name,
+    full_name: given_name + ending,
+    formal_name: details.first + ending,
+    capital_surname: capitalized(details.last),
+  }
+}
+
+// Spreadsheets leave stray spaces, and an accent can be one character or two.
+fn tidy(text: Str) -> Text {
+  composed = unicode.nfc(text)
+  unicode
+    .split_where(composed, c => c.is_space() or unicode.category(c) is :control)
+    .filter(word => not word.is_empty())
+    .join(" ")
+}
+
+pub fn capitalized(text: Str) -> Text {
+  (first, size) = text.decode_char(0) else return ""
+  "{unicode.title_char(first)}{text[size..]}"
+}
+
+// A student who has no surname is called by their one name in its place.
+pub fn Student.spelled(self, form: Form) -> Str {
+  match form {
+    :full => @full_name
+    :formal => @formal_name
+    :surname => if @details.last.is_empty() { @given_name } else { @details.last }
+    :given => @given_name
+    :first => @details.first
+  }
+}
+
+pub fn Student.has_full_name(self, text: Str) -> Bool { text == @full_name or text == @formal_name }
+
+pub fn Student.has_short_name(self, text: Str) -> Bool {
+  text == @details.last or text == @capital_surname or text == @given_name or text == @details.first
+}
+
+// Returns the form in which `text` spells this student's name, if it does.
+pub fn Student.form_of(self, text: Str) -> Form? {
+  claim (result is some(form) and form.is_full) == @has_full_name(text)
+  claim (result is not none) == (@has_full_name(text) or @has_short_name(text))
+
+  if text == @full_name { return :full }
+  if text == @formal_name { return :formal }
+  if text == @details.last or text == @capital_surname { return :surname }
+  if text == @given_name { return :given }
+  if text == @details.first { return :first }
+  none
+}
+
+// The full name, with whatever tells this student from a namesake.
+pub fn Student.label(self) -> Text {
+  var facts = List<Text>()
+  if not @details.grade.is_empty() { facts.push("grade {@details.grade}") }
+  if not @details.note.is_empty() { facts.push(@details.note) }
+  if facts.is_empty() { @full_name } else { "{@full_name} ({facts.join(", ")})" }
+}
+
+pub type Roster { pub readonly students: Map<Id, Student> = Map(), pub readonly next_id: Int = 1 }
+  claim every id, _ in @students { Int(id) < @next_id }
+
+pub fn Roster.new() -> Roster { Roster {} }
+
+pub fn Roster.student(self, id: Id) -> read Student {
+  @students.get(id) else panic("the id is that of a student on this roster")
+}
+
+pub fn Roster.add(edit self, take student: Student) -> Id {
+  // A new student never takes another's place.
+  claim not (old @students).has(result) and @students.get(result) == old student
+  claim every other: Id {
+    other == result or @students.get(other) == (old @students).get(other)
+  }
+
+  id = Id(@next_id)
+  @next_id += 1
+  @students[id] = student
+  id
+}
+
+pub fn Roster.correct(edit self, id: Id, take student: Student) {
+  require @students.has(id)
+
+  @students[id] = student
+}
+
+pub fn Roster.remove(edit self, id: Id) { _ = @students.swap_remove(id) }
