@@ -1,0 +1,116 @@
+// Splits copy into words, and knows a little about the English around a name.
+import text_search
+import unicode
+import ./draft { Span }
+
+pub data Word {
+  span: Span,
+  key: Text,
+  // True unless it begins in lower case, since some scripts have no capitals.
+  is_capitalized: Bool,
+  // Whether this word and the one before it could be parts of one name.
+  is_joined: Bool,
+}
+
+// Words that are often capitalized next to a name without being part of it.
+const everyday_words = word_set("""
+  a about after against all along also although among an and another as at back because before
+  behind below beside between both but by can captain center class clockwise did do does during
+  each even every finally first for freshman freshmen friday from front had has have he her here
+  his how however i if ill im in inside is it its ive junior juniors just last later left like
+  meanwhile meet middle monday my near next no not now of on once only or our over photo photos
+  pictured president right row saturday second senior seniors she since so sophomore sophomores
+  still sunday teammate than thanks that the their them then there these they third this those
+  though thursday to today top tuesday under until was we wednesday were what when where whether
+  which while who why with without yesterday yet you your
+  """)
+
+const short_titles = word_set("mr mrs ms mx dr prof rev")
+const long_titles = word_set("miss coach principal professor superintendent nurse officer")
+
+fn word_set(text: Str) -> Set<Text> { Set.of(text.words().map(word => "{word}")) }
+
+pub fn Word.is_everyday(self) -> Bool { everyday_words.has(@key) }
+
+pub fn Word.is_title(self) -> Bool { short_titles.has(@key) or long_titles.has(@key) }
+
+// What's left of a name without its case, accents, spaces and punctuation.
+pub fn key_of(text: Str) -> Text {
+  var key = ""
+  for c in text_search.fold(text).chars {
+    if unicode.is_letter(c) or unicode.is_digit(c) { key.push_char(c) }
+  }
+
+  key
+}
+
+fn is_word_char(c: Char) -> Bool {
+  unicode.is_letter(c)
+    or unicode.is_digit(c)
+    or unicode.category(c) is :nonspacing_mark | :spacing_mark
+}
+
+fn has_word_char_at(text: Str, at: Int) -> Bool {
+  text.decode_char(at) is some((c, _)) and is_word_char(c)
+}
+
+// A hyphen or an apostrophe inside a word is part of it, except in the 's of a possessive.
+fn word_end(text: Str, start: Size) -> Size {
+  var at = start
+  while text.decode_char(at) is some((c, size)) {
+    next = at + size
+    is_inside = match c {
+      '-' | '\u{ad}' | '\u{200c}' | '\u{200d}' => has_word_char_at(text, next)
+      '\'' | '’' => has_word_char_at(text, next) and not is_lone_s(text, next)
+      else => is_word_char(c)
+    }
+
+    if not is_inside { break }
+    at = next
+  }
+
+  at
+}
+
+fn is_lone_s(text: Str, at: Size) -> Bool {
+  text.get(at) is some('s' | 'S') and not has_word_char_at(text, at + 1)
+}
+
+// Spaces join two words, and so does the period of "J. Smith", "St. John" or "Mr. Kim".
+fn joins(previous: Word, gap: Str) -> Bool {
+  is_abbreviation = previous.is_capitalized
+    and (previous.key.char_count() == 1 or previous.key == "st" or short_titles.has(previous.key))
+  spaces = if is_abbreviation { gap.trim_prefix(".") } else { gap }
+  not spaces.has('\n') and unicode.trim(spaces).is_empty()
+}
+
+pub fn split(text: Str) -> List<Word> {
+  var found = List<Word>(), at = 0
+  while text.decode_char(at) is some((c, size)) {
+    if not is_word_char(c) {
+      at += size
+      continue
+    }
+
+    end = word_end(text, at)
+    is_joined = found.last() is some(previous) and joins(previous, text[previous.span.end..at])
+    found.push(Word {
+      span: Span { start: at, end },
+      key: key_of(text[at..end]),
+      is_capitalized: not unicode.is_lower(c) and not unicode.is_digit(c),
+      is_joined,
+    })
+
+    at = end
+  }
+
+  found
+}
+
+pub fn starts_sentence(text: Str, at: Size) -> Bool {
+  (before, _) = unicode.split_suffix_where(
+    text[..at],
+    c => c is ' ' | '"' | '\'' | '“' | '”' | '‘' | '’' | '(' | ')',
+  )
+  before.is_empty() or before.bytes.last() is some('.' | '!' | '?' | '\n')
+}

@@ -1,0 +1,31 @@
+// Joined words are separated by +, and others by |.
+fn shown(text: Str) -> Text {
+  split(text)
+    .map(word => "{if word.is_joined { "+" } else { "|" }}{text[word.span.start..word.span.end]}")
+    .join("")
+}
+
+expect shown("O'Brien-Lee's goal") == "|O'Brien-Lee|s+goal"
+expect shown("D’Souza’s, the Jones' dog") == "|D’Souza|s|the+Jones|dog"
+expect shown("Kim--Lee -Park") == "|Kim|Lee|Park"
+expect shown("Maya\nChen. Mr. Kim, J.R. St. John") == "|Maya|Chen|Mr+Kim|J+R+St+John"
+expect shown("Zoe\u{308}\u{a0}王") == "|Zoe\u{308}+王"
+
+expect key_of("de la Cruz-O’Neíl Jr.") == "delacruzoneiljr"
+expect split("Kim kim 王 9th").map(word => word.is_capitalized) == [true, false, true, false]
+
+test "a sentence starts at the top, on a new line or after a stop" {
+  before = each("", "a\n", "a. ", "“Go!” ", "a? (")
+  expect starts_sentence(before, before.size)
+}
+
+expect not starts_sentence("said ", 5) and not starts_sentence("“Go,” ", 10)
+
+test "words are in order and aren't empty" (text: Text) {
+  var end = 0
+  for word in split(text) {
+    expect end <= word.span.start and word.span.start < word.span.end
+    expect text.slice(word.span.start, word.span.end) is not none
+    end = word.span.end
+  }
+}
