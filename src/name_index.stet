@@ -1,0 +1,57 @@
+// The roster's names, arranged so that they can be found in copy.
+import ./draft { Span }
+import ./roster { Form, Name, Roster }
+import ./words { Word }
+
+// A name can begin before its first word does, as 'Aukai does. `lead` is by how many bytes.
+type Spelling { text: Text, lead: Size, names: List<Name> = [] }
+
+pub type NameIndex { by_first_word: Map<Text, List<Spelling>> = Map() }
+
+pub fn NameIndex.new(school: Roster) -> NameIndex {
+  var index = NameIndex {}
+  for id, student in school.students {
+    for form in Form.all { index.add(student.spelled(form), Name { student: id, form }) }
+    if student.capital_surname != student.details.last {
+      index.add(student.capital_surname, Name { student: id, form: :surname })
+    }
+  }
+
+  index
+}
+
+fn NameIndex.add(edit self, text: Str, name: Name) {
+  first = words.split(text).first() else panic("every name has a letter")
+  edit spellings = @by_first_word.get_or_insert(text[first.span.start..first.span.end], [])
+  if not spellings.any(spelling => spelling.text == text) {
+    spellings.push(Spelling { text, lead: first.span.start })
+  }
+
+  edit spelling = spellings.first_where(spelling => spelling.text == text) else panic("it was added")
+  // A student's forms are added one after another, and several may be spelled alike.
+  if spelling.names.last()?.student != name.student { spelling.names.push(name) }
+}
+
+// A name in the copy that's spelled as the roster has it. `end` is the word after its last.
+pub data Exact { span: Span, end: Size, names: List<Name> }
+
+pub fn Exact.is_full(self) -> Bool { @names.any(name => name.form.is_full) }
+
+// Returns the longest name that begins with the word at `at`.
+pub fn NameIndex.exact_at(self, text: Str, copy_words: [Word], at: Size) -> Exact? {
+  word = copy_words[at].span
+  earliest = if at == 0 { 0 } else { copy_words[at - 1].span.end }
+  var longest: Exact? = none
+  for spelling in try @by_first_word.get(text[word.start..word.end]) {
+    start = word.start - spelling.lead
+    if start < earliest or not text.bytes[start..].starts_with(spelling.text) { continue }
+    span = Span { start, end: start + spelling.text.size }
+    end = copy_words.partition_point(later => later.span.start < span.end)
+    is_longer = if longest is some(other) { span.end > other.span.end } else { true }
+    if is_longer and copy_words[end - 1].span.end <= span.end {
+      longest = Exact { span, end, names: spelling.names }
+    }
+  }
+
+  longest
+}

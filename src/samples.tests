@@ -1,0 +1,34 @@
+// A small school for the tests to share.
+import ./roster { Details, Id, Roster, Student }
+
+pub const maya = Id(1)
+pub const bobby = Id(2)
+pub const ana = Id(3)
+pub const older_alex = Id(4)
+pub const younger_alex = Id(5)
+pub const dana = Id(6)
+
+pub fn student(first: Str, last: Str, preferred: Str = "", grade: Str = "") -> Student {
+  Student(Details { first, last, preferred, grade }) catch _ { panic("a test's names are valid") }
+}
+
+pub fn students() -> List<Student> {
+  [
+    student("Maya", "Chen", grade: "11"),
+    student("Robert", "Diaz", preferred: "Bobby", grade: "12"),
+    student("Ana", "de la Cruz", grade: "10"),
+    student("Alex", "Kim", grade: "12"),
+    student("Alex", "Kim", grade: "9"),
+    student("Dana", "Kim", grade: "10"),
+    student("Zoë", "O'Brien-Kowalski", grade: "9"),
+    student("Lin", "He", grade: "11"),
+  ]
+}
+
+pub fn roster_of(members: [Student]) -> Roster {
+  var school = Roster.new()
+  for member in members { _ = school.add(member) }
+  school
+}
+
+pub fn school() -> Roster { roster_of(students()) }

@@ -1,0 +1,166 @@
+// Finds the places on a page that name a student, or might. It links nothing: see linking.stet.
+import ./draft { Decision, Draft, Mark, Span }
+import ./name_index { Exact, NameIndex }
+import ./roster { Id, Name }
+import ./words { Word }
+
+// Why some words can't be linked as they stand.
+pub table Reason | question: Str {
+  namesakes      | "More than one student has this name. Which is meant?"
+  shared         | "This fits more than one student named above. Which is meant?"
+  not_in_full    | "A first mention on a page has to be in full."
+  stranger       | "Only part of this name is on the roster."
+  everyday       | "Is this a name or an ordinary word?"
+  roster_changed | "The roster has changed since this was written. Who is meant?"
+}
+
+// Each choice is a student who may be meant, and the form in which to write them.
+pub data Query { reason: Reason, choices: List<Name> }
+
+pub type Kind =
+  | spelled(Decision?)  // It's exactly some student's name, in full or short.
+  | doubtful(Query)
+  | left_alone  // The writer has said that it isn't a student.
+
+// `core` is a part of a doubtful span that would be a name without the words around it.
+pub data Sighting { span: Span, text: Text, kind: Kind, core: Span? = none }
+
+type Spotter {
+  index: read NameIndex,
+  text: Str,
+  words: List<Word>,
+  // The mark that each word is in, if any.
+  marks: List<Mark?>,
+  sightings: List<Sighting> = [],
+  // The students whose full names have been seen so far, linked or not.
+  seen: Set<Id> = Set(),
+}
+
+// Returns the sightings in order. They don't overlap.
+pub fn spot(index: NameIndex, page: Draft) -> List<Sighting> {
+  page_words = words.split(page.text)
+  marks = marks_by_word(page, page_words)
+  var spotter = Spotter { index, text: page.text, words: page_words, marks }, at = 0
+  while at < spotter.words.size { at = spotter.spot_at(at) }
+  take spotter.sightings
+}
+
+// A mark is ignored while it ends inside a word, as when "Chen" has been typed on into "Cheng".
+fn marks_by_word(page: Draft, page_words: [Word]) -> List<Mark?> {
+  var marks = List<Mark?>.filled(page_words.size, none)
+  for mark in page.marks {
+    first = page_words.partition_point(word => word.span.end <= mark.span.start)
+    end = page_words.partition_point(word => word.span.start < mark.span.end)
+    is_in_text = page.text.slice(mark.span.start, mark.span.end) is not none
+    if is_in_text
+        and first < end
+        and page_words[first..end].all(word => mark.span.covers(word.span)) {
+      for at in first..end { marks[at] = mark }
+    }
+  }
+
+  marks
+}
+
+// Looks at what begins with this word, and returns the next word to look at.
+fn Spotter.spot_at(edit self, at: Size) -> Size {
+  exact = @exact_at(at)
+  if @marks[at] is some(mark) and mark.decision is :not_a_student {
+    // Words typed since the answer may have made a full name of it.
+    has_grown = exact is some(name) and name.is_full() and not mark.span.covers(name.span)
+    if not has_grown {
+      if @is_unclaimed(mark.span) { @add(mark.span, :left_alone) }
+      return at + 1
+    }
+  }
+
+  name = exact else return at + 1
+  if not name.is_full() { return @spot_short_name(at, name) }
+  @seen.extend(name.names.map(each => each.student))
+  @add(name.span, :spelled(@decision_on(at, name.span)))
+  name.end
+}
+
+fn Spotter.spot_short_name(edit self, at: Size, name: Exact) -> Size {
+  if @follows_title(at) { return name.end }
+
+  if name.end == at + 1
+      and @words[at].is_everyday()
+      and words.starts_sentence(@text, name.span.start) {
+    // "He" or "So" is only worth a question if a student of that name is on the page.
+    likely = name.names.filter(each => @seen.has(each.student))
+    if not likely.is_empty() { @add_query(name.span, :everyday, in_full(likely)) }
+    return name.end
+  }
+
+  // "Pat Kim" and "Maya Angelou" aren't the Kim and the Maya who were named above.
+  first = if at > 0 and @words[at].is_joined and @could_extend_name(at - 1) { at - 1 } else { at }
+  var end = name.end, names = name.names
+  while @words.get(end) is some(next) and next.is_joined and @could_extend_name(end) {
+    other = @exact_at(end) else {
+      end += 1
+      break
+    }
+
+    if other.is_full() { break }
+    names.extend(other.names)
+    end = other.end
+  }
+
+  if first == at and end == name.end {
+    @add(name.span, :spelled(@decision_on(at, name.span)))
+  } else if not @follows_title(first) {
+    span = Span {
+      start: min(@words[first].span.start, name.span.start),
+      end: max(@words[end - 1].span.end, name.span.end),
+    }
+
+    likeliest_first =
+      names.sorted_by(each => (not @seen.has(each.student), each.form is not :surname))
+    @add_query(span, :stranger, in_full(likeliest_first), core: name.span)
+  }
+
+  end
+}
+
+fn Spotter.exact_at(self, at: Size) -> Exact? {
+  name = try @index.exact_at(@text, @words, at)
+  if @is_unclaimed(name.span) { name } else { none }
+}
+
+fn Spotter.is_unclaimed(self, span: Span) -> Bool {
+  if @sightings.last() is some(last) { last.span.end <= span.start } else { true }
+}
+
+fn Spotter.could_extend_name(self, at: Size) -> Bool {
+  word = @words[at]
+  word.is_capitalized
+    and not word.is_everyday()
+    and not word.is_title()
+    and @marks[at] is none
+    and @is_unclaimed(word.span)
+}
+
+fn Spotter.follows_title(self, at: Size) -> Bool {
+  at > 0 and @words[at].is_joined and @words[at - 1].is_capitalized and @words[at - 1].is_title()
+}
+
+fn Spotter.decision_on(self, at: Size, span: Span) -> Decision? {
+  mark = try @marks[at]
+  if mark.span == span { mark.decision } else { none }
+}
+
+fn Spotter.add(edit self, span: Span, take kind: Kind, core: Span? = none) {
+  @sightings.push(Sighting { span, text: @text[span.start..span.end], kind, core })
+}
+
+fn Spotter.add_query(edit self, span: Span, reason: Reason, names: [Name], core: Span? = none) {
+  var offered = Set<Id>(), choices = List<Name>()
+  for name in names {
+    if offered.add(name.student) { choices.push(name) }
+  }
+
+  @add(span, :doubtful(Query { reason, choices }), core)
+}
+
+fn in_full(names: [Name]) -> List<Name> { names.map(name => Name { ..name, form: :full }) }
