@@ -1,0 +1,186 @@
+// Decides which student each name on a page counts for. The spotter only says where to look: every
+// link is checked here against the whole roster.
+import ./draft { Decision, Span }
+import ./roster { Id, Name, Roster, Student }
+import ./spotting { Query, Reason, Sighting }
+
+pub type Status = linked(Name) | queried(Query) | left_alone
+
+pub data Mention { span: Span, text: Text, status: Status, core: Span? = none }
+
+// The one student that this mention counts for, if it counts.
+pub fn Mention.student(self) -> Id? {
+  if @status is :linked(name) { name.student } else { none }
+}
+
+spec fn is_named(mentions: [Mention], before: Int, id: Id) -> Bool {
+  any at in 0..mentions.size { at < before and mentions[at].student() == id }
+}
+
+spec fn is_full_name(school: Roster, id: Id, text: Str) -> Bool {
+  school.students.get(id) is some(student) and student.has_full_name(text)
+}
+
+spec fn is_short_name(school: Roster, id: Id, text: Str) -> Bool {
+  school.students.get(id) is some(student) and student.has_short_name(text)
+}
+
+spec fn is_chosen(sighting: Sighting, id: Id) -> Bool {
+  sighting.kind is :spelled(some(:student(chosen))) and chosen == id
+}
+
+// The rules that the mention at `at` has to keep if it's linked.
+spec fn is_sound(school: Roster, sighting: Sighting, mentions: [Mention], at: Int) -> Bool {
+  mention = mentions.get(at) else return false
+  text = mention.text
+  if text != sighting.text or mention.span != sighting.span { return false }
+  id = mention.student() else return true
+  if is_full_name(school, id, text) {
+    // A name that two students have counts only for the one whom the writer chose.
+    is_chosen(sighting, id)
+      or every other: Id { other == id or not is_full_name(school, other, text) }
+  } else {
+    // A bare name is that of this student, who is named earlier, and of nobody else who is.
+    is_short_name(school, id, text) and is_named(mentions, at, id) and every other: Id {
+      other == id or not (is_short_name(school, other, text) and is_named(mentions, at, other))
+    }
+  }
+}
+
+// Returns a mention for each sighting.
+pub fn link(school: Roster, sightings: [Sighting]) -> List<Mention> {
+  claim result.size == sightings.size
+  claim every at in 0..result.size { is_sound(school, sightings[at], result, at) }
+
+  // A reader never meets a student by a bare name.
+  claim every at in 0..result.size {
+    if result[at].student() is some(id) and not is_named(result, at, id) {
+      is_full_name(school, id, result[at].text)
+    }
+  }
+
+  var mentions = List<Mention>(), named = Set<Id>(), pending = Set<Id>()
+  for done, sighting in sightings {
+    invariant mentions.size == done
+    invariant every id: Id { named.has(id) == is_named(mentions, done, id) }
+    invariant every at in 0..done { is_sound(school, sightings[at], mentions, at) }
+
+    status = decide(school, named, pending, sighting)
+    match status {
+      :linked(name) => named.add(name.student)
+      :queried(query) => if query.reason is not :not_in_full {
+        pending.extend(query.choices.map(choice => choice.student))
+      }
+      :left_alone => {}
+    }
+
+    mentions.push(Mention { span: sighting.span, text: sighting.text, status, core: sighting.core })
+  }
+
+  mentions
+}
+
+spec fn could_mean(school: Roster, named: Set<Id>, text: Str, id: Id) -> Bool {
+  is_full_name(school, id, text) or is_short_name(school, id, text) and named.has(id)
+}
+
+// `named` has the students who are linked earlier on the page, and `pending` has those who may turn
+// out to be, once an earlier query is settled.
+fn decide(school: Roster, named: Set<Id>, pending: Set<Id>, sighting: Sighting) -> Status {
+  claim if result is :linked(name) { could_mean(school, named, sighting.text, name.student) }
+  claim if result is :linked(name) {
+    is_chosen(sighting, name.student) and is_full_name(school, name.student, sighting.text)
+      or every other: Id {
+        other == name.student or not could_mean(school, named, sighting.text, other)
+      }
+  }
+
+  // A name that fits just one student is linked, and so is one that the writer has settled.
+  claim every id: Id {
+    if is_chosen(sighting, id) and is_full_name(school, id, sighting.text)
+        or sighting.kind is :spelled(none)
+          and could_mean(school, named, sighting.text, id)
+          and every other: Id {
+            other == id
+              or not could_mean(school, named, sighting.text, other)
+                and not could_mean(school, pending, sighting.text, other)
+          } {
+      result is :linked(name) and name.student == id
+    }
+  }
+
+  decision = match sighting.kind {
+    :spelled(answer) => answer
+    :doubtful(query) => return :queried(query)
+    :left_alone => return :left_alone
+  }
+
+  text = sighting.text
+  if decision is some(:student(id))
+      and school.students.get(id) is some(student)
+      and student.has_full_name(text) {
+    return :linked(name_of(school, id, text))
+  }
+
+  possible = meanings(school, named, pending, text)
+  if decision is none
+      and possible is [id]
+      and (named.has(id) or school.student(id).has_full_name(text)) {
+    return :linked(name_of(school, id, text))
+  }
+
+  :queried(query_about(school, text, possible, decision))
+}
+
+// The students who have this full name, or who have this short name and may be named above.
+fn meanings(school: Roster, named: Set<Id>, pending: Set<Id>, text: Str) -> List<Id> {
+  claim every id: Id {
+    result.has(id) == (could_mean(school, named, text, id) or could_mean(school, pending, text, id))
+  }
+
+  claim every i in 0..result.size {
+    every j in 0..i { result[i] != result[j] }
+  }
+
+  var found = List<Id>()
+  for id, student in school.students {
+    if student.has_full_name(text)
+        or student.has_short_name(text) and (named.has(id) or pending.has(id)) {
+      found.push(id)
+    }
+  }
+
+  found
+}
+
+fn name_of(school: Roster, id: Id, text: Str) -> Name {
+  Name { student: id, form: school.student(id).form_of(text) else panic("it's one of their names") }
+}
+
+// Every choice is a full name, since a reader couldn't tell who a short one meant either.
+fn query_about(school: Roster, text: Str, possible: [Id], decision: Decision?) -> Query {
+  var ids = possible.sorted()
+  is_short = not possible.any(id => school.student(id).has_full_name(text))
+  if is_short and possible.size < 2 {
+    for id, student in school.students {
+      if student.has_short_name(text) { ids.push_unique(id) }
+    }
+  }
+
+  if decision is some(:student(id) | :maybe(id)) and school.students.has(id) { ids.push_unique(id) }
+
+  reason: Reason = if possible.size >= 2 {
+    if is_short { :shared } else { :namesakes }
+  } else if decision is not none {
+    :roster_changed
+  } else {
+    :not_in_full
+  }
+
+  choices = ids.map(id => Name {
+    student: id,
+    form: if school.student(id).form_of(text) == :formal { :formal } else { :full },
+  })
+
+  Query { reason, choices }
+}
