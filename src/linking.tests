@@ -67,3 +67,21 @@ test "a name that was chosen for one student never passes to another unasked" {
   expect shown_in(school(), with_first_marked("Maya Chen", 9, :maybe(Id(99))))
     == "roster_changed [1]"
 }
+
+test "any one slip in a full name is queried, with the right student on offer" {
+  number = each(0..samples.students().size)
+  right = samples.students()[number].full_name.char_list()
+  at = each(0..right.size)
+  var slipped = right
+  match each(0..3) {
+    0 => _ = slipped.remove(at)
+    1 => slipped.insert(at, 'q')
+    else => slipped[at] = 'q'
+  }
+
+  typed = slipped.map(c => "{c}").join("")
+  expect mentions_in(school(), Draft("by {typed}.")).any(
+    mention => mention.status is :queried(query)
+      and query.choices.any(name => name.student == Id(number + 1))
+  )
+}

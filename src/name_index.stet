@@ -1,12 +1,21 @@
 // The roster's names, arranged so that they can be found in copy.
 import ./draft { Span }
-import ./roster { Form, Name, Roster }
+import ./roster { Form, Id, Name, Roster, Student }
+import ./typos { Lexicon }
 import ./words { Word }
 
 // A name can begin before its first word does, as 'Aukai does. `lead` is by how many bytes.
 type Spelling { text: Text, lead: Size, names: List<Name> = [] }
 
-pub type NameIndex { by_first_word: Map<Text, List<Spelling>> = Map() }
+pub type NameIndex {
+  by_first_word: Map<Text, List<Spelling>> = Map(),
+  pub readonly full_names: Lexicon = Lexicon.new(),
+  pub readonly short_names: Lexicon = Lexicon.new(),
+  // The short names that have several parts, such as "de la Cruz".
+  pub readonly compound_names: Lexicon = Lexicon.new(),
+  // The most parts that any full name has.
+  pub readonly max_parts: Size = 0,
+}
 
 pub fn NameIndex.new(school: Roster) -> NameIndex {
   var index = NameIndex {}
@@ -15,6 +24,8 @@ pub fn NameIndex.new(school: Roster) -> NameIndex {
     if student.capital_surname != student.details.last {
       index.add(student.capital_surname, Name { student: id, form: :surname })
     }
+
+    index.add_keys(id, student)
   }
 
   index
@@ -31,6 +42,31 @@ fn NameIndex.add(edit self, text: Str, name: Name) {
   // A student's forms are added one after another, and several may be spelled alike.
   if spelling.names.last()?.student != name.student { spelling.names.push(name) }
 }
+
+fn NameIndex.add_keys(edit self, id: Id, student: Student) {
+  for form in Form.all {
+    name = Name { student: id, form }
+    key = words.key_of(student.spelled(form))
+    part_count = parts_of(student.spelled(form)).size
+    @max_parts = max(@max_parts, part_count)
+    if form.is_full {
+      @full_names.add(key, name)
+    } else {
+      @short_names.add(key, name)
+      if part_count > 1 { @compound_names.add(key, name) }
+    }
+  }
+
+  // Writers often keep just one word of a long surname, as in "Ana Cruz".
+  for part in parts_of(student.details.last) {
+    if not part.is_capitalized or part.key.char_count() < 3 { continue }
+    @short_names.add(part.key, Name { student: id, form: :surname })
+    @full_names.add(words.key_of(student.given_name) + part.key, Name { student: id, form: :full })
+    @full_names.add(words.key_of(student.details.first) + part.key, Name { student: id, form: :formal })
+  }
+}
+
+fn parts_of(name: Str) -> List<Word> { words.split(name.replace("-", " ")) }
 
 // A name in the copy that's spelled as the roster has it. `end` is the word after its last.
 pub data Exact { span: Span, end: Size, names: List<Name> }

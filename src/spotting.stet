@@ -1,11 +1,16 @@
 // Finds the places on a page that name a student, or might. It links nothing: see linking.stet.
+part near_misses
+
+import unicode
 import ./draft { Decision, Draft, Mark, Span }
 import ./name_index { Exact, NameIndex }
 import ./roster { Id, Name }
+import ./typos { Match }
 import ./words { Word }
 
 // Why some words can't be linked as they stand.
 pub table Reason | question: Str {
+  near_miss      | "This is close to a name on the roster."
   namesakes      | "More than one student has this name. Which is meant?"
   shared         | "This fits more than one student named above. Which is meant?"
   not_in_full    | "A first mention on a page has to be in full."
@@ -74,6 +79,7 @@ fn Spotter.spot_at(edit self, at: Size) -> Size {
     }
   }
 
+  if @spot_near_miss(at, exact) is some(end) { return end }
   name = exact else return at + 1
   if not name.is_full() { return @spot_short_name(at, name) }
   @seen.extend(name.names.map(each => each.student))
@@ -85,7 +91,7 @@ fn Spotter.spot_short_name(edit self, at: Size, name: Exact) -> Size {
   if @follows_title(at) { return name.end }
 
   if name.end == at + 1
-      and @words[at].is_everyday()
+      and @words[at].is_everyday
       and words.starts_sentence(@text, name.span.start) {
     // "He" or "So" is only worth a question if a student of that name is on the page.
     likely = name.names.filter(each => @seen.has(each.student))
@@ -135,7 +141,7 @@ fn Spotter.is_unclaimed(self, span: Span) -> Bool {
 fn Spotter.could_extend_name(self, at: Size) -> Bool {
   word = @words[at]
   word.is_capitalized
-    and not word.is_everyday()
+    and not word.is_everyday
     and not word.is_title()
     and @marks[at] is none
     and @is_unclaimed(word.span)

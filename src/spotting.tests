@@ -68,3 +68,55 @@ test "any student's full name is found" (details: Details) {
   form = each(Form.full, Form.formal)
   expect shown_in(roster_of([member]), Draft(member.spelled(form))) == member.spelled(form)
 }
+
+test "a misspelled full name is queried as a whole" {
+  typed = each(
+    "Maya Chne",
+    "Mya Chenn",
+    "maya chen",
+    "MAYA CHEN",
+    "MayaChen",
+    "MayaqChen",
+    "Maya hen",
+    "Maya  Chen",
+    "Maya J. Chen",
+    "Bobbie Diaz",
+    "Ana De La Cruz",
+    "Ana Delacruz",
+    "Ana de la Crux",
+    "Ana Cruz",
+    "Zoe O'Brien-Kowalski",
+    "Zoë O’Brien-Kowalski",
+    "Zoë OBrien Kowalsky",
+    "Zoë Kowalski",
+  )
+  expect shown("Then {typed}'s turn came.") == "{typed}? near_miss"
+}
+
+test "a surname that's slightly off is queried if it's long or its student is on the page" {
+  expect shown("Chan won.") == ""
+  expect shown("Maya Chen won. Then Chan sat.") == "Maya Chen | Chan? near_miss"
+  expect shown("said Kowalsky and Zoe") == "Kowalsky? near_miss | Zoe? near_miss"
+  expect shown("Ana de la Cruz, de la Crux, De La Cruz, Cruz")
+    == "Ana de la Cruz | de la Crux? near_miss | De La Cruz? near_miss | Cruz? near_miss"
+}
+
+test "a near miss doesn't swallow the words around a name" {
+  expect shown("A Maya Chen photo. In Dana Kim I trust.") == "Maya Chen | Dana Kim"
+  expect shown("Maya then left.") == "Maya"
+  expect shown("A Maya Chne photo") == "Maya Chne? near_miss"
+  students = roster_of([student("Theo", "Morgan"), student("Morgan", "Lee")])
+  expect shown_in(students, Draft("Thea Morgan Lee. Then Morgan sat.")) == "Morgan Lee | Morgan"
+}
+
+test "a longer name that's misspelled isn't taken for a shorter one" {
+  students = roster_of([student("Maria", "Garcia"), student("Maria", "Garcia López")])
+  [sighting] = spot(NameIndex(students), Draft("Maria Garcia Lopez")) else panic("there's one")
+  expect sighting.kind
+    == :doubtful(Query { reason: :near_miss, choices: [Name { student: Id(2), form: :full }] })
+  expect sighting.core == Span { start: 0, end: 12 }
+}
+
+test "a surname isn't cut off from a first name that looks misspelled" {
+  expect shown("Dana Kim thanked Roberta Kim.") == "Dana Kim | Roberta Kim? stranger"
+}

@@ -8,6 +8,7 @@ pub data Word {
   key: Text,
   // True unless it begins in lower case, since some scripts have no capitals.
   is_capitalized: Bool,
+  is_everyday: Bool,
   // Whether this word and the one before it could be parts of one name.
   is_joined: Bool,
 }
@@ -17,7 +18,7 @@ const everyday_words = word_set("""
   a about after against all along also although among an and another as at back because before
   behind below beside between both but by can captain center class clockwise did do does during
   each even every finally first for freshman freshmen friday from front had has have he her here
-  his how however i if ill im in inside is it its ive junior juniors just last later left like
+  his how however i if in inside is it its junior juniors just last later left like
   meanwhile meet middle monday my near next no not now of on once only or our over photo photos
   pictured president right row saturday second senior seniors she since so sophomore sophomores
   still sunday teammate than thanks that the their them then there these they third this those
@@ -30,7 +31,12 @@ const long_titles = word_set("miss coach principal professor superintendent nurs
 
 fn word_set(text: Str) -> Set<Text> { Set.of(text.words().map(word => "{word}")) }
 
-pub fn Word.is_everyday(self) -> Bool { everyday_words.has(@key) }
+// A contraction such as "I'm" goes by its first part.
+fn is_everyday(word: Str) -> Bool {
+  plain = word.replace("’", "'").lower_ascii()
+  (stem, ending) = plain.cut('\'')
+  ending is none | some("m" | "d" | "ll" | "re" | "ve") and everyday_words.has(stem)
+}
 
 pub fn Word.is_title(self) -> Bool { short_titles.has(@key) or long_titles.has(@key) }
 
@@ -98,6 +104,7 @@ pub fn split(text: Str) -> List<Word> {
       span: Span { start: at, end },
       key: key_of(text[at..end]),
       is_capitalized: not unicode.is_lower(c) and not unicode.is_digit(c),
+      is_everyday: is_everyday(text[at..end]),
       is_joined,
     })
 

@@ -1,0 +1,141 @@
+part of spotting
+
+// How many slips still leave a name of this many letters recognizable.
+table full_name_limit(letters: Size) -> Size {
+  0..=7  => 1
+  8..=12 => 2
+  else   => 3
+}
+
+// Most short words are a slip away from somebody's surname, so a student who isn't on the page gets
+// less benefit of the doubt.
+table short_name_limit(letters: Size, is_on_page: Bool) -> Size {
+  0..=3 | _     => 0
+  4..=7 | true  => 1
+  _     | true  => 2
+  4..=6 | false => 0
+  _     | false => 1
+}
+
+// Queries the longest near miss that begins at this word and goes beyond the exact name there.
+// Returns the word after it.
+fn Spotter.spot_near_miss(edit self, at: Size, exact: Exact?) -> Size? {
+  if @marks[at] is not none { return none }
+
+  // A stray space or a middle initial makes one word more than the name has.
+  var farthest = at + 1
+  while farthest <= at + @index.max_parts
+      and @words.get(farthest) is some(next)
+      and next.is_joined
+      and @marks[farthest] is none {
+    farthest += 1
+  }
+
+  for end in reverse (exact?.end else at) + 1..farthest + 1 {
+    var choices = @near_full_names(at, end)
+    is_full = not choices.is_empty()
+    if not is_full { choices = @near_short_names(at, end) }
+    if choices.is_empty() or @cuts_full_name(at, end) { continue }
+
+    span = Span { start: @words[at].span.start, end: @words[end - 1].span.end }
+    if is_full { @seen.extend(choices.map(name => name.student)) }
+    @add_query(span, :near_miss, choices, core: @core_of(at, end, span))
+    return end
+  }
+
+  none
+}
+
+fn Spotter.near_full_names(self, at: Size, end: Size) -> List<Name> {
+  if end == at + 1 and not @words[at].is_capitalized { return [] }
+
+  key = @key_of(at, end)
+  @index.full_names.near(key, @slips_allowed(at, end, key))
+    .filter(found => @needs_every_word(at, end, found))
+    .map(found => found.name)
+}
+
+// "Maya then" is one slip from Maya Chen, so the less words look like a name, the closer they must
+// be.
+fn Spotter.slips_allowed(self, at: Size, end: Size, key: Str) -> Size {
+  if end == at + 1 {
+    return if @capitals_in(at) >= 2 { 1 } else { 0 }
+  }
+
+  first = @words[at]
+  last = @words[end - 1]
+  match (first.is_capitalized, last.is_capitalized) {
+    (true, true) => full_name_limit(key.char_count())
+    (true, false) if not last.is_everyday => 1
+    (false, true) if not first.is_everyday => 1
+    else => 0
+  }
+}
+
+fn Spotter.near_short_names(self, at: Size, end: Size) -> List<Name> {
+  if not @words[end - 1].is_capitalized or @words[at].is_everyday or @follows_title(at) {
+    return []
+  }
+
+  // With an exact name after it, this word is the first of a stranger's.
+  if @words.get(end) is some(next) and next.is_joined and @exact_at(end) is not none { return [] }
+
+  key = @key_of(at, end)
+  letters = key.char_count()
+  limit = short_name_limit(letters + 1, true)
+  matches = if end == at + 1 {
+    @index.short_names.near(key, limit)
+  } else {
+    @index.short_names.near(key, 0) + @index.compound_names.near(key, limit)
+  }
+
+  var on_page = List<Name>(), others = List<Name>()
+  for found in matches {
+    is_on_page = @seen.has(found.name.student)
+    if found.distance > short_name_limit(max(letters, found.key.size), is_on_page) { continue }
+    if not @needs_every_word(at, end, found) { continue }
+    if is_on_page { on_page.push(found.name) } else { others.push(found.name) }
+  }
+
+  on_page + in_full(others)
+}
+
+// "A Maya Chen" is one slip from Maya Chen, but correcting it would delete a word.
+fn Spotter.needs_every_word(self, at: Size, end: Size, found: Match) -> Bool {
+  if end == at + 1 { return true }
+  first = @words[at].key.char_list()
+  if @words[at].is_everyday and found.key.first_items(first.size) != first { return false }
+
+  [@key_of(at + 1, end), @key_of(at, end - 1)].all(
+    shorter => typos.distance(shorter.char_list(), found.key) > found.distance
+  )
+}
+
+fn Spotter.cuts_full_name(self, at: Size, end: Size) -> Bool {
+  for inner in at + 1..end {
+    if @exact_at(inner) is some(name) and name.is_full() and name.end > end { return true }
+  }
+
+  false
+}
+
+// Returns the longest exact name among these words.
+fn Spotter.core_of(self, at: Size, end: Size, span: Span) -> Span? {
+  var inside = List<Span>()
+  for inner in at..end {
+    if @exact_at(inner) is some(name) and span.covers(name.span) { inside.push(name.span) }
+  }
+
+  inside.max_by(each => each.end - each.start)
+}
+
+fn Spotter.key_of(self, at: Size, end: Size) -> Text {
+  var key = ""
+  for word in @words[at..end] { key.add(word.key) }
+  key
+}
+
+fn Spotter.capitals_in(self, at: Size) -> Int {
+  span = @words[at].span
+  @text[span.start..span.end].char_list().count(c => unicode.is_upper(c))
+}
