@@ -1,0 +1,129 @@
+// A yearbook: its roster, its pages, and the mentions on each.
+import ./draft { Draft, Span }
+import ./linking { Mention }
+import ./name_index { NameIndex }
+import ./roster { Name, Roster, Student }
+import ./spotting
+import ./words
+
+// How many mentions each student should have.
+pub type Minimum = Int where it >= 1
+
+pub const usual_minimum: Minimum = 3
+
+pub type Page { pub readonly draft: Draft, pub readonly mentions: List<Mention> }
+
+// The large parts are frozen, so that copying a book is cheap.
+pub type Book {
+  pub readonly roster: Frozen<Roster>,
+  index: Frozen<NameIndex>,
+  pub readonly pages: List<Frozen<Page>>,
+  pub minimum: Minimum,
+}
+  claim @pages.size > 0
+  // No page's mentions are out of date, whatever has happened to its text or to the roster.
+  claim every page in @pages { page.mentions == mentions_in(@roster, @index, page.draft) }
+
+fn mentions_in(school: Roster, index: NameIndex, page: Draft) -> List<Mention> {
+  linking.link(school, spotting.spot(index, page))
+}
+
+fn checked(school: Roster, index: NameIndex, take page: Draft) -> Frozen<Page> {
+  Frozen.of(Page { mentions: mentions_in(school, index, page), draft: page })
+}
+
+// A book with no drafts gets one blank page.
+pub fn Book.new(take school: Roster, drafts: [Draft], minimum: Minimum = usual_minimum) -> Book {
+  index = NameIndex(school)
+  var pages = drafts.map(page => checked(school, index, page))
+  if pages.is_empty() { pages.push(checked(school, index, Draft())) }
+  Book { roster: Frozen.of(school), index: Frozen.of(index), pages, minimum }
+}
+
+pub fn Page.query_count(self) -> Size { @mentions.count(mention => mention.status is :queried(_)) }
+
+pub fn Book.query_count(self) -> Int { @pages.sum(page => page.query_count()) }
+
+pub fn Book.edit_page(edit self, at: Size, change: fn(edit Draft)) {
+  var changed = @pages[at].draft
+  change(edit changed)
+  @pages[at] = checked(@roster, @index, changed)
+}
+
+pub fn Book.insert_page(edit self, at: Size) {
+  @pages.insert(at, checked(@roster, @index, Draft()))
+}
+
+// Removing the only page leaves a blank one.
+pub fn Book.remove_page(edit self, at: Size) {
+  if @pages.size == 1 { @insert_page(1) }
+  _ = @pages.remove(at)
+}
+
+pub fn Book.swap_pages(edit self, first: Size, second: Size) { @pages.swap(first, second) }
+
+// How to write a student's name at this place in a text.
+pub fn spelling_at(text: Str, at: Size, student: Student, form: roster.Form) -> Text {
+  spelled = student.spelled(form)
+  if form is :surname and spelled == student.details.last and words.starts_sentence(text, at) {
+    student.capital_surname
+  } else {
+    spelled
+  }
+}
+
+// Writes a student's name in place of a span, and returns where it is. A full name stays with this
+// student even if there's a namesake. A short one is linked by the usual rule, like any other.
+pub fn Book.write_name(edit self, page: Size, span: Span, name: Name) -> Span {
+  var changed = @pages[page].draft
+  spelled = spelling_at(changed.text, span.start, @roster.student(name.student), name.form)
+  written = changed.put_name(span, spelled)
+  if name.form.is_full { changed.mark(written, :student(name.student)) }
+  @pages[page] = checked(@roster, @index, changed)
+  written
+}
+
+// What the writer can say about a mention.
+pub type Answer =
+  | student(Name)
+  | only(Span)  // This part of it is a name, and the words around that aren't.
+  | not_a_student
+  | check_again  // This takes back `not_a_student`.
+
+pub fn Book.answers_for(self, mention: Mention) -> List<Answer> {
+  var answers = List<Answer>()
+  match mention.status {
+    :left_alone => return [:check_again]
+    :queried(query) => for name in query.choices { answers.push(:student(name)) }
+    :linked(_) => for id, student in @roster.students {
+      form = student.form_of(mention.text) else continue
+      answers.push(:student(Name { student: id, form: if form.is_full { form } else { :full } }))
+    }
+  }
+
+  if mention.core is some(core) { answers.push(:only(core)) }
+  answers.push(:not_a_student)
+  answers
+}
+
+// Applies an answer to the mention at this span, and returns where its words now end.
+pub fn Book.settle(edit self, page: Size, span: Span, answer: Answer) -> Size {
+  match answer {
+    :student(name) => return @write_name(page, span, name).end
+    :not_a_student => @edit_page(page, (edit changed) => changed.mark(span, :not_a_student))
+    :check_again => @edit_page(page, (edit changed) => changed.unmark(span))
+    :only(core) => @edit_page(page, (edit changed) => {
+      leave_words_alone(edit changed, Span { start: span.start, end: core.start })
+      leave_words_alone(edit changed, Span { start: core.end, end: span.end })
+    })
+  }
+
+  span.end
+}
+
+fn leave_words_alone(edit page: Draft, within: Span) {
+  for word in words.split(page.text[within.start..within.end]) {
+    span = Span { start: within.start + word.span.start, end: within.start + word.span.end }
+    page.mark(span, :not_a_student)
+  }
+}

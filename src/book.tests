@@ -1,0 +1,68 @@
+import ./samples { book_of, shown, younger_alex }
+
+// Gives the first query on the first page its answer at this position.
+fn answer_first(edit yearbook: Book, position: Size) {
+  mention = yearbook.pages[0].mentions.first_where(each => each.status is :queried(_))
+    else panic("there's a query")
+  _ = yearbook.settle(0, mention.span, yearbook.answers_for(mention)[position])
+}
+
+test "each page starts afresh" {
+  yearbook = book_of(["Maya Chen ran. Chen won.", "Chen rested."])
+  expect shown(yearbook) == "[Maya Chen=1] ran. [Chen=1] won. / [Chen?] rested."
+  expect yearbook.query_count() == 1
+}
+
+test "choosing a namesake links the name and the surnames after it" {
+  var yearbook = book_of(["Alex Kim ran. Kim won."])
+  answer_first(edit yearbook, 1)
+  expect shown(yearbook) == "[Alex Kim=5] ran. [Kim=5] won."
+}
+
+test "settling a shared surname or a first mention writes it in full" {
+  var yearbook = book_of(["Chen met Dana Kim and Alex Kim. Kim waved."])
+  for position in [0, 0, 1] { answer_first(edit yearbook, position) }
+  expect shown(yearbook) == "[Maya Chen=1] met [Dana Kim=6] and [Alex Kim=4]. [Dana Kim=6] waved."
+}
+
+test "a near miss is respelled in the form that it was written" {
+  var yearbook = book_of(["Ana Cruz ran. Cruz won, said Robert Dias and Dias."])
+  for _ in 0..4 { answer_first(edit yearbook, 0) }
+  expect shown(yearbook)
+    == "[Ana de la Cruz=3] ran. [De la Cruz=3] won, said [Robert Diaz=2] and [Diaz=2]."
+}
+
+test "the words around a name can be set aside" {
+  var yearbook = book_of(["Dana Kim ran. Goalie Kim dove."])
+  answer_first(edit yearbook, 3)
+  expect shown(yearbook) == "[Dana Kim=6] ran. (Goalie) [Kim=6] dove."
+}
+
+test "a name can be left alone, and checked again" {
+  var yearbook = book_of(["Maya Chen"])
+  span = Span { start: 0, end: 9 }
+  _ = yearbook.settle(0, span, :not_a_student)
+  expect shown(yearbook) == "(Maya Chen)"
+  expect yearbook.answers_for(yearbook.pages[0].mentions[0]) == [:check_again]
+  _ = yearbook.settle(0, span, :check_again)
+  expect shown(yearbook) == "[Maya Chen=1]"
+}
+
+test "a choice survives typing up against the name" {
+  var yearbook = book_of([""])
+  _ = yearbook.write_name(0, Span { start: 0, end: 0 }, Name { student: younger_alex, form: :full })
+  for at, typed in ["B", "y", " "] {
+    yearbook.edit_page(0, (edit page) => page.replace(Span { start: at, end: at }, typed))
+  }
+
+  expect shown(yearbook) == "By [Alex Kim=5]"
+}
+
+test "pages can be added, moved and removed, and there's always one" {
+  var yearbook = book_of(["a", "b"])
+  yearbook.insert_page(1)
+  yearbook.swap_pages(0, 2)
+  expect shown(yearbook) == "b /  / a"
+  for _ in 0..3 { yearbook.remove_page(0) }
+  expect yearbook.pages.size == 1 and shown(yearbook) == ""
+}
