@@ -1,8 +1,9 @@
 // A yearbook: its roster, its pages, and the mentions on each.
+import ./corrections
 import ./draft { Draft, Span }
 import ./linking { Mention }
 import ./name_index { NameIndex }
-import ./roster { Name, Roster, Student }
+import ./roster { Id, Name, Roster, Student }
 import ./spotting
 import ./words
 
@@ -62,21 +63,58 @@ pub fn Book.remove_page(edit self, at: Size) {
 
 pub fn Book.swap_pages(edit self, first: Size, second: Size) { @pages.swap(first, second) }
 
-// How to write a student's name at this place in a text.
-pub fn spelling_at(text: Str, at: Size, student: Student, form: roster.Form) -> Text {
-  spelled = student.spelled(form)
-  if form is :surname and spelled == student.details.last and words.starts_sentence(text, at) {
-    student.capital_surname
-  } else {
-    spelled
+// Returns the new students' ids.
+pub fn Book.add_students(edit self, students: [Student]) -> List<Id> {
+  var school = copy @roster.value
+  ids = students.map(student => school.add(student))
+  @change_roster(
+    school,
+    (edit page, _) => for at, id in ids {
+      corrections.reconsider(edit page, id, text => students[at].has_full_name(text))
+    },
+  )
+  ids
+}
+
+// Corrects a student's details, and respells each mention that's linked to them.
+pub fn Book.correct_student(edit self, id: Id, student: Student) {
+  before = copy @roster.student(id)
+  var school = copy @roster.value
+  school.correct(id, student)
+  @change_roster(school, (edit page, mentions) => {
+    corrections.correct(edit page, mentions, school, id)
+    corrections.reconsider(
+      edit page,
+      id,
+      text => student.has_full_name(text) and not before.has_full_name(text),
+    )
+  })
+}
+
+pub fn Book.remove_student(edit self, id: Id) {
+  var school = copy @roster.value
+  school.remove(id)
+  @change_roster(school, (edit page, mentions) => corrections.forget(edit page, mentions, id))
+}
+
+// `update` gets each page with the mentions that it had under the old roster.
+fn Book.change_roster(edit self, school: Roster, update: fn(edit Draft, [Mention])) {
+  var drafts = List<Draft>()
+  for page in @pages {
+    var changed = page.draft
+    update(edit changed, page.mentions)
+    drafts.push(changed)
   }
+
+  self = Book(school, drafts, @minimum)
 }
 
 // Writes a student's name in place of a span, and returns where it is. A full name stays with this
 // student even if there's a namesake. A short one is linked by the usual rule, like any other.
 pub fn Book.write_name(edit self, page: Size, span: Span, name: Name) -> Span {
   var changed = @pages[page].draft
-  spelled = spelling_at(changed.text, span.start, @roster.student(name.student), name.form)
+  spelled =
+    corrections.spelling_at(changed.text, span.start, @roster.student(name.student), name.form)
   written = changed.put_name(span, spelled)
   if name.form.is_full { changed.mark(written, :student(name.student)) }
   @pages[page] = checked(@roster, @index, changed)

@@ -38,7 +38,9 @@ fn NameIndex.add(edit self, text: Str, name: Name) {
     spellings.push(Spelling { text, lead: first.span.start })
   }
 
-  edit spelling = spellings.first_where(spelling => spelling.text == text) else panic("it was added")
+  edit spelling =
+    spellings.first_where(spelling => spelling.text == text) else panic("it was added")
+
   // A student's forms are added one after another, and several may be spelled alike.
   if spelling.names.last()?.student != name.student { spelling.names.push(name) }
 }
@@ -62,7 +64,10 @@ fn NameIndex.add_keys(edit self, id: Id, student: Student) {
     if not part.is_capitalized or part.key.char_count() < 3 { continue }
     @short_names.add(part.key, Name { student: id, form: :surname })
     @full_names.add(words.key_of(student.given_name) + part.key, Name { student: id, form: :full })
-    @full_names.add(words.key_of(student.details.first) + part.key, Name { student: id, form: :formal })
+    @full_names.add(words.key_of(student.details.first) + part.key, Name {
+      student: id,
+      form: :formal,
+    })
   }
 }
 

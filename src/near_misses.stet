@@ -20,14 +20,15 @@ table short_name_limit(letters: Size, is_on_page: Bool) -> Size {
 // Queries the longest near miss that begins at this word and goes beyond the exact name there.
 // Returns the word after it.
 fn Spotter.spot_near_miss(edit self, at: Size, exact: Exact?) -> Size? {
-  if @marks[at] is not none { return none }
+  is_settled = exact is some(name) and @decision_on(at, name.span) is not none
+  if is_settled or @is_left_alone(at) { return none }
 
   // A stray space or a middle initial makes one word more than the name has.
   var farthest = at + 1
   while farthest <= at + @index.max_parts
       and @words.get(farthest) is some(next)
       and next.is_joined
-      and @marks[farthest] is none {
+      and not @is_left_alone(farthest) {
     farthest += 1
   }
 
@@ -139,3 +140,5 @@ fn Spotter.capitals_in(self, at: Size) -> Int {
   span = @words[at].span
   @text[span.start..span.end].char_list().count(c => unicode.is_upper(c))
 }
+
+fn Spotter.is_left_alone(self, at: Size) -> Bool { @marks[at]?.decision == :not_a_student }

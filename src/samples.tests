@@ -40,18 +40,21 @@ pub fn book_of(texts: [Str]) -> Book { Book(school(), texts.map(text => Draft(te
 // Shows a link as [Maya Chen=1], a query as [Chen?] and what's left alone as (Chen). A slash comes
 // between pages.
 pub fn shown(yearbook: Book) -> Text {
-  yearbook.pages.map(page => {
-    var text = "", done = 0
-    for mention in page.mentions {
-      text.add(page.draft.text[done..mention.span.start])
-      text.add(match mention.status {
-        :linked(name) => "[{mention.text}={Int(name.student)}]"
-        :queried(_) => "[{mention.text}?]"
-        :left_alone => "({mention.text})"
-      })
-      done = mention.span.end
-    }
+  yearbook.pages
+    .map(page => {
+      var text = "", done = 0
+      for mention in page.mentions {
+        text.add(page.draft.text[done..mention.span.start])
+        text.add(match mention.status {
+          :linked(name) => "[{mention.text}={Int(name.student)}]"
+          :queried(_) => "[{mention.text}?]"
+          :left_alone => "({mention.text})"
+        })
 
-    text + page.draft.text[done..]
-  }).join(" / ")
+        done = mention.span.end
+      }
+
+      text + page.draft.text[done..]
+    })
+    .join(" / ")
 }

@@ -80,6 +80,15 @@ fn Spotter.spot_at(edit self, at: Size) -> Size {
   }
 
   if @spot_near_miss(at, exact) is some(end) { return end }
+  if @marks[at] is some(mark)
+      and mark.decision is not :not_a_student
+      and @is_unclaimed(mark.span)
+      and not (exact is some(name) and name.span.covers(mark.span)) {
+    // These words were a student's name until the roster changed.
+    @add(mark.span, :spelled(mark.decision))
+    return @words.partition_point(word => word.span.start < mark.span.end)
+  }
+
   name = exact else return at + 1
   if not name.is_full() { return @spot_short_name(at, name) }
   @seen.extend(name.names.map(each => each.student))

@@ -30,4 +30,5 @@ test "words are in order and aren't empty" (text: Text) {
   }
 }
 
-expect split("I’m Im We'll A'Mari THE").map(word => word.is_everyday) == [true, false, true, false, true]
+expect split("I’m Im We'll A'Mari THE").map(word => word.is_everyday)
+  == [true, false, true, false, true]
