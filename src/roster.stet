@@ -1,5 +1,6 @@
 // The school's students, and the ways to spell each one's name.
 import json { Json }
+import text_search
 import unicode
 
 // A student keeps this number through any correction, and it's never given to another.
@@ -40,6 +41,8 @@ pub type Student {
   pub readonly formal_name: Text,
   // The surname as it begins a sentence, such as "De la Cruz".
   pub readonly capital_surname: Text,
+  // Orders students by surname, whatever its case and accents.
+  pub readonly sort_key: Text,
 }
 
 pub fn Student.new(typed: Details) -> Student {
@@ -66,6 +69,7 @@ pub fn Student.new(typed: Details) -> Student {
     full_name: given_name + ending,
     formal_name: details.first + ending,
     capital_surname: capitalized(details.last),
+    sort_key: text_search.fold("{details.last}\t{given_name}".trim_start()),
   }
 }
 
