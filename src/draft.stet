@@ -17,7 +17,6 @@ pub type Decision =
 
 pub data Mark { span: Span, decision: Decision }
 
-// A mark only applies while its span is exactly that of a name, so any marks are safe to load.
 pub type Draft { pub readonly text: Text = "", pub readonly marks: List<Mark> = [] }
 pub Draft is Json
 

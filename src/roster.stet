@@ -125,10 +125,10 @@ pub fn Student.label(self) -> Text {
   if facts.is_empty() { @full_name } else { "{@full_name} ({facts.join(", ")})" }
 }
 
-pub type Roster { pub readonly students: Map<Id, Student> = Map(), pub readonly next_id: Int = 1 }
+pub type Roster { pub readonly students: Map<Id, Student> = Map(), pub readonly next_id: Int }
   claim every id, _ in @students { Int(id) < @next_id }
 
-pub fn Roster.new() -> Roster { Roster {} }
+pub fn Roster.new(next_id: Int = 1) -> Roster { Roster { next_id } }
 
 pub fn Roster.student(self, id: Id) -> read Student {
   @students.get(id) else panic("the id is that of a student on this roster")
@@ -145,6 +145,13 @@ pub fn Roster.add(edit self, take student: Student) -> Id {
   @next_id += 1
   @students[id] = student
   id
+}
+
+// Puts back a saved student. Returns false if the id is in use, or was never given out.
+pub fn Roster.restore(edit self, id: Id, take student: Student) -> Bool {
+  if Int(id) >= @next_id or @students.has(id) { return false }
+  @students[id] = student
+  true
 }
 
 pub fn Roster.correct(edit self, id: Id, take student: Student) {

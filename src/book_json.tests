@@ -1,0 +1,33 @@
+import ./draft { Span }
+import ./roster { Name }
+import ./samples { book_of, maya, shown, younger_alex }
+
+fn sample() -> Book {
+  var yearbook = book_of(["Alex Kim, Chen, Dana Kim", "Maya Chen"])
+  yearbook.minimum = 2
+  _ = yearbook.write_name(0, Span { start: 0, end: 8 }, Name { student: younger_alex, form: :full })
+  _ = yearbook.settle(0, Span { start: 10, end: 14 }, :not_a_student)
+  yearbook.remove_student(maya)
+  yearbook
+}
+
+test "a book reads back with its answers" {
+  loaded = decode(encode(sample()))
+  expect shown(loaded) == "[Alex Kim=5], (Chen), [Dana Kim=6] / [Maya Chen?]"
+  expect loaded.minimum == 2 and loaded.roster == sample().roster
+}
+
+test "a file that was badly edited is refused" {
+  saved = encode(sample())
+  expect decode(saved.replace(`"id": 2`, `"id": 3`)) fails Damage.bad_student(_)
+  expect decode(saved.replace(`"id": 2`, `"id": 9`)) fails Damage.bad_student(_)
+  expect decode(saved.replace(`"Robert"`, `""`)) fails Damage.bad_student(_)
+  expect decode(saved.replace(`"Maya Chen"`, `"Maya"`)) fails Damage.bad_mark(2)
+  expect decode(saved.replace(`"minimum"`, `"least"`)) fails Damage.not_json(_)
+}
+
+test "a damaged file doesn't cause a panic" (position: u16, byte: u8) {
+  var bytes = encode(sample()).into_bytes()
+  bytes[Int(position) % bytes.size] = byte
+  _ = decode(bytes) catch _ { return }
+}

@@ -1,0 +1,66 @@
+// Reads a roster from a spreadsheet's export.
+import csv
+import ./roster { Details, Student }
+import ./words
+
+pub type Problem =
+  | not_utf8
+  | not_csv(csv.ParseError)
+  | no_name_columns
+  | no_students
+  | bad_name(line: Int, roster.NameProblem)
+
+pub Problem is Shown {
+  fn text(self) -> LogLine {
+    match self {
+      :not_utf8 => "it isn't UTF-8, so accents would be lost. Save it as CSV UTF-8"
+      :not_csv(error) => "{error}"
+      :no_name_columns => "its first row needs the headings first and last"
+      :no_students => "it has no students"
+      :bad_name(line, problem) => "line {line}: {problem.message}"
+    }
+  }
+}
+
+// Headings are compared without their case and spaces. Other columns are ignored.
+table Column | headings: Str {
+  first      | "first firstname givenname forename"
+  last       | "last lastname surname familyname"
+  preferred  | "preferred preferredname preferredfirstname nickname"
+  grade      | "grade gradelevel year"
+  note       | "note notes homeroom"
+}
+
+pub fn read(bytes: [u8]) -> List<Student> {
+  text = bytes.utf8() else fail Problem.not_utf8
+  var rows = csv.named_reader(text, csv.guess_separator(text)) catch e { fail Problem.not_csv(e) }
+  places = Map.of(
+    Column.all,
+    column => (
+      column,
+      rows.names.find_where(name => column.headings.words().has(words.key_of(name))),
+    ),
+  )
+  if places[:first] is none or places[:last] is none { fail Problem.no_name_columns }
+
+  var students = List<Student>()
+  while (rows.next() catch e { fail Problem.not_csv(e) }) {
+    if rows.row.all(each => each.is_blank()) { continue }
+    details = Details {
+      first: cell(rows.row, places[:first]),
+      last: cell(rows.row, places[:last]),
+      preferred: cell(rows.row, places[:preferred]),
+      grade: cell(rows.row, places[:grade]),
+      note: cell(rows.row, places[:note]),
+    }
+
+    students.push(Student(details) catch e { fail Problem.bad_name(rows.line, e) })
+  }
+
+  if students.is_empty() { fail Problem.no_students }
+  students
+}
+
+fn cell(row: [Text], place: Size?) -> Text {
+  if place is some(at) { row[at] } else { "" }
+}

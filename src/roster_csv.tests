@@ -1,0 +1,25 @@
+fn labels(text: Str) -> List<Text> { read(text).map(student => student.label()) }
+
+test "columns are found by their headings, in any order" {
+  expect labels(
+    "\u{feff}ID,Last Name,First Name,Nickname,Grade,Homeroom\r\n7,Diaz,Robert,Bobby,12,B2\r\n"
+  ) == ["Bobby Diaz (grade 12, B2)"]
+  expect labels("first;surname\nAna;de la Cruz\n;\nSukarno;\n") == ["Ana de la Cruz", "Sukarno"]
+  expect labels("first,last\nAl,\"King, Jr.\"\n") == ["Al King, Jr."]
+}
+
+test "two rows with one name are two students" {
+  expect labels("first,last\nAlex,Kim\nAlex,Kim\n") == ["Alex Kim", "Alex Kim"]
+}
+
+test "a roster that can't be trusted is refused whole" {
+  expect read(concat(["first,last\nZo", [0xeb], ",Li"])) fails Problem.not_utf8
+  expect read("name\nMaya Chen\n") fails Problem.no_name_columns
+  expect read("first,last\n") fails Problem.no_students
+  expect read("first,last\nAl,King, Jr.\n") fails Problem.not_csv(_)
+  expect read("first,last\nAl,Kim\n,Lee\n") fails Problem.bad_name(3, :no_first_name)
+}
+
+test "any bytes give students or a problem" (bytes: List<u8>) {
+  _ = read(concat(["first,last\n", bytes])) catch _ { return }
+}
