@@ -1,6 +1,6 @@
-// yearbook
+// yearbook FOLDER [--roster FILE]
 //
-// Edits a yearbook's copy on the terminal until the writer quits.
+// Edits a yearbook's copy on the terminal. The book is saved in FOLDER as it changes.
 import cli
 import io
 import screen_io { ScreenIo }
@@ -8,36 +8,120 @@ import terminal
 import extra/term_ui as ui
 import ./app { App }
 import ./book { Book }
-import ./roster { Roster }
+import ./book_json
+import ./roster { Roster, Student }
+import ./roster_csv
 import ./view
 
-// Edits a yearbook's copy.
-data Options is cli.Cli {}
+// Edits the yearbook in FOLDER, and checks its names against the school's roster.
+data Options {
+  folder: cli.File,
+  roster: cli.File?,  // start the book's roster from this CSV file
+}
+
+Options is cli.Cli { folder as "FOLDER", roster as "--roster FILE" }
 
 // How long the program has to finish after a signal such as SIGTERM.
 const time_to_stop = 5s
+const save_interval = 500ms
 
-fn run_on_screen(edit state: App) -> ui.Ending {
+type Failure { message: LogLine }
+
+// `saved_revision` is the one that the folder holds, if it holds any.
+type State { app: App, saved_revision: Int? }
+
+fn State.is_saved(self) -> Bool { @saved_revision == @app.revision }
+
+fn read_roster(path: Path) -> List<Student> {
+  roster_csv.read(io.read(path)) catch e { fail Failure { message: "can't use the roster: {e}" } }
+}
+
+// Two editors on one book would each save over the other's work.
+fn lock(folder: Path) -> io.Lock {
+  {
+    io.make_folders(folder)
+    io.lock("{folder}/", 0s)
+  } catch e {
+    if e.reason is :busy {
+      fail Failure { message: "that book is open in another editor" }
+    }
+
+    fail Failure { message: "can't open the folder: {e}" }
+  }
+}
+
+fn load(folder: Path) -> Book {
+  bytes = io.read("{folder}/book.json") catch e {
+    if e.reason is :missing { return Book(Roster.new(), []) }
+    fail Failure { message: "can't read the book: {e}" }
+  }
+
+  book_json.decode(bytes) catch e { fail Failure { message: "book.json is damaged: {e}" } }
+}
+
+fn open(folder: Path, students: [Student]) -> State {
+  var yearbook = load(folder)
+  if students.is_empty() { return State { app: App(yearbook), saved_revision: 0 } }
+
+  // A second import couldn't tell a corrected name from a new student.
+  if not yearbook.roster.students.is_empty() {
+    fail Failure {
+      message: "that book already has a roster. Leave out --roster, and correct it in the editor",
+    }
+  }
+
+  _ = yearbook.add_students(students)
+  State { app: App(yearbook), saved_revision: none }
+}
+
+fn save(folder: Path, edit state: State) {
+  if state.is_saved() { return }
+  io.save("{folder}/book.json", book_json.encode(state.app.book))
+  state.saved_revision = state.app.revision
+}
+
+// After a failure, writing goes on and the save is tried again.
+fn autosave(folder: Path, edit state: State) {
+  if not state.is_saved() and ui.every("save", save_interval) {
+    state.app.save_problem = none
+    save(folder, edit state) catch e { state.app.save_problem = "{e}" }
+  }
+}
+
+fn run_on_screen(folder: Path, edit state: State) -> ui.Ending {
   // Without the mouse, the terminal's own selecting and copying work as usual.
   options = ui.Options { uses_mouse: false, uses_alt: false }
   (ending, received) = terminal.full_screen(time_to_stop, screen => with ScreenIo = screen.io() {
     ui.run(edit state, options, (edit draft, edit provider) => with ui.View = edit provider {
-      view.show(edit draft)
+      view.show(edit draft.app)
+      autosave(folder, edit draft)
     })
-  })
+  }) catch e {
+    fail Failure { message: "can't use the terminal: {e}" }
+  }
 
   // If a signal stopped the program, it exits by that signal once main has returned.
   if received is some(signal) { Signals.exit_with_signal(signal) }
   ending
 }
 
-fn main() -> u8 {
-  _ = cli.read<Options>("yearbook") catch e { return cli.report(e) }
-  var state = App(Book(Roster.new(), []))
-  ending = run_on_screen(edit state) catch e {
-    return io.report(1, "yearbook: can't use the terminal: {e}")
+fn run(options: Options) -> ui.Ending {
+  folder = options.folder.path()
+  students = if options.roster is some(file) { read_roster(file.path()) } else { [] }
+  _lock = lock(folder)
+  var state = open(folder, students)
+  ending = run_on_screen(folder, edit state)
+  save(folder, edit state) catch e {
+    Console.print(book_json.encode(state.app.book))
+    fail Failure { message: "can't save the book, so book.json is printed above: {e}" }
   }
 
+  ending
+}
+
+fn main() -> u8 {
+  options = cli.read<Options>("yearbook") catch e { return cli.report(e) }
+  ending = run(options) catch failure { return io.report(1, "yearbook: {failure.message}") }
   match ending {
     :quit => 0
     :interrupted => 130  // as a shell reports Ctrl-C

@@ -1,38 +1,136 @@
-// These tests run the real main on a fake terminal. Time is simulated, so waiting takes no time.
-import sockets { FakeSignals }
-import system { FakeEnv, FakeLog, FakeStdin, FakeStdout }
-import unix { FakeTerminal }
+// These tests run the real main on a simulated machine.
+import extra/tui
+import server/scenarios {
+  HostProcess, becomes_true, power_loss, read_file, run_command, set_disk_fault, start_command,
+  wait, write_file,
+}
+import ./samples
 
-with Env = FakeEnv.new(),
-  Log = FakeLog.new(),
-  Signals = FakeSignals.new(),
-  Stdin = FakeStdin { input: [], stays_open: true },
-  Stdout, Console = FakeStdout.new(),
-  Terminal = FakeTerminal.new()
+const roster_file = "first,last\nMaya,Chen\nAlex,Kim\nAlex,Kim\n"
+const quit = "\x11"
 
-test "Ctrl-Q quits, and the terminal is put back" {
-  // If the key were lost, the program would rightly keep running.
-  run_as_written()
-  Stdin.after(1s, "Hello")
-  Stdin.after(2s, "\x11")
-  expect main() == 0 and Terminal.mode is :normal
-  expect Stdout.out.contains("Page 1")
+fn with_machine(scene: fn()) {
+  scenarios.run(main, autostart: false, files: [("roster.csv", roster_file)], scene)
 }
 
-test "Ctrl-C isn't a success" {
-  run_as_written()
-  Stdin.after(1s, "\x03")
-  expect main() == 130
+fn screen(editor: HostProcess) -> Text {
+  var pane = tui.Pane.new(80, 24, 0)
+  _ = pane.push(editor.terminal_output().bytes)
+  pane.frame(0).text()
 }
 
-test "the terminal is put back after SIGTERM" {
-  run_as_written()  // If the signal were lost, the program would rightly keep running.
-  Signals.after(1s, :term)
-  _ = main()
-  expect Terminal.mode is :normal and Signals.exit_signal == :term
+// Types the keys, and waits for the screen to show the text.
+fn press(editor: HostProcess, keys: Str, expected: Str) {
+  editor.type_text(keys)
+  expect becomes_true(2s, () => screen(editor).contains(expected))
 }
 
-test "it says so if there's no terminal" {
-  Terminal.attached = false
-  expect main() == 1 and Log.lines.any(line => line.contains("can't use the terminal"))
+fn start(arguments: Str = "book --roster roster.csv") -> HostProcess {
+  editor = start_command(arguments, has_terminal: true)
+  expect becomes_true(2s, () => screen(editor).contains("Page 1"))
+  editor
+}
+
+fn saved_book() -> Text {
+  samples.shown(book_json.decode(read_file("book/book.json") else panic("the book was saved")))
+}
+
+fn refusal(arguments: Str) -> Text {
+  result = run_command(arguments)
+  expect result.exit_code == 1
+  result.stderr
+}
+
+test "the last keys before quitting are saved, and the book opens again" with scenarios {
+  with_machine(() => {
+    first = start()
+    first.type_text("Maya Chen ran.{quit}")
+    expect first.wait_for_exit(1s) == 0
+
+    second = start("book")
+    second.type_text(" Chen won.\x03")
+    expect second.wait_for_exit(1s) == 130
+    expect saved_book() == "[Maya Chen=1] ran. [Chen=1] won."
+  })
+}
+
+test "a signal loses nothing" with scenarios {
+  with_machine(() => {
+    editor = start()
+    press(editor, "Hello", "Hello")
+    editor.signal(each(:term, :hup))
+    expect editor.wait_for_exit(5s) is not none
+    expect saved_book() == "Hello"
+  })
+}
+
+test "a power cut loses no more than the last second, even while typing never pauses"
+    with scenarios {
+  with_machine(() => {
+    editor = start()
+    for _ in 0..30 {
+      editor.type_text("a")
+      wait(100ms)
+    }
+
+    power_loss()
+    expect saved_book().starts_with("a".repeat(20))
+  })
+}
+
+test "a second editor can't open the book until the first has quit" with scenarios {
+  with_machine(() => {
+    first = start()
+    expect refusal("book") == "yearbook: that book is open in another editor\n"
+    first.type_text("Mine{quit}")
+    expect first.wait_for_exit(1s) == 0
+    expect screen(start("book")).contains("Mine")
+  })
+}
+
+test "a failed save is shown, and tried again" with scenarios {
+  with_machine(() => {
+    editor = start()
+    set_disk_fault(:full)
+    press(editor, "Hello", "Not saved")
+    set_disk_fault(:ok)
+    expect becomes_true(2s, () => not screen(editor).contains("Not saved"))
+    expect saved_book() == "Hello"
+  })
+}
+
+test "a book that can't be saved at the end is printed" with scenarios {
+  with_machine(() => {
+    editor = start()
+    set_disk_fault(:full)
+    editor.type_text("Hello{quit}")
+    expect editor.wait_for_exit(5s) == 1
+    expect editor.terminal_output().contains(`"text": "Hello"`)
+  })
+}
+
+test "a damaged book is left as it is" with scenarios {
+  with_machine(() => {
+    write_file("book/book.json", "shopping list")
+    expect refusal("book").contains("book.json is damaged")
+    expect read_file("book/book.json") == "shopping list"
+  })
+}
+
+test "a roster is refused if it's missing, bad or the book's second" with scenarios {
+  with_machine(() => {
+    write_file("bad.csv", "first,last\n,Kim\n")
+    expect refusal("book --roster none.csv").contains("no such file")
+    expect refusal("book --roster bad.csv")
+      == "yearbook: can't use the roster: line 2: a student needs a first name\n"
+
+    editor = start()
+    editor.type_text(quit)
+    expect editor.wait_for_exit(1s) == 0
+    expect refusal("book --roster roster.csv").contains("already has a roster")
+  })
+}
+
+test "it says so if there's no terminal" with scenarios {
+  with_machine(() => { expect refusal("book").contains("can't use the terminal") })
 }
