@@ -1,10 +1,11 @@
 // The state of the editor, and what the writer can do to it. Nothing here uses the screen or files.
-part typing
+part typing, asking
 
 import unicode
-import ./book { Book, Page }
+import ./book { Answer, Book, Page }
 import ./draft { Span }
 import ./layout { Layout }
+import ./linking { Mention }
 
 pub type App {
   pub readonly book: Book,
@@ -17,18 +18,27 @@ pub type App {
   goal_column: Size? = none,
   // The first row of the page that's on the screen.
   pub top_row: Size = 0,
+  pub readonly question: Question? = none,
+  // This is shown until the next key.
+  pub notice: Text = "",
   pub save_problem: Text? = none,
 }
 
 pub fn App.new(take yearbook: Book) -> App {
   var state = App { book: yearbook }
-  state.move_to(state.text().size)
+  state.turn_to(0)
   state
 }
 
 pub fn App.current_page(self) -> read Page { @book.pages[@page].value }
 
 pub fn App.text(self) -> Str { @current_page().draft.text }
+
+pub fn App.turn_to(edit self, page: Size) {
+  @page = page
+  @top_row = 0
+  @move_to(@text().size)
+}
 
 // Every change to the book goes through here.
 fn App.change<R: Owned>(edit self, apply: fn(edit Book) -> R) -> R {

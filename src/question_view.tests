@@ -1,0 +1,50 @@
+import ./driver { Driver, ctrl, down, escape, left }
+
+const next = ctrl('n')
+
+test "it asks which namesake is meant" {
+  var writer = Driver([""])
+  expect writer.press("Alex Kim ran. ").contains("? Alex Kim")
+  asked = writer.press(next)
+  expect asked.contains("Which is meant?")
+  expect asked.contains("1  Alex Kim (grade 12)") and asked.contains("2  Alex Kim (grade 9)")
+  expect writer.book_after("{down}\rKim won") == "[Alex Kim=5] ran. [Kim=5] won"
+  expect writer.press("").contains("✓ Alex Kim ×2")
+}
+
+test "one answer leads to the page's next query, and the cursor keeps its place" {
+  var writer = Driver(["Chen met Bobby Dias and Pat Kim at noon"])
+  expect writer.book_after("{left.repeat(4)}{next}11xhigh ")
+    == "[Maya Chen=1] met [Bobby Diaz=2] and (Pat Kim) at high noon"
+}
+
+test "skipping goes through the book and around, and changes nothing" {
+  var writer = Driver(["Chen, Diaz", "none", "Kim"])
+  for (page, name) in [(1, "Chen"), (1, "Diaz"), (3, "Kim"), (1, "Chen")] {
+    screen = writer.press(next)
+    expect screen.contains("Page {page} of 3") and screen.contains("“{name}”")
+  }
+
+  expect writer.book_after("{escape}!") == "[Chen?], [Diaz?]! / none / [Kim?]"
+}
+
+test "a link can be changed, or taken off and put back" {
+  var writer = Driver(["Alex Kim"])
+  expect writer.book_after("{next}1{ctrl('k')}2") == "[Alex Kim=5]"
+  expect writer.book_after("{ctrl('k')}x") == "(Alex Kim)"
+  expect writer.book_after("{ctrl('k')}\r") == "[Alex Kim?]"
+}
+
+test "it says when there's nothing to ask" {
+  expect Driver(["Maya Chen ran"]).press(next).contains("no open queries")
+  expect Driver(["Maya Chen ran"]).press(ctrl('k')).contains("to a name first")
+}
+
+test "the queried name is highlighted" {
+  var writer = Driver(["Maya Chen and Bobby Dias ran"])
+  expect ui.highlighted_text(writer.frame()).trim() == "Bobby Dias"
+}
+
+test "o keeps the name and sets aside the word beside it" {
+  expect Driver(["Dana Kim. Goalie Kim"]).book_after("{next}o") == "[Dana Kim=6]. (Goalie) [Kim=6]"
+}
