@@ -1,11 +1,14 @@
 // The state of the editor, and what the writer can do to it. Nothing here uses the screen or files.
-part typing, asking
+part typing, asking, suggesting
 
 import unicode
 import ./book { Answer, Book, Page }
+import ./completion { Completion }
 import ./draft { Span }
 import ./layout { Layout }
 import ./linking { Mention }
+import ./roster { Id, Name }
+import ./words
 
 pub type App {
   pub readonly book: Book,
@@ -19,6 +22,7 @@ pub type App {
   // The first row of the page that's on the screen.
   pub top_row: Size = 0,
   pub readonly question: Question? = none,
+  pub readonly suggestions: Suggestions? = none,
   // This is shown until the next key.
   pub notice: Text = "",
   pub save_problem: Text? = none,

@@ -4,6 +4,7 @@ part of app
 pub data Question { mention: Mention, answers: List<Answer>, selected: Size = 0 }
 
 fn App.ask_about(edit self, take mention: Mention) {
+  @suggestions = none
   @question = Question { answers: @book.answers_for(mention), mention }
 }
 

@@ -1,4 +1,5 @@
 // A yearbook: its roster, its pages, and the mentions on each.
+import ./completion { Directory }
 import ./corrections
 import ./draft { Draft, Span }
 import ./linking { Mention }
@@ -18,6 +19,7 @@ pub type Page { pub readonly draft: Draft, pub readonly mentions: List<Mention> 
 pub type Book {
   pub readonly roster: Frozen<Roster>,
   index: Frozen<NameIndex>,
+  pub readonly directory: Frozen<Directory>,
   pub readonly pages: List<Frozen<Page>>,
   pub minimum: Minimum,
 }
@@ -38,7 +40,8 @@ pub fn Book.new(take school: Roster, drafts: [Draft], minimum: Minimum = usual_m
   index = NameIndex(school)
   var pages = drafts.map(page => checked(school, index, page))
   if pages.is_empty() { pages.push(checked(school, index, Draft())) }
-  Book { roster: Frozen.of(school), index: Frozen.of(index), pages, minimum }
+  directory = Frozen.of(Directory(school))
+  Book { roster: Frozen.of(school), index: Frozen.of(index), directory, pages, minimum }
 }
 
 pub fn Page.query_count(self) -> Size { @mentions.count(mention => mention.status is :queried(_)) }

@@ -49,7 +49,7 @@ fn NameIndex.add_keys(edit self, id: Id, student: Student) {
   for form in Form.all {
     name = Name { student: id, form }
     key = words.key_of(student.spelled(form))
-    part_count = parts_of(student.spelled(form)).size
+    part_count = words.parts_of(student.spelled(form)).size
     @max_parts = max(@max_parts, part_count)
     if form.is_full {
       @full_names.add(key, name)
@@ -60,7 +60,7 @@ fn NameIndex.add_keys(edit self, id: Id, student: Student) {
   }
 
   // Writers often keep just one word of a long surname, as in "Ana Cruz".
-  for part in parts_of(student.details.last) {
+  for part in words.parts_of(student.details.last) {
     if not part.is_capitalized or part.key.char_count() < 3 { continue }
     @short_names.add(part.key, Name { student: id, form: :surname })
     @full_names.add(words.key_of(student.given_name) + part.key, Name { student: id, form: :full })
@@ -70,8 +70,6 @@ fn NameIndex.add_keys(edit self, id: Id, student: Student) {
     })
   }
 }
-
-fn parts_of(name: Str) -> List<Word> { words.split(name.replace("-", " ")) }
 
 // A name in the copy that's spelled as the roster has it. `end` is the word after its last.
 pub data Exact { span: Span, end: Size, names: List<Name> }

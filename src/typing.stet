@@ -3,6 +3,7 @@ part of app
 pub fn App.move_to(edit self, offset: Size) {
   @cursor = offset
   @goal_column = none
+  @suggestions = none
 }
 
 fn App.previous_offset(self) -> Size {
@@ -22,7 +23,7 @@ pub fn App.move_by_rows(edit self, rows: Int, columns: Size) {
   wrapped = Layout(@text(), columns)
   (column, row) = wrapped.place_of(@cursor)
   goal = @goal_column else column
-  @cursor = wrapped.offset_at(goal, (row + rows).clamp(0, wrapped.rows.size - 1))
+  @move_to(wrapped.offset_at(goal, (row + rows).clamp(0, wrapped.rows.size - 1)))
   @goal_column = goal
 }
 
@@ -55,6 +56,7 @@ fn App.replace(edit self, span: Span, replacement: Str) {
     (edit yearbook) => yearbook.edit_page(page, (edit typed) => typed.replace(span, replacement))
   )
   @move_to(span.start + replacement.size)
+  @suggest()
 }
 
 // Pasted text has its own line breaks and accents, and may have controls that no printer wants.

@@ -32,7 +32,11 @@ fn handle(edit state: App, event: tui.Event) -> Bool {
 
 fn keys_now(state: App) -> List<(Str, Str)> {
   if state.question is some(question) { return question_view.keys(question) }
-  [("^N", "next query"), ("^K", "this name"), ("^Q", "quit")]
+  if state.suggestions is not none {
+    return [("Tab", "write this name"), ("↑↓", "choose"), ("Esc", "close")]
+  }
+
+  [("Tab", "complete"), ("^N", "next query"), ("^K", "this name"), ("^Q", "quit")]
 }
 
 fn key_help(keys: [(Str, Str)]) {

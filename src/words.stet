@@ -56,7 +56,7 @@ fn is_word_char(c: Char) -> Bool {
     or unicode.category(c) is :nonspacing_mark | :spacing_mark
 }
 
-fn has_word_char_at(text: Str, at: Int) -> Bool {
+pub fn has_word_char_at(text: Str, at: Int) -> Bool {
   text.decode_char(at) is some((c, _)) and is_word_char(c)
 }
 
@@ -113,6 +113,9 @@ pub fn split(text: Str) -> List<Word> {
 
   found
 }
+
+// A name's words, with each half of a hyphenated one by itself.
+pub fn parts_of(name: Str) -> List<Word> { split(name.replace("-", " ")) }
 
 pub fn starts_sentence(text: Str, at: Size) -> Bool {
   (before, _) = unicode.split_suffix_where(

@@ -6,6 +6,7 @@ import ./layout { Layout }
 import ./linking { Status }
 import ./question_view
 import ./roster { Id }
+import ./suggestions_view
 
 // A narrower terminal has no room for the names beside the copy.
 const min_columns_for_names = 72
@@ -88,6 +89,11 @@ fn page_text(edit state: App, in_view: Size, columns: Size, height: Size) {
   ui.canvas((edit frame) => {
     draw_rows(edit frame, state, wrapped, top_row)
     if state.question is none { frame.cursor = (min(column, columns), row - top_row) }
+    if state.suggestions is some(open) {
+      (start_column, start_row) = wrapped.place_of(open.completion.span.start)
+      left = if start_row == row { max(start_column - 1, 0) } else { 0 }
+      suggestions_view.draw(edit frame, state.book, open, (left, row - top_row))
+    }
   })
 
   state.top_row = top_row
@@ -114,7 +120,12 @@ fn draw_rows(edit frame: Frame, state: App, wrapped: Layout, top_row: Size) {
 }
 
 fn handle(edit state: App, event: tui.Event, columns: Size, height: Size) -> Bool {
+  is_suggesting = state.suggestions is not none
   match event {
+    :key(:tab, :plain) => state.complete()
+    :key(:up, :plain) if is_suggesting => state.move_suggestion(-1)
+    :key(:down, :plain) if is_suggesting => state.move_suggestion(1)
+    :key(:escape, :plain) => state.close_suggestions()
     :paste(text) => state.insert(text)
     :key(:char(c), :plain) => state.insert("{c}")
     // A terminal that doesn't mark pastes may send their line breaks as Ctrl-J.

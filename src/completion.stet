@@ -1,0 +1,67 @@
+// Finds the students whose names begin with what's been typed.
+import ./draft { Span }
+import ./roster { Id, Roster }
+import ./words
+
+// `parts` are the keys of the preferred name's words, the first name's and the surname's.
+type Entry { student: Id, parts: List<Text> }
+
+// The students, in order of surname.
+pub type Directory { entries: List<Entry>, max_parts: Size }
+
+pub fn Directory.new(school: Roster) -> Directory {
+  ids = school.students.keys().sorted_by(id => (school.student(id).sort_key[..], id))
+  entries = ids.map(id => {
+    details = school.student(id).details
+    Entry { student: id, parts: keys_in("{details.preferred} {details.first} {details.last}") }
+  })
+
+  Directory { max_parts: entries.map(entry => entry.parts.size).max() else 0, entries }
+}
+
+fn keys_in(text: Str) -> List<Text> { words.parts_of(text).map(word => word.key) }
+
+// Returns the students who have each typed word in that order, whatever its case and accents. The
+// last word may be unfinished.
+pub fn Directory.search(self, typed: Str) -> List<Id> {
+  keys = keys_in(typed)
+  @entries.filter_map(entry => if fits(keys, entry.parts) { entry.student } else { none })
+}
+
+fn fits(typed: [Text], parts: [Text]) -> Bool {
+  var matched = 0
+  for part in parts {
+    key = typed.get(matched) else break
+    if part == key or matched == typed.size - 1 and part.starts_with(key) { matched += 1 }
+  }
+
+  matched == typed.size
+}
+
+// Any of these students' names could take the place of the span.
+pub data Completion { span: Span, students: List<Id> }
+
+// Completes as many of the words before the cursor as fit somebody's name.
+pub fn Directory.complete(self, text: Str, cursor: Size) -> Completion? {
+  if words.has_word_char_at(text, cursor) { return none }
+
+  line_start = if text[..cursor].find_last('\n') is some(at) { at + 1 } else { 0 }
+  line = text[line_start..cursor]
+  before = words.split(line)
+  last = try before.last()
+  if line[last.span.end..] is not "" | " " | "-" | "'" { return none }
+
+  var first = before.size - 1
+  while before[first].is_joined and before.size - first < @max_parts { first -= 1 }
+  for word in before[first..] {
+    students = @search(line[word.span.start..])
+    if not students.is_empty() {
+      return Completion {
+        span: Span { start: line_start + word.span.start, end: cursor },
+        students,
+      }
+    }
+  }
+
+  none
+}

@@ -1,0 +1,32 @@
+import extra/term_ui as ui
+import ./driver { Driver, down, escape, up }
+
+test "names are offered as they're typed, with how often each is mentioned" {
+  var writer = Driver(["Dana Kim and "])
+  screen = writer.press("Ki")
+  expect screen.contains("Alex Kim (grade 9) · not yet mentioned")
+  expect screen.contains("Dana Kim (grade 10) · ×1")
+  _ = writer.press(up)
+  expect ui.highlighted_text(writer.frame()).contains("Dana Kim")
+}
+
+test "Tab writes the preferred name in full" {
+  expect Driver([""]).book_after("Rob\t and cruz\t") == "[Bobby Diaz=2] and [Ana de la Cruz=3]"
+}
+
+test "choosing a namesake from the list settles it" {
+  expect Driver([""]).book_after("Alex Kim{down}\t") == "[Alex Kim=5]"
+  expect Driver([""]).book_after("al\t\t") == "[Alex Kim=4]"
+}
+
+test "typing on, Enter and Esc take no suggestion" {
+  expect Driver([""]).book_after("Mark\rMa\rAl{escape}{up}!") == "Mark\nMa!\nAl"
+}
+
+test "ordinary words bring up no list" {
+  expect not Driver([""]).press(each("ma", "M", "An", "Maya Chen", "Maya Chen'")).contains("·")
+}
+
+test "Tab says if nobody fits" {
+  expect Driver(["Xy"]).press("\t").contains("No student's name")
+}
