@@ -1,5 +1,5 @@
 // The state of the editor, and what the writer can do to it. Nothing here uses the screen or files.
-part typing, asking, suggesting
+part typing, asking, suggesting, history
 
 import unicode
 import ./book { Answer, Book, Page }
@@ -10,10 +10,20 @@ import ./linking { Mention }
 import ./roster { Id, Name }
 import ./words
 
+pub table Screen | title: Str | key: Str {
+  write          | "Write"    | "Esc"
+  pages          | "Pages"    | "^P"
+}
+
 pub type App {
   pub readonly book: Book,
   // This goes up whenever the book changes, so that it's easy to tell whether it needs saving.
   pub readonly revision: Int = 0,
+  past: List<Frozen<Version>> = [],
+  future: List<Frozen<Version>> = [],
+  // Whether the last thing done was to type or delete, so that one undo takes back a whole word.
+  is_typing_word: Bool = false,
+  pub readonly screen: Screen = :write,
   pub readonly page: Size = 0,
   // A byte offset in the page's text.
   pub readonly cursor: Size = 0,
@@ -44,8 +54,30 @@ pub fn App.turn_to(edit self, page: Size) {
   @move_to(@text().size)
 }
 
-// Every change to the book goes through here.
-fn App.change<R: Owned>(edit self, apply: fn(edit Book) -> R) -> R {
-  @revision += 1
-  apply(edit @book)
+pub fn App.go_to(edit self, screen: Screen) {
+  @screen = screen
+  @question = none
+  @suggestions = none
+}
+
+pub fn App.add_page(edit self) {
+  at = @page + 1
+  @change((edit yearbook) => yearbook.insert_page(at))
+  @turn_to(at)
+  @go_to(:write)
+}
+
+pub fn App.move_page(edit self, step: Int) {
+  from = @page
+  to = from + step
+  if not 0 <= to < @book.pages.size { return }
+  @change((edit yearbook) => yearbook.swap_pages(from, to))
+  @turn_to(to)
+}
+
+pub fn App.remove_page(edit self) {
+  at = @page
+  @change((edit yearbook) => yearbook.remove_page(at))
+  @turn_to(min(at, @book.pages.size - 1))
+  @notice = "Page {at + 1} was removed. Ctrl-Z brings it back."
 }

@@ -19,6 +19,7 @@ pub fn App.ask_next_query(edit self) {
   for step in 0..=@book.pages.size {
     page = (@page + step) % @book.pages.size
     mention = first_query(@book.pages[page], if step == 0 { from } else { 0 }) else continue
+    @go_to(:write)
     if page != @page { @turn_to(page) }
     return @ask_about(mention)
   }

@@ -4,6 +4,7 @@ pub fn App.move_to(edit self, offset: Size) {
   @cursor = offset
   @goal_column = none
   @suggestions = none
+  @is_typing_word = false
 }
 
 fn App.previous_offset(self) -> Size {
@@ -52,10 +53,14 @@ pub fn App.delete_word(edit self) {
 fn App.replace(edit self, span: Span, replacement: Str) {
   if span.start == span.end and replacement.is_empty() { return }
   page = @page
+  is_one_character = span.end - span.start <= 4 and replacement.char_count() <= 1
+  extends_step = @is_typing_word and is_one_character and replacement is not " " | "\n"
   @change(
-    (edit yearbook) => yearbook.edit_page(page, (edit typed) => typed.replace(span, replacement))
+    extends_step: extends_step,
+    (edit yearbook) => yearbook.edit_page(page, (edit typed) => typed.replace(span, replacement)),
   )
   @move_to(span.start + replacement.size)
+  @is_typing_word = is_one_character
   @suggest()
 }
 

@@ -1,13 +1,19 @@
 // The frame around every screen, and the keys that work on all of them.
 import extra/term_ui as ui
 import extra/tui { Run, Style }
-import ./app { App }
-import ./question_view
+import ./app { App, Screen }
+import ./pages_view
 import ./write_view
 
 pub fn show(edit state: App) {
   ui.intercept_keys(event => handle(edit state, event))
-  write_view.show(edit state)
+  title_bar(state)
+  match state.screen {
+    :write => write_view.show(edit state)
+    :pages => pages_view.show(edit state)
+  }
+
+  if state.screen is not :write and ui.is_pressed(:escape) { state.go_to(:write) }
   if state.save_problem is some(problem) {
     ui.label("Not saved: {problem}", style: Style { color: :red, bold: true })
   }
@@ -19,10 +25,26 @@ pub fn show(edit state: App) {
   }
 }
 
+fn title_bar(state: App) {
+  ui.row(gap: 1, () => {
+    for screen in Screen.all {
+      is_shown = screen == state.screen
+      ui.label(" {screen.key} {screen.title}", style: Style {
+        bold: is_shown,
+        underline: is_shown,
+        dim: not is_shown,
+      })
+    }
+  })
+}
+
 fn handle(edit state: App, event: tui.Event) -> Bool {
   state.notice.clear()
   match event {
     :key(:char('n'), :ctrl) => state.ask_next_query()
+    :key(:char('p'), :ctrl) => state.go_to(:pages)
+    :key(:char('z'), :ctrl) => state.undo()
+    :key(:char('y'), :ctrl) => state.redo()
     :key(:char('q'), :ctrl) => ui.quit()
     else => return false
   }
@@ -31,12 +53,10 @@ fn handle(edit state: App, event: tui.Event) -> Bool {
 }
 
 fn keys_now(state: App) -> List<(Str, Str)> {
-  if state.question is some(question) { return question_view.keys(question) }
-  if state.suggestions is not none {
-    return [("Tab", "write this name"), ("↑↓", "choose"), ("Esc", "close")]
+  match state.screen {
+    :write => write_view.keys(state)
+    :pages => pages_view.keys
   }
-
-  [("Tab", "complete"), ("^N", "next query"), ("^K", "this name"), ("^Q", "quit")]
 }
 
 fn key_help(keys: [(Str, Str)]) {

@@ -37,6 +37,15 @@ pub fn show(edit state: App) {
   }
 }
 
+pub fn keys(state: App) -> List<(Str, Str)> {
+  if state.question is some(question) { return question_view.keys(question) }
+  if state.suggestions is not none {
+    return [("Tab", "write this name"), ("↑↓", "choose"), ("Esc", "close")]
+  }
+
+  [("Tab", "complete"), ("^N", "next query"), ("^K", "this name"), ("^Z", "undo"), ("^Q", "quit")]
+}
+
 fn names_panel(state: App) {
   mentions = state.current_page().mentions
   ui.panel("On this page", width: :fixed(28), height: :fill, padding: (1, 0), () => {
