@@ -1,5 +1,5 @@
 // The state of the editor, and what the writer can do to it. Nothing here uses the screen or files.
-part typing, asking, suggesting, history
+part typing, asking, suggesting, enrolling, history
 
 import unicode
 import ./book { Answer, Book, Page }
@@ -7,12 +7,14 @@ import ./completion { Completion }
 import ./draft { Span }
 import ./layout { Layout }
 import ./linking { Mention }
-import ./roster { Id, Name }
+import ./reports
+import ./roster { Details, Id, Name, Student }
 import ./words
 
 pub table Screen | title: Str | key: Str {
   write          | "Write"    | "Esc"
   pages          | "Pages"    | "^P"
+  roster         | "Roster"   | "^R"
 }
 
 pub type App {
@@ -33,6 +35,10 @@ pub type App {
   pub top_row: Size = 0,
   pub readonly question: Question? = none,
   pub readonly suggestions: Suggestions? = none,
+  pub search: Text = "",
+  // A row of the screen's list of students.
+  pub selected: Size = 0,
+  pub form: StudentForm? = none,
   // This is shown until the next key.
   pub notice: Text = "",
   pub save_problem: Text? = none,
@@ -56,6 +62,8 @@ pub fn App.turn_to(edit self, page: Size) {
 
 pub fn App.go_to(edit self, screen: Screen) {
   @screen = screen
+  @search.clear()
+  @selected = 0
   @question = none
   @suggestions = none
 }

@@ -3,6 +3,7 @@ import extra/term_ui as ui
 import extra/tui { Run, Style }
 import ./app { App, Screen }
 import ./pages_view
+import ./roster_view
 import ./write_view
 
 pub fn show(edit state: App) {
@@ -11,6 +12,7 @@ pub fn show(edit state: App) {
   match state.screen {
     :write => write_view.show(edit state)
     :pages => pages_view.show(edit state)
+    :roster => roster_view.show(edit state)
   }
 
   if state.screen is not :write and ui.is_pressed(:escape) { state.go_to(:write) }
@@ -41,11 +43,14 @@ fn title_bar(state: App) {
 fn handle(edit state: App, event: tui.Event) -> Bool {
   state.notice.clear()
   match event {
+    :key(:char('q'), :ctrl) => ui.quit()
+    // Behind a form, the book and the screen stay as they are. Ctrl-Z would otherwise suspend.
+    _ if state.form is not none => return event is :key(:char('z'), :ctrl)
     :key(:char('n'), :ctrl) => state.ask_next_query()
     :key(:char('p'), :ctrl) => state.go_to(:pages)
+    :key(:char('r'), :ctrl) => state.go_to(:roster)
     :key(:char('z'), :ctrl) => state.undo()
     :key(:char('y'), :ctrl) => state.redo()
-    :key(:char('q'), :ctrl) => ui.quit()
     else => return false
   }
 
@@ -56,6 +61,7 @@ fn keys_now(state: App) -> List<(Str, Str)> {
   match state.screen {
     :write => write_view.keys(state)
     :pages => pages_view.keys
+    :roster => roster_view.keys(state)
   }
 }
 

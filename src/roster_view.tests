@@ -1,0 +1,43 @@
+import ./driver { Driver, backspace, ctrl, down, escape }
+
+const open = ctrl('r')
+
+test "the roster can be searched, and shows each student's mentions" {
+  screen = Driver(["Dana Kim, Kim"]).press("{open}kim")
+  expect screen.lines().any(line => line.words().list().join(" ").contains("6 Kim Dana 10 2"))
+  expect screen.contains("Alex") and not screen.contains("Maya")
+}
+
+test "correcting a student updates the copy, and can be undone" {
+  var writer = Driver(["Maya Chen ran. Chen won.", "Dana Kim"])
+  expect writer.press("{open}maya\r\t\tg\r")
+    .contains("Maya Cheng was corrected, which changed 1 page.")
+  expect writer.book_after("") == "[Maya Cheng=1] ran. [Cheng=1] won. / [Dana Kim=6]"
+  expect writer.book_after(ctrl('z')) == "[Maya Chen=1] ran. [Chen=1] won. / [Dana Kim=6]"
+}
+
+test "the cursor goes to the end of a page that a correction has changed" {
+  expect Driver(["Maya Chen"]).book_after("{open}maya\r{backspace}{backspace}\r{escape}!")
+    == "[Ma Chen=1]!"
+}
+
+test "a new student is linked, and can be completed" {
+  expect Driver(["Jo Park, "]).book_after("{open}+Jo\t\tPark\r{escape}Par\t")
+    == "[Jo Park=9], [Jo Park=9]"
+}
+
+test "a student with no first name is refused, and Esc changes nothing" {
+  var writer = Driver([""])
+  expect writer.press("{open}+\t\tPark\r").contains("needs a first name")
+  expect writer.press(escape).contains("Roster of 8 students") and writer.state.revision == 0
+}
+
+test "the form keeps the keys that would change the book behind it" {
+  expect Driver([""]).book_after("Hi{open}\r{ctrl('z')}{ctrl('p')}{escape}") == "Hi"
+}
+
+test "a student can be removed" {
+  var writer = Driver(["Ana de la Cruz"])
+  expect writer.book_after("{open}{down}\r\t\t\t\t\t\r") == "[Ana de la Cruz?]"
+  expect writer.press("").contains("Roster of 7 students")
+}
