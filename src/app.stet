@@ -2,7 +2,7 @@
 part typing, asking, suggesting, enrolling, history
 
 import unicode
-import ./book { Answer, Book, Page }
+import ./book { Answer, Book, Minimum, Page }
 import ./completion { Completion }
 import ./draft { Span }
 import ./layout { Layout }
@@ -15,6 +15,7 @@ pub table Screen | title: Str | key: Str {
   write          | "Write"    | "Esc"
   pages          | "Pages"    | "^P"
   roster         | "Roster"   | "^R"
+  tally          | "Tally"    | "^T"
 }
 
 pub type App {
@@ -41,12 +42,19 @@ pub type App {
   pub form: StudentForm? = none,
   // This is shown until the next key.
   pub notice: Text = "",
+  // The writer has asked for the copy and the list, which main then writes.
+  pub wants_export: Bool = false,
   pub save_problem: Text? = none,
 }
 
 pub fn App.new(take yearbook: Book) -> App {
   var state = App { book: yearbook }
   state.turn_to(0)
+  if state.book.roster.students.is_empty() {
+    state.notice =
+      "The roster is empty. Add students with Ctrl-R, or start again with --roster FILE."
+  }
+
   state
 }
 
@@ -88,4 +96,17 @@ pub fn App.remove_page(edit self) {
   @change((edit yearbook) => yearbook.remove_page(at))
   @turn_to(min(at, @book.pages.size - 1))
   @notice = "Page {at + 1} was removed. Ctrl-Z brings it back."
+}
+
+pub fn App.change_minimum(edit self, step: Int) {
+  minimum = Minimum.of(@book.minimum + step) else return
+  @change((edit yearbook) => yearbook.minimum = minimum)
+}
+
+// Shows a message, with a reminder of any queries that are open.
+pub fn App.announce(edit self, message: Str) {
+  @notice = message
+  if @book.query_count() > 0 {
+    @notice.add(" The book has {reports.open_queries(@book.query_count())}.")
+  }
 }

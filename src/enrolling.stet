@@ -55,10 +55,3 @@ pub fn App.remove_student(edit self, id: Id) {
   @change((edit yearbook) => yearbook.remove_student(id))
   @announce("{name} was removed. Ctrl-Z brings them back.")
 }
-
-fn App.announce(edit self, message: Str) {
-  @notice = message
-  if @book.query_count() > 0 {
-    @notice.add(" The book has {reports.open_queries(@book.query_count())}.")
-  }
-}

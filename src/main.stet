@@ -9,6 +9,7 @@ import extra/term_ui as ui
 import ./app { App }
 import ./book { Book }
 import ./book_json
+import ./reports
 import ./roster { Roster, Student }
 import ./roster_csv
 import ./view
@@ -88,12 +89,26 @@ fn autosave(folder: Path, edit state: State) {
   }
 }
 
+fn export(folder: Path, edit state: App) {
+  state.wants_export = false
+  {
+    io.save("{folder}/copy.txt", reports.copy_text(state.book))
+    io.save("{folder}/too-rare.txt", reports.too_rare_text(state.book))
+  } catch e {
+    state.notice = "Not exported: {e}"
+    return
+  }
+
+  state.announce("Wrote copy.txt and too-rare.txt.")
+}
+
 fn run_on_screen(folder: Path, edit state: State) -> ui.Ending {
   // Without the mouse, the terminal's own selecting and copying work as usual.
   options = ui.Options { uses_mouse: false, uses_alt: false }
   (ending, received) = terminal.full_screen(time_to_stop, screen => with ScreenIo = screen.io() {
     ui.run(edit state, options, (edit draft, edit provider) => with ui.View = edit provider {
       view.show(edit draft.app)
+      if draft.app.wants_export { export(folder, edit draft.app) }
       autosave(folder, edit draft)
     })
   }) catch e {

@@ -134,3 +134,21 @@ test "a roster is refused if it's missing, bad or the book's second" with scenar
 test "it says so if there's no terminal" with scenarios {
   with_machine(() => { expect refusal("book").contains("can't use the terminal") })
 }
+
+test "Ctrl-E writes the copy and the list" with scenarios {
+  with_machine(() => {
+    editor = start()
+    press(
+      editor,
+      "Maya Chen and Alex Kim.\x05",
+      "Wrote copy.txt and too-rare.txt. The book has 1 open query.",
+    )
+    expect read_file("book/copy.txt") == "=== Page 1 (1 open query) ===\nMaya Chen and Alex Kim.\n"
+    expect read_file("book/too-rare.txt")
+        ?.ends_with("0  Alex Kim\n0  Alex Kim\n1  Maya Chen, on page 1\n")
+      == true
+
+    set_disk_fault(:full)
+    press(editor, "\x05", "Not exported")
+  })
+}

@@ -3,7 +3,10 @@ import extra/term_ui as ui
 import extra/tui { Run, Style }
 import ./app { App, Screen }
 import ./pages_view
+import ./reports
 import ./roster_view
+import ./tally
+import ./tally_view
 import ./write_view
 
 pub fn show(edit state: App) {
@@ -13,6 +16,7 @@ pub fn show(edit state: App) {
     :write => write_view.show(edit state)
     :pages => pages_view.show(edit state)
     :roster => roster_view.show(edit state)
+    :tally => tally_view.show(edit state)
   }
 
   if state.screen is not :write and ui.is_pressed(:escape) { state.go_to(:write) }
@@ -37,6 +41,14 @@ fn title_bar(state: App) {
         dim: not is_shown,
       })
     }
+
+    ui.spacer()
+    queries = state.book.query_count()
+    if queries > 0 {
+      ui.label("{reports.open_queries(queries)},", style: Style { color: :yellow })
+    }
+
+    ui.label("{state.book.roster.students.size - tally.counts(state.book).size} unmentioned ")
   })
 }
 
@@ -49,6 +61,8 @@ fn handle(edit state: App, event: tui.Event) -> Bool {
     :key(:char('n'), :ctrl) => state.ask_next_query()
     :key(:char('p'), :ctrl) => state.go_to(:pages)
     :key(:char('r'), :ctrl) => state.go_to(:roster)
+    :key(:char('t'), :ctrl) => state.go_to(:tally)
+    :key(:char('e'), :ctrl) => state.wants_export = true
     :key(:char('z'), :ctrl) => state.undo()
     :key(:char('y'), :ctrl) => state.redo()
     else => return false
@@ -62,6 +76,7 @@ fn keys_now(state: App) -> List<(Str, Str)> {
     :write => write_view.keys(state)
     :pages => pages_view.keys
     :roster => roster_view.keys(state)
+    :tally => tally_view.keys
   }
 }
 

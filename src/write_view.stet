@@ -43,7 +43,14 @@ pub fn keys(state: App) -> List<(Str, Str)> {
     return [("Tab", "write this name"), ("↑↓", "choose"), ("Esc", "close")]
   }
 
-  [("Tab", "complete"), ("^N", "next query"), ("^K", "this name"), ("^Z", "undo"), ("^Q", "quit")]
+  [
+    ("Tab", "complete"),
+    ("^N", "next query"),
+    ("^K", "this name"),
+    ("^Z", "undo"),
+    ("^E", "export"),
+    ("^Q", "quit"),
+  ]
 }
 
 fn names_panel(state: App) {
