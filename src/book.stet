@@ -85,7 +85,7 @@ pub fn Book.correct_student(edit self, id: Id, student: Student) {
   var school = copy @roster.value
   school.correct(id, student)
   @change_roster(school, (edit page, mentions) => {
-    corrections.correct(edit page, mentions, school, id)
+    corrections.correct(edit page, mentions, school, id, before)
     corrections.reconsider(
       edit page,
       id,

@@ -19,7 +19,13 @@ pub fn spelling_at(text: Str, at: Size, student: Student, form: Form) -> Text {
 data Respelling { span: Span, text: Text, is_full: Bool }
 
 // Returns what each of the student's linked mentions has to say now.
-fn respellings(text: Str, mentions: [Mention], id: Id, student: Student) -> List<Respelling> {
+fn respellings(
+  text: Str,
+  mentions: [Mention],
+  id: Id,
+  before: Student,
+  student: Student,
+) -> List<Respelling> {
   // Every linked mention gets the corrected name, in the form that it had.
   claim every mention in mentions {
     if mention.status is :linked(name) and name.student == id {
@@ -39,9 +45,10 @@ fn respellings(text: Str, mentions: [Mention], id: Id, student: Student) -> List
     :linked(name) = mention.status else continue
     if name.student != id { continue }
 
-    // The writer's choice between "de la Cruz" and "De la Cruz" stands while it's still right.
-    is_right = name.form is :surname and mention.text == student.capital_surname
-      or mention.text == student.spelled(name.form)
+    // The writer's choice between "de la Cruz" and "De la Cruz" stands while the surname does.
+    is_right = name.form is :surname
+      and student.details.last == before.details.last
+      and mention.text == student.capital_surname
     spelled = if is_right {
       mention.text
     } else {
@@ -58,8 +65,8 @@ spec fn spells(text: Str, student: Student, form: Form) -> Bool {
   text == student.spelled(form) or form is :surname and text == student.capital_surname
 }
 
-// `mentions` are the page's from before the correction, and `school` is the roster after it.
-pub fn correct(edit page: Draft, mentions: [Mention], school: Roster, id: Id) {
+// `mentions` and `before` are from before the correction, and `school` is the roster after it.
+pub fn correct(edit page: Draft, mentions: [Mention], school: Roster, id: Id, before: Student) {
   student = school.student(id)
 
   // Losing a candidate mustn't hand an unsettled name to the one who's left.
@@ -70,7 +77,7 @@ pub fn correct(edit page: Draft, mentions: [Mention], school: Roster, id: Id) {
   }
 
   // Going backward keeps the earlier spans valid.
-  for change in reverse respellings(page.text, mentions, id, student) {
+  for change in reverse respellings(page.text, mentions, id, before, student) {
     was_chosen = page.marks.any(mark => mark.span == change.span)
     written = page.put_name(change.span, change.text)
     if change.is_full and (was_chosen or is_shared(school, id, change.text)) {

@@ -110,3 +110,20 @@ test "a correction agrees with a plain model" (phrases: Phrases) {
   expect page.mentions.count(each => each.student() == maya and each.text == "{first} {last}")
     == phrases.count(phrase => phrase is :full)
 }
+
+test "a surname's capital can be corrected, but the writer's stands while the surname does" {
+  var yearbook = book_of(["Ana de la Cruz, said De la Cruz"])
+  yearbook.correct_student(ana, student("Anna", "de la Cruz"))
+  expect shown(yearbook) == "[Anna de la Cruz=3], said [De la Cruz=3]"
+  yearbook.correct_student(ana, student("Anna", "De Vries"))
+  yearbook.correct_student(ana, student("Anna", "de Vries"))
+  expect shown(yearbook) == "[Anna de Vries=3], said [de Vries=3]"
+}
+
+test "adding and dropping a Jr. leaves each sentence one period" {
+  var yearbook = book_of(["Maya Chen ran by Chen. So did Chen."])
+  yearbook.correct_student(maya, student("Maya", "Chen Jr."))
+  expect shown(yearbook) == "[Maya Chen Jr.=1] ran by [Chen Jr.=1] So did [Chen Jr.=1]"
+  yearbook.correct_student(maya, student("Maya", "Chen"))
+  expect shown(yearbook) == "[Maya Chen=1] ran by [Chen=1]. So did [Chen=1]."
+}

@@ -1,5 +1,6 @@
 // A page's text as it was typed, with the writer's answers about the names in it.
 import json { Json }
+import unicode
 import ./roster { Id }
 
 // A range of a text's bytes.
@@ -42,9 +43,19 @@ pub fn Draft.replace(edit self, span: Span, replacement: Str) {
 // Replaces a span with a name, and returns where the name is.
 pub fn Draft.put_name(edit self, span: Span, name: Str) -> Span {
   // One period ends both "King Jr." and its sentence.
-  shares_period = name.ends_with(".") and @text[span.end..].starts_with(".")
-  @replace(Span { ..span, end: span.end + if shares_period { 1 } else { 0 } }, name)
+  match (@text[span.start..span.end].ends_with("."), name.ends_with(".")) {
+    (false, true) if @text[span.end..].starts_with(".") =>
+      @replace(Span { ..span, end: span.end + 1 }, name)
+    (true, false) if follows_sentence(@text[span.end..]) => @replace(span, "{name}.")
+    else => @replace(span, name)
+  }
+
   Span { start: span.start, end: span.start + name.size }
+}
+
+fn follows_sentence(rest: Str) -> Bool {
+  (next, _) = rest.trim_start_chars(" ").decode_char(0) else return true
+  next is '\n' or unicode.is_upper(next)
 }
 
 pub fn Draft.mark(edit self, span: Span, decision: Decision) {
