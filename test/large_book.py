@@ -1,0 +1,94 @@
+#!/usr/bin/env python3
+"""Runs $PROGRAM on a very large school's yearbook, checks what it exports, and prints its timings."""
+import collections
+import fcntl
+import json
+import os
+import pty
+import random
+import select
+import struct
+import subprocess
+import termios
+import time
+
+STUDENTS, PAGES, NAMES_PER_PAGE = 5000, 400, 40
+PATIENCE = 60
+
+random.seed(1)
+SYLLABLES = [a + b for a in "bcdfghjklmnprstvwz" for b in "aeiou"]
+
+
+def made_up_word():
+    return "".join(random.choices(SYLLABLES, k=random.randint(3, 4))).capitalize()
+
+
+# Every surname is different, so that each bare one can be linked.
+first_names = [made_up_word() + "n" for _ in range(600)]
+surnames = set()
+while len(surnames) < STUDENTS - 1:
+    surnames.add(random.choice(["", "", "", "de la "]) + made_up_word())
+students = [("Maya", "Aaberg")] + [(random.choice(first_names), last) for last in sorted(surnames)]
+
+expected = collections.Counter()
+pages = []
+for _ in range(PAGES):
+    sentences = []
+    for first, last in students[:1] + random.sample(students[1:], NAMES_PER_PAGE // 2 - 1):
+        sentences.append(
+            f"Then {first} {last} took the stage at the Winter Concert in March, and the crowd "
+            f"cheered until the lights came up. Everyone agreed that {last} had never played better."
+        )
+        expected[f"{first} {last}"] += 2
+    pages.append({"text": " ".join(sentences)})
+
+os.mkdir("book")
+with open("book/book.json", "w") as file:
+    json.dump({"minimum": 3, "next_id": 1, "students": [], "pages": pages}, file)
+with open("roster.csv", "w") as file:
+    file.write("first,last\n" + "".join(f"{first},{last}\n" for first, last in students))
+
+keyboard, terminal = pty.openpty()
+fcntl.ioctl(terminal, termios.TIOCSWINSZ, struct.pack("4H", 40, 120, 0, 0))
+program = subprocess.Popen(
+    [os.environ["PROGRAM"], "book", "--roster", "roster.csv"], stdin=terminal, stdout=terminal
+)
+os.close(terminal)
+
+
+def step(title, keys, awaited):
+    began = time.monotonic()
+    os.write(keyboard, keys.encode())
+    output = b""
+    while awaited.encode() not in output:
+        assert select.select([keyboard], [], [], PATIENCE)[0], f"{title}: no {awaited!r}"
+        output += os.read(keyboard, 65536)
+    print(f"{title}: {time.monotonic() - began:.2f} s")
+
+
+try:
+    step("opening", "", "unmentioned")
+    step("typing 100 keys", " And Maya Aaberg bowed." + " So did we all." * 5 + " §", "§")
+    expected["Maya Aaberg"] += 1
+    step("the tally", "\x14", "Fewer")
+    step("a correction", "\x12maya aaberg\r\t\th\r", f"{PAGES} pages")
+    step("exporting", "\x05", "too-rare.txt")
+    os.write(keyboard, b"\x11")
+    try:
+        while os.read(keyboard, 65536):
+            pass
+    except OSError:
+        pass  # On Linux, this is how a read says that the program has closed the terminal.
+    assert program.wait(PATIENCE) == 0
+finally:
+    program.kill()
+
+with open("book/copy.txt") as file:
+    copy = file.read()
+assert copy.count("Aaberg") == copy.count("Aabergh") == expected["Maya Aaberg"]
+
+with open("book/too-rare.txt") as file:
+    lines = file.read().split("\n\n")[1].splitlines()
+listed = {line[3:].split(",")[0]: int(line[0]) for line in lines}
+names = [f"{first} {last}" for first, last in students]
+assert listed == {name: expected[name] for name in names if expected[name] < 3}
