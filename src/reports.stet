@@ -40,7 +40,7 @@ pub fn too_rare_text(yearbook: Book) -> Text {
 
 pub fn too_rare_heading(yearbook: Book, count: Size) -> Text {
   minimum = yearbook.minimum.with_noun("mention", "mentions")
-  "Fewer than {minimum}: {count} of {yearbook.roster.students.size.with_noun("student", "students")}"
+  "Fewer than {minimum}: {count.with_commas()} of {yearbook.roster.students.size.with_noun("student", "students")}"
 }
 
 pub fn open_queries(count: Int) -> Text { count.with_noun("open query", "open queries") }

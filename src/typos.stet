@@ -2,7 +2,8 @@
 import ./roster { Name }
 
 // The fewest letters to add, drop, change or swap with a neighbor, to turn one key into the other.
-pub fn distance(from: [Char], to: [Char]) -> Int {
+// It gives up once that has to be more than `limit`, and returns a number that is.
+pub fn distance(from: [Char], to: [Char], limit: Size = Size.largest()) -> Int {
   var older = List.filled(to.size + 1, 0), above = List.filled_by(to.size + 1, j => Int(j))
   var row = List.filled(to.size + 1, 0)
   for i in 1..=from.size {
@@ -15,6 +16,7 @@ pub fn distance(from: [Char], to: [Char]) -> Int {
       }
     }
 
+    if row.all(slips => slips > limit) { return limit + 1 }
     swap(edit older, edit above)
     swap(edit above, edit row)
   }
@@ -56,7 +58,7 @@ pub fn Lexicon.near(self, key: Str, limit: Size) -> List<Match> {
       // One slip brings in at most one new letter, which rules out most keys very cheaply.
       if (letters & ~entry.letters).count_ones() > limit { continue }
       if (entry.letters & ~letters).count_ones() > limit { continue }
-      slips = distance(chars, entry.key)
+      slips = distance(chars, entry.key, limit)
       if slips > limit { continue }
       for name in entry.names {
         matches.push(Match { name, key: entry.key, distance: slips })
@@ -68,9 +70,13 @@ pub fn Lexicon.near(self, key: Str, limit: Size) -> List<Match> {
   matches
 }
 
-// A bit for each letter that occurs. Letters may share a bit.
+// A bit for each letter that occurs, and another if it occurs again. Letters may share their bits.
 fn letters_of(key: [Char]) -> u64 {
   var bits: u64 = 0
-  for c in key { bits |= u64(1) << (Int(c) % 64) }
+  for c in key {
+    bit = u64(1) << (Int(c) % 32)
+    bits |= if (bits & bit) == 0 { bit } else { bit << 32 }
+  }
+
   bits
 }

@@ -43,12 +43,13 @@ fn title_bar(state: App) {
     }
 
     ui.spacer()
+    unmentioned = state.book.roster.students.size - tally.counts(state.book).size
     queries = state.book.query_count()
     if queries > 0 {
       ui.label("{reports.open_queries(queries)},", style: Style { color: :yellow })
     }
 
-    ui.label("{state.book.roster.students.size - tally.counts(state.book).size} unmentioned ")
+    ui.label("{unmentioned.with_commas()} unmentioned ")
   })
 }
 
