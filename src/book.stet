@@ -24,6 +24,7 @@ pub type Book {
   pub minimum: Minimum,
 }
   claim @pages.size > 0
+  claim identical(@index.value, NameIndex(@roster))
   // No page's mentions are out of date, whatever has happened to its text or to the roster.
   claim every page in @pages { page.mentions == mentions_in(@roster, @index, page.draft) }
 
