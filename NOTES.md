@@ -13,3 +13,32 @@
 4. Correcting the roster updates every linked mention, and changes no other words.
 5. Nobody who's mentioned too rarely is left off the list.
 6. What I've written isn't lost: not when I quit, not to a second copy of the editor, and not to a crash, apart from its last second.
+
+## Other rules
+
+### Linking
+- A name is matched with its case, accents and punctuation. "MAYA CHEN", or a curly apostrophe where the roster's is straight, is a near miss.
+- A surname such as "de la Cruz" is also accepted with a capital, and gets one when the editor writes it at the start of a sentence.
+- The longest name wins, and a name never runs across a line break.
+- Each mention of namesakes is asked about separately. Choosing from the list of completions settles it.
+- A bare name stays queried while an open query above it might be another student who has that name.
+- A bare name after a title, as in "Mr. Kim" or "Coach Kim", is taken for an adult's and ignored.
+- A bare name beside another capitalized word, as in "Pat Kim", is queried, unless that's an everyday word such as "Then" or "Senior".
+- An everyday word that begins a sentence, such as "He", is queried only if a student of that name is above it.
+- A full name is a near miss within 1 slip, 2 from eight letters, or 3 from thirteen. So is one with only part of a long surname. A misspelled bare name is queried if its student is above it, if it has seven letters or more, or if only its accents, case or punctuation differ.
+- An answer is about one mention, and is dropped if that mention's words are edited.
+
+### Changing the roster
+- `--roster` is refused once the book has students, since a second import couldn't tell a corrected name from a new student. One bad row refuses the whole file. Two identical rows are two students.
+- A student needs a first name. The surname may be blank.
+- A correction keeps each mention's form. Giving a student a preferred name for the first time puts it in place of their first name.
+- A change never settles an ambiguous mention by leaving one candidate. It stays queried, and so do a removed student's mentions.
+- Gaining a namesake makes a student's mentions queries again, except those that the writer chose. A corrected student keeps theirs.
+- A name that was marked as not a student is queried again if it becomes a student's full name.
+
+### Pages and files
+- Pages are numbered by their order, and listed by their first line. There's always at least one.
+- Undo goes back 500 steps, within one session.
+- A paste's tabs become spaces, and its other control characters are dropped.
+- Exporting replaces both files, and works with queries open. Both files then say so.
+- A failed save is shown and tried again. If the last one fails, the book is printed and the exit code is 1. A damaged book.json is refused and left as it is.
