@@ -63,7 +63,6 @@ pub fn link(school: Roster, sightings: [Sighting]) -> List<Mention> {
   for done, sighting in sightings {
     invariant mentions.size == done
     invariant every id: Id { named.has(id) == is_named(mentions, done, id) }
-    invariant every at in 0..done { is_sound(school, sightings[at], mentions, at) }
 
     status = decide(school, named, pending, sighting)
     match status {

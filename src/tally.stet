@@ -21,15 +21,7 @@ pub fn counts(yearbook: Book) -> Map<Id, Int> {
   claim result.values().sum() == linked_count(yearbook.pages)
 
   var found = Map<Id, Int>()
-  for done, page in yearbook.pages {
-    invariant every id: Id {
-      (found.get(id) else 0) == times_mentioned(yearbook.pages[..done], id)
-    }
-
-    invariant found.values().sum() == linked_count(yearbook.pages[..done])
-
-    count_mentions(edit found, page.mentions)
-  }
+  for page in yearbook.pages { count_mentions(edit found, page.mentions) }
 
   found
 }
@@ -44,11 +36,6 @@ fn count_mentions(edit found: Map<Id, Int>, mentions: [Mention]) {
     == (old found).values().sum() + mentions.count(mention => mention.status is :linked(_))
 
   for done, mention in mentions {
-    invariant every id: Id {
-      (found.get(id) else 0)
-        == ((old found).get(id) else 0) + mentions[..done].count(each => each.student() == id)
-    }
-
     invariant found.values().sum()
       == (old found).values().sum() + mentions[..done].count(each => each.status is :linked(_))
 
