@@ -86,7 +86,12 @@ pub fn NameIndex.exact_at(self, text: Str, copy_words: [Word], at: Size) -> Exac
     if start < earliest or not text.bytes[start..].starts_with(spelling.text) { continue }
     span = Span { start, end: start + spelling.text.size }
     end = copy_words.partition_point(later => later.span.start < span.end)
-    is_longer = if longest is some(other) { span.end > other.span.end } else { true }
+    is_longer = if longest is some(other) {
+      (span.end, other.span.start) > (other.span.end, span.start)
+    } else {
+      true
+    }
+
     if is_longer and copy_words[end - 1].span.end <= span.end {
       longest = Exact { span, end, names: spelling.names }
     }

@@ -63,6 +63,11 @@ test "names with odd punctuation are found" {
   expect shown_in(roster_of([member]), Draft("by {member.full_name} and")) == member.full_name
 }
 
+test "punctuation at the start of a name makes it the longer one" {
+  students = roster_of([student("Aukai", "Lee"), student("'Aukai", "Lee")])
+  expect shown_in(students, Draft("'Aukai Lee, Aukai Lee")) == "'Aukai Lee | Aukai Lee"
+}
+
 test "any student's full name is found" (details: Details) {
   member = Student(details) catch _ { return }
   form = each(Form.full, Form.formal)
