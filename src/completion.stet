@@ -43,6 +43,8 @@ pub data Completion { span: Span, students: List<Id> }
 
 // Completes as many of the words before the cursor as fit somebody's name.
 pub fn Directory.complete(self, text: Str, cursor: Size) -> Completion? {
+  require text.is_boundary(cursor)
+
   if words.has_word_char_at(text, cursor) { return none }
 
   line_start = if text[..cursor].find_last('\n') is some(at) { at + 1 } else { 0 }

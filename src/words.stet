@@ -118,6 +118,8 @@ pub fn split(text: Str) -> List<Word> {
 pub fn parts_of(name: Str) -> List<Word> { split(name.replace("-", " ")) }
 
 pub fn starts_sentence(text: Str, at: Size) -> Bool {
+  require text.is_boundary(at)
+
   (before, _) = unicode.split_suffix_where(
     text[..at],
     c => c is ' ' | '"' | '\'' | '“' | '”' | '‘' | '’' | '(' | ')',
