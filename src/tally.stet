@@ -17,6 +17,9 @@ pub fn counts(yearbook: Book) -> Map<Id, Int> {
     (result.get(id) else 0) == times_mentioned(yearbook.pages, id)
   }
 
+  // The title bar takes each entry for a student who's mentioned.
+  claim every _, count in result { count > 0 }
+
   // Each linked mention is counted once, and no other is counted at all.
   claim result.values().sum() == linked_count(yearbook.pages)
 
@@ -30,6 +33,10 @@ fn count_mentions(edit found: Map<Id, Int>, mentions: [Mention]) {
   claim every id: Id {
     (found.get(id) else 0)
       == ((old found).get(id) else 0) + mentions.count(mention => mention.student() == id)
+  }
+
+  claim if every _, count in old found { count > 0 } {
+    every _, count in found { count > 0 }
   }
 
   claim found.values().sum()
@@ -59,9 +66,21 @@ pub fn too_rare(yearbook: Book) -> List<Entry> {
       and entry.mentions < yearbook.minimum
   }
 
+  // Nobody is listed twice, and the rarest come first.
+  claim every i in 0..result.size {
+    every j in 0..i {
+      result[j].student != result[i].student and result[j].mentions <= result[i].mentions
+    }
+  }
+
   mentioned = counts(yearbook)
   var entries = List<Entry>()
   for id, _ in yearbook.roster.students {
+    invariant every entry in entries { not _rest.has(entry.student) }
+    invariant every i in 0..entries.size {
+      every j in 0..i { entries[j].student != entries[i].student }
+    }
+
     mentions = mentioned.get(id) else 0
     if mentions < yearbook.minimum { entries.push(Entry { student: id, mentions }) }
   }
