@@ -4,7 +4,9 @@ import server/scenarios {
   HostProcess, becomes_true, power_loss, read_file, run_command, set_disk_fault, start_command,
   wait, write_file,
 }
+import ./driver { Driver, ctrl, escape }
 import ./samples
+import ./sessions { Steps }
 
 const roster_file = "first,last\nMaya,Chen\nAlex,Kim\nAlex,Kim\n"
 const quit = "\x11"
@@ -150,5 +152,28 @@ test "Ctrl-E writes the copy and the list" with scenarios {
 
     set_disk_fault(:full)
     press(editor, "\x05", "Not exported")
+  })
+}
+
+test "after any keys, the saved book and both exported files have all that was done" (steps: Steps)
+    with scenarios {
+  var writer = Driver(sessions.first_pages)
+  with_machine(() => {
+    write_file("book/book.json", book_json.encode(writer.state.book))
+    editor = start("book")
+    for step in steps {
+      _ = writer.press(step.keys)
+      editor.type_text(step.keys)
+      wait(200ms)
+    }
+
+    press(editor, "{escape}{ctrl('e')}", "Wrote copy.txt")
+    editor.type_text(quit)
+    expect editor.wait_for_exit(1s) == 0
+
+    yearbook = writer.state.book
+    expect read_file("book/book.json") == book_json.encode(yearbook)
+    expect read_file("book/copy.txt") == sessions.model_copy(yearbook)
+    expect read_file("book/too-rare.txt") == sessions.model_too_rare(yearbook)
   })
 }

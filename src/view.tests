@@ -1,77 +1,24 @@
 // Random sessions at the keyboard, checked against the rules after every step.
-import ./book { Book }
 import ./book_json
-import ./driver { Driver, backspace, ctrl, delete, down, escape, home, left, up }
-import ./roster { Id }
+import ./driver { Driver, ctrl, down, escape }
 import ./samples
-
-table Step        | keys: Text {
-  namesake        | "Alex Kim, "
-  sibling         | "Dana Kim"
-  surname         | "Kim"
-  long_name       | "Ana de la Cruz. "
-  near_miss       | "Maya Chne "
-  stranger        | "Pat "
-  accent          | "e\u{308}"
-  space           | " "
-  enter           | "\r"
-  tab             | "\t"
-  erase           | backspace
-  remove          | delete
-  go_left         | left.repeat(3)
-  go_up           | up
-  go_down         | down
-  go_home         | home
-  cancel          | escape
-  first_answer    | "{ctrl('n')}1"
-  second_answer   | "{ctrl('n')}2"
-  leave_alone     | "{ctrl('n')}x"
-  only_part       | "{ctrl('n')}o"
-  this_name       | ctrl('k')
-  new_page        | "{ctrl('p')}a"
-  pages           | ctrl('p')
-  roster          | ctrl('r')
-  tally           | ctrl('t')
-  correct_surname | "{ctrl('r')}kim\r\t\tm\r{escape}"
-  make_namesake   | "{ctrl('r')}+Dana\t\tKim\r{escape}"
-  remove_student  | "{ctrl('r')}kim\r\t\t\t\t\t\r{escape}"
-  undo            | ctrl('z')
-  redo            | ctrl('y')
-}
-
-type Steps = List<Step> where it.size <= 30
-
-// This works from the roster's details and the page's text, and shares no code with the linker.
-fn expect_rules_hold(yearbook: Book) {
-  for page in yearbook.pages {
-    var named = List<Id>(), end = 0
-    for mention in page.mentions {
-      text = page.draft.text[mention.span.start..mention.span.end]
-      expect mention.span.start >= end and mention.text == text
-      end = mention.span.end
-
-      :linked(name) = mention.status else continue
-      details = yearbook.roster.student(name.student).details
-      if [details.first, details.preferred].any(given => text == "{given} {details.last}".trim()) {
-        named.push_unique(name.student)
-      } else {
-        expect named.filter(id => {
-          other = yearbook.roster.student(id).details
-          [other.first, other.preferred, other.last].any(
-            part => part.lower_ascii() == text.lower_ascii()
-          )
-        }) == [name.student]
-      }
-    }
-  }
-}
+import ./sessions { Steps }
 
 test "no keys break a rule, and all that they do can be saved and undone" (steps: Steps) {
-  var writer = Driver(["Dana Kim met Alex Kim. Kim"])
+  var writer = Driver(sessions.first_pages)
   original = book_json.encode(writer.state.book)
   for step in steps {
-    _ = writer.press(step.keys)
-    expect_rules_hold(writer.state.book)
+    before = writer.state
+    screen = writer.press(step.keys)
+    yearbook = writer.state.book
+    sessions.expect_rules_hold(yearbook)
+    expect reports.copy_text(yearbook) == sessions.model_copy(yearbook)
+    expect reports.too_rare_text(yearbook) == sessions.model_too_rare(yearbook)
+    expect screen.contains(" {sessions.unmentioned_count(yearbook)} unmentioned")
+
+    // A change that kept its revision would never be saved.
+    expect writer.state.revision > before.revision
+      or book_json.encode(yearbook) == book_json.encode(before.book)
   }
 
   saved = book_json.encode(writer.state.book)
@@ -81,6 +28,27 @@ test "no keys break a rule, and all that they do can be saved and undone" (steps
   while not writer.press(ctrl('z')).contains("nothing to undo") {}
   expect book_json.encode(writer.state.book) == original
 }
+
+test "after any keys, the tally screen has the students who are mentioned too rarely" (
+  steps: Steps,
+) {
+  var writer = Driver(sessions.first_pages, (120, 60))
+  for step in steps { _ = writer.press(step.keys) }
+
+  screen = writer.press("{escape}{ctrl('t')}")
+  expected = sessions.model_too_rare(writer.state.book).lines()
+  expect screen.contains(expected[0])
+
+  rows = screen.lines().map(line => line.replace("│", " ").words().list().join(" "))
+  expect rows
+      .filter(line => begins_with_count(line))
+      .map(row => row.replace(" not yet mentioned", ""))
+    == expected
+      .filter(line => begins_with_count(line))
+      .map(line => line.replace("  ", " ").replace(", on ", " "))
+}
+
+fn begins_with_count(line: Str) -> Bool { line.get(0) is some('0'..='9') }
 
 test "every screen can be drawn on a tiny terminal" {
   var writer = Driver(["Dana Kim met Alex Kim. Kim"], (each(0, 1, 5, 20), each(0, 1, 4, 7)))
