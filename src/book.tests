@@ -1,4 +1,4 @@
-import ./samples { book_of, shown, younger_alex }
+import ./samples { book_of, older_alex, shown, younger_alex }
 
 // Gives the first query on the first page its answer at this position.
 fn answer_first(edit yearbook: Book, position: Size) {
@@ -65,4 +65,21 @@ test "pages can be added, moved and removed, and there's always one" {
   expect shown(yearbook) == "b /  / a"
   for _ in 0..3 { yearbook.remove_page(0) }
   expect yearbook.pages.size == 1 and shown(yearbook) == ""
+}
+
+test "two choices stay with their own namesakes through any edit between them" {
+  var yearbook = book_of(["Alex Kim, and then, Alex Kim"])
+  for (start, student) in [(0, younger_alex), (20, older_alex)] {
+    _ = yearbook.write_name(0, Span { start, end: start + 8 }, Name { student, form: :full })
+  }
+
+  start = each(9..=19)
+  span = Span { start, end: each(start..=19) }
+  typed = each("", "é", " Alex Kim, ")
+  yearbook.edit_page(0, (edit page) => page.replace(span, typed))
+
+  // The name that was typed between them takes neither's answer.
+  between: List<Id?> = if typed.contains("Alex") { [none] } else { [] }
+  expect yearbook.pages[0].mentions.map(mention => mention.student())
+    == [some(younger_alex)] + between + [some(older_alex)]
 }

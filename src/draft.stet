@@ -11,6 +11,8 @@ pub fn Span.covers(self, other: Span) -> Bool { @start <= other.start and other.
 // An empty span overlaps another only if it's strictly inside it.
 pub fn Span.overlaps(self, other: Span) -> Bool { @start < other.end and other.start < @end }
 
+pub spec fn is_apart(a: Span, b: Span) -> Bool { a.end <= b.start or b.end <= a.start }
+
 pub type Decision =
   | student(Id)  // The writer meant this student.
   | maybe(Id)    // It could have meant this student before the roster changed.
@@ -23,12 +25,37 @@ pub Draft is Json
 
 pub fn Draft.new(text: Str = "") -> Draft { Draft { text } }
 
+// The words that a mark is on, or nothing if it's outside the text.
+spec fn Draft.words_at(self, span: Span) -> [u8] {
+  if span.start <= span.end <= @text.size { @text.bytes[span.start..span.end] } else { [] }
+}
+
+// Whether `moved` is what becomes of `mark` when `size` bytes take the place of another span.
+spec fn is_moved(mark: Mark, moved: Mark, span: Span, size: Int) -> Bool {
+  shift = if mark.span.start >= span.end { size - (span.end - span.start) } else { 0 }
+  moved.decision == mark.decision
+    and moved.span.start == mark.span.start + shift
+    and moved.span.end == mark.span.end + shift
+}
+
 // Replaces a span of the text. Marks move with their words, and go if those words are changed.
 pub fn Draft.replace(edit self, span: Span, replacement: Str) {
   require span.start <= span.end <= @text.size
 
   claim @text.bytes
     == (old @text).bytes[..span.start] + replacement.bytes + (old @text).bytes[span.end..]
+
+  // The marks that are left are those whose words weren't touched, each at its new place.
+  spec untouched = (old @marks).filter(mark => is_apart(mark.span, span))
+  claim @marks.size == untouched.size
+  claim every at in 0..@marks.size { is_moved(untouched[at], @marks[at], span, replacement.size) }
+
+  // No answer ends up on words that it wasn't given for.
+  claim every at in 0..@marks.size {
+    if untouched[at].span.start <= untouched[at].span.end {
+      @words_at(@marks[at].span) == (old self).words_at(untouched[at].span)
+    }
+  }
 
   @text = "{@text[..span.start]}{replacement}{@text[span.end..]}"
   @unmark(span)
@@ -59,6 +86,13 @@ fn follows_sentence(rest: Str) -> Bool {
 }
 
 pub fn Draft.mark(edit self, span: Span, decision: Decision) {
+  // The new answer takes the place of those on the same words, and no other is lost or made up.
+  claim @text == old @text
+  claim every mark: Mark {
+    @marks.has(mark)
+      == (mark == Mark { span, decision } or (old @marks).has(mark) and is_apart(mark.span, span))
+  }
+
   @unmark(span)
   @marks.insert(@marks.partition_point(mark => mark.span.start < span.start), Mark {
     span,
