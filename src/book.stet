@@ -14,6 +14,7 @@ pub type Minimum = Int where it >= 1
 pub const usual_minimum: Minimum = 3
 
 pub type Page { pub readonly draft: Draft, pub readonly mentions: List<Mention> }
+  claim linking.are_found_in(@draft.text, @mentions)
 
 // The large parts are frozen, so that copying a book is cheap.
 pub type Book {
@@ -29,6 +30,8 @@ pub type Book {
   claim every page in @pages { page.mentions == mentions_in(@roster, @index, page.draft) }
 
 fn mentions_in(school: Roster, index: NameIndex, page: Draft) -> List<Mention> {
+  claim linking.are_found_in(page.text, result)
+
   linking.link(school, spotting.spot(index, page))
 }
 

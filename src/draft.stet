@@ -13,6 +13,11 @@ pub fn Span.overlaps(self, other: Span) -> Bool { @start < other.end and other.s
 
 pub spec fn is_apart(a: Span, b: Span) -> Bool { a.end <= b.start or b.end <= a.start }
 
+// Whether these are the words that a text has at this span.
+pub spec fn is_quoted(text: [u8], span: Span, words: [u8]) -> Bool {
+  span.start <= span.end <= text.size and words == text[span.start..span.end]
+}
+
 pub type Decision =
   | student(Id)  // The writer meant this student.
   | maybe(Id)    // It could have meant this student before the roster changed.

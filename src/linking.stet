@@ -1,6 +1,6 @@
 // Decides which student each name on a page counts for. The spotter only says where to look: every
 // link is checked here against the whole roster.
-import ./draft { Decision, Span }
+import ./draft { Decision, Span, is_quoted }
 import ./roster { Id, Name, Roster, Student }
 import ./spotting { Query, Reason, Sighting }
 
@@ -11,6 +11,14 @@ pub data Mention { span: Span, text: Text, status: Status, core: Span? = none }
 // The one student that this mention counts for, if it counts.
 pub fn Mention.student(self) -> Id? {
   if @status is :linked(name) { name.student } else { none }
+}
+
+// Each mention is the text's own words, and ends before the next begins. So no words count twice.
+pub spec fn are_found_in(text: Str, mentions: [Mention]) -> Bool {
+  every i, mention in mentions {
+    is_quoted(text.bytes, mention.span, mention.text.bytes)
+      and every j in 0..i { mentions[j].span.end <= mention.span.start }
+  }
 }
 
 spec fn is_named(mentions: [Mention], before: Int, id: Id) -> Bool {

@@ -78,6 +78,8 @@ pub fn Exact.is_full(self) -> Bool { @names.any(name => name.form.is_full) }
 
 // Returns the longest name that begins with the word at `at`.
 pub fn NameIndex.exact_at(self, text: Str, copy_words: [Word], at: Size) -> Exact? {
+  claim if result is some(name) { name.span.start <= copy_words[at].span.start }
+
   word = copy_words[at].span
   earliest = if at == 0 { 0 } else { copy_words[at - 1].span.end }
   var longest: Exact? = none

@@ -21,7 +21,7 @@ table short_name_limit(letters: Size, is_on_page: Bool) -> Size {
 // Returns the word after it.
 fn Spotter.spot_near_miss(edit self, at: Size, exact: Exact?) -> Size? {
   is_settled = exact is some(name) and @decision_on(at, name.span) is not none
-  if is_settled or @is_left_alone(at) { return none }
+  if is_settled or @is_left_alone(at) or not @is_unclaimed(@words[at].span) { return none }
 
   // A stray space or a middle initial makes one word more than the name has.
   var farthest = at + 1

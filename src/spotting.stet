@@ -2,7 +2,7 @@
 part near_misses
 
 import unicode
-import ./draft { Decision, Draft, Mark, Span }
+import ./draft { Decision, Draft, Mark, Span, is_quoted }
 import ./name_index { Exact, NameIndex }
 import ./roster { Id, Name }
 import ./typos { Match }
@@ -30,6 +30,14 @@ pub type Kind =
 // `core` is a part of a doubtful span that would be a name without the words around it.
 pub data Sighting { span: Span, text: Text, kind: Kind, core: Span? = none }
 
+// Each sighting is the text's own words, and ends before the next begins.
+pub spec fn are_found_in(text: Str, sightings: [Sighting]) -> Bool {
+  every i, sighting in sightings {
+    is_quoted(text.bytes, sighting.span, sighting.text.bytes)
+      and every j in 0..i { sightings[j].span.end <= sighting.span.start }
+  }
+}
+
 type Spotter {
   index: read NameIndex,
   text: Str,
@@ -40,9 +48,11 @@ type Spotter {
   // The students whose full names have been seen so far, linked or not.
   seen: Set<Id> = Set(),
 }
+  claim are_found_in(@text, @sightings)
 
-// Returns the sightings in order. They don't overlap.
 pub fn spot(index: NameIndex, page: Draft) -> List<Sighting> {
+  claim are_found_in(page.text, result)
+
   page_words = words.split(page.text)
   marks = marks_by_word(page, page_words)
   var spotter = Spotter { index, text: page.text, words: page_words, marks }, at = 0
@@ -97,6 +107,9 @@ fn Spotter.spot_at(edit self, at: Size) -> Size {
 }
 
 fn Spotter.spot_short_name(edit self, at: Size, name: Exact) -> Size {
+  proved require @is_unclaimed(name.span)
+  proved require at < @words.size and name.span.start <= @words[at].span.start
+
   if @follows_title(at) { return name.end }
 
   if name.end == at + 1
@@ -166,10 +179,14 @@ fn Spotter.decision_on(self, at: Size, span: Span) -> Decision? {
 }
 
 fn Spotter.add(edit self, span: Span, take kind: Kind, core: Span? = none) {
+  proved require @is_unclaimed(span)
+
   @sightings.push(Sighting { span, text: @text[span.start..span.end], kind, core })
 }
 
 fn Spotter.add_query(edit self, span: Span, reason: Reason, names: [Name], core: Span? = none) {
+  proved require @is_unclaimed(span)
+
   var offered = Set<Id>(), choices = List<Name>()
   for name in names {
     if offered.add(name.student) { choices.push(name) }

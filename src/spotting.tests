@@ -1,3 +1,4 @@
+import json
 import ./roster { Details, Form, Roster, Student }
 import ./samples { roster_of, school, student }
 
@@ -124,4 +125,14 @@ test "a longer name that's misspelled isn't taken for a shorter one" {
 
 test "a surname isn't cut off from a first name that looks misspelled" {
   expect shown("Dana Kim thanked Roberta Kim.") == "Dana Kim | Roberta Kim? stranger"
+}
+
+test "answers that overlap, as in a book.json that was edited by hand, don't make sightings that do" {
+  page = json.decode<Draft>("""
+    \{"text": "Maya Chen", "marks": [
+      \{"span": \{"start": 0, "end": 9}, "decision": "not_a_student"},
+      \{"span": \{"start": 5, "end": 9}, "decision": \{"student": 1}}
+    ]}
+    """)
+  expect shown_in(school(), page) == "(Maya Chen)"
 }
