@@ -25,6 +25,21 @@ spec fn is_named(mentions: [Mention], before: Int, id: Id) -> Bool {
   any at in 0..mentions.size { at < before and mentions[at].student() == id }
 }
 
+spec fn is_offered(query: Query, id: Id) -> Bool {
+  any choice in query.choices { choice.student == id }
+}
+
+// An open query above may turn out to be this student. One that only asks for a name in full
+// doesn't count, since it names nobody yet.
+spec fn is_pending(mentions: [Mention], before: Int, id: Id) -> Bool {
+  any at in 0..mentions.size {
+    at < before
+      and mentions[at].status is :queried(query)
+      and query.reason is not :not_in_full
+      and is_offered(query, id)
+  }
+}
+
 spec fn is_full_name(school: Roster, id: Id, text: Str) -> Bool {
   school.students.get(id) is some(student) and student.has_full_name(text)
 }
@@ -55,6 +70,29 @@ spec fn is_sound(school: Roster, sighting: Sighting, mentions: [Mention], at: In
   }
 }
 
+// Whether a reader could take the mention at `at` for this student.
+spec fn fits(school: Roster, mentions: [Mention], at: Int, id: Id) -> Bool {
+  mention = mentions.get(at) else return false
+  is_full_name(school, id, mention.text)
+    or is_short_name(school, id, mention.text)
+      and (is_named(mentions, at, id) or is_pending(mentions, at, id))
+}
+
+spec fn may_be_offered(school: Roster, sighting: Sighting, id: Id) -> Bool {
+  is_full_name(school, id, sighting.text)
+    or is_short_name(school, id, sighting.text)
+    or sighting.kind is :spelled(some(:student(answered) | :maybe(answered))) and answered == id
+}
+
+// The writer chose this student, or else the name can only be theirs and they've been introduced.
+spec fn is_clear(school: Roster, sighting: Sighting, mentions: [Mention], at: Int, id: Id) -> Bool {
+  is_full = is_full_name(school, id, sighting.text)
+  is_full and is_chosen(sighting, id)
+    or sighting.kind is :spelled(none)
+      and (is_full or is_short_name(school, id, sighting.text) and is_named(mentions, at, id))
+      and every other: Id { other == id or not fits(school, mentions, at, other) }
+}
+
 // Returns a mention for each sighting.
 pub fn link(school: Roster, sightings: [Sighting]) -> List<Mention> {
   claim result.size == sightings.size
@@ -67,10 +105,62 @@ pub fn link(school: Roster, sightings: [Sighting]) -> List<Mention> {
     }
   }
 
+  // A name is linked exactly when it's clear.
+  claim every at in 0..result.size {
+    every id: Id {
+      (result[at].student() == id) == is_clear(school, sightings[at], result, at, id)
+    }
+  }
+
+  // Any other is queried, unless the writer has said that it isn't a student.
+  claim every at in 0..result.size {
+    (result[at].status is :left_alone) == (sightings[at].kind is :left_alone)
+      and if sightings[at].kind is :doubtful(query) { result[at].status == :queried(query) }
+  }
+
+  // The next three say who's pending below a name that's spelled right. Its query offers everyone
+  // whom it fits.
+  claim every at in 0..result.size {
+    if sightings[at].kind is :spelled(_) and result[at].status is :queried(query) {
+      every id: Id {
+        if fits(school, result, at, id) { is_offered(query, id) }
+      }
+    }
+  }
+
+  // It offers nobody who never had that name.
+  claim every at in 0..result.size {
+    if sightings[at].kind is :spelled(_) and result[at].status is :queried(query) {
+      every choice in query.choices { may_be_offered(school, sightings[at], choice.student) }
+    }
+  }
+
+  // And if it fits two students, it says so, and doesn't just ask for a name in full.
+  claim every at in 0..result.size {
+    if sightings[at].kind is :spelled(_)
+        and result[at].status is :queried(query)
+        and query.reason is not :namesakes | :shared {
+      every id: Id {
+        every other: Id {
+          id == other or not (fits(school, result, at, id) and fits(school, result, at, other))
+        }
+      }
+    }
+  }
+
+  // A link's form is the one in which the name is written, which a correction keeps.
+  claim every mention in result {
+    if mention.status is :linked(name) {
+      school.students.get(name.student) is some(student)
+        and student.form_of(mention.text) == name.form
+    }
+  }
+
   var mentions = List<Mention>(), named = Set<Id>(), pending = Set<Id>()
   for done, sighting in sightings {
     invariant mentions.size == done
     invariant every id: Id { named.has(id) == is_named(mentions, done, id) }
+    invariant every id: Id { pending.has(id) == is_pending(mentions, done, id) }
 
     status = decide(school, named, pending, sighting)
     match status {
@@ -114,6 +204,13 @@ fn decide(school: Roster, named: Set<Id>, pending: Set<Id>, sighting: Sighting) 
           } {
       result is :linked(name) and name.student == id
     }
+  }
+
+  claim if result is :linked(name) {
+    is_chosen(sighting, name.student) and is_full_name(school, name.student, sighting.text)
+      or sighting.kind is :spelled(none) and every other: Id {
+        other == name.student or not could_mean(school, pending, sighting.text, other)
+      }
   }
 
   decision = match sighting.kind {
@@ -166,10 +263,25 @@ fn name_of(school: Roster, id: Id, text: Str) -> Name {
 
 // Every choice is a full name, since a reader couldn't tell who a short one meant either.
 fn query_about(school: Roster, text: Str, possible: [Id], decision: Decision?) -> Query {
+  claim every id in possible { is_offered(result, id) }
+
+  // Nobody else is offered, and so made pending, unless they have this name or once had it.
+  claim every choice in result.choices {
+    possible.has(choice.student)
+      or possible.size < 2 and is_short_name(school, choice.student, text)
+      or decision is some(:student(id) | :maybe(id)) and id == choice.student
+  }
+
+  claim (result.reason is :namesakes | :shared) == (possible.size >= 2)
+  claim (result.reason is :not_in_full) == (possible.size < 2 and decision is none)
+
   var ids = possible.sorted()
   is_short = not possible.any(id => school.student(id).has_full_name(text))
   if is_short and possible.size < 2 {
     for id, student in school.students {
+      invariant every each in ids { possible.has(each) or is_short_name(school, each, text) }
+      invariant every each in possible { ids.has(each) }
+
       if student.has_short_name(text) { ids.push_unique(id) }
     }
   }
