@@ -44,6 +44,15 @@ pub type Student {
   // Orders students by surname, whatever its case and accents.
   pub readonly sort_key: Text,
 }
+  claim not @details.first.is_empty()
+  claim @given_name
+    == if @details.preferred.is_empty() { @details.first } else { @details.preferred }
+  claim @full_name.bytes == with_surname(@given_name, @details.last)
+  claim @formal_name.bytes == with_surname(@details.first, @details.last)
+
+spec fn with_surname(name: Str, surname: Str) -> [u8] {
+  if surname.is_empty() { name.bytes } else { name.bytes + [' '] + surname.bytes }
+}
 
 pub fn Student.new(typed: Details) -> Student {
   details = Details {
@@ -98,7 +107,14 @@ pub fn Student.spelled(self, form: Form) -> Str {
   }
 }
 
-pub fn Student.has_full_name(self, text: Str) -> Bool { text == @full_name or text == @formal_name }
+pub fn Student.has_full_name(self, text: Str) -> Bool {
+  claim result
+    == (text.bytes == with_surname(@details.first, @details.last)
+      or not @details.preferred.is_empty()
+        and text.bytes == with_surname(@details.preferred, @details.last))
+
+  text == @full_name or text == @formal_name
+}
 
 pub fn Student.has_short_name(self, text: Str) -> Bool {
   text == @details.last or text == @capital_surname or text == @given_name or text == @details.first
@@ -108,6 +124,8 @@ pub fn Student.has_short_name(self, text: Str) -> Bool {
 pub fn Student.form_of(self, text: Str) -> Form? {
   claim (result is some(form) and form.is_full) == @has_full_name(text)
   claim (result is not none) == (@has_full_name(text) or @has_short_name(text))
+  claim if result is some(form) and form is not :surname { text == @spelled(form) }
+  claim if result is some(:surname) { text == @details.last or text == @capital_surname }
 
   if text == @full_name { return :full }
   if text == @formal_name { return :formal }
@@ -156,6 +174,11 @@ pub fn Roster.restore(edit self, id: Id, take student: Student) -> Bool {
 
 pub fn Roster.correct(edit self, id: Id, take student: Student) {
   require @students.has(id)
+
+  claim @students.get(id) == old student
+  claim every other: Id {
+    other == id or @students.get(other) == (old @students).get(other)
+  }
 
   @students[id] = student
 }
