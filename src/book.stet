@@ -41,6 +41,10 @@ fn checked(school: Roster, index: NameIndex, take page: Draft) -> Frozen<Page> {
 
 // A book with no drafts gets one blank page.
 pub fn Book.new(take school: Roster, drafts: [Draft], minimum: Minimum = usual_minimum) -> Book {
+  claim identical(result.roster.value, old school) and result.minimum == minimum
+  claim result.pages.size == max(drafts.size, 1)
+  claim every at, page in drafts { result.pages[at].draft == page }
+
   index = NameIndex(school)
   var pages = drafts.map(page => checked(school, index, page))
   if pages.is_empty() { pages.push(checked(school, index, Draft())) }
@@ -70,8 +74,14 @@ pub fn Book.remove_page(edit self, at: Size) {
 
 pub fn Book.swap_pages(edit self, first: Size, second: Size) { @pages.swap(first, second) }
 
+spec fn have_same_text(a: [Frozen<Page>], b: [Frozen<Page>]) -> Bool {
+  a.size == b.size and every at in 0..a.size { a[at].draft.text == b[at].draft.text }
+}
+
 // Returns the new students' ids.
 pub fn Book.add_students(edit self, students: [Student]) -> List<Id> {
+  claim have_same_text(@pages, old @pages)
+
   var school = copy @roster.value
   ids = students.map(student => school.add(student))
   @change_roster(
@@ -85,6 +95,22 @@ pub fn Book.add_students(edit self, students: [Student]) -> List<Id> {
 
 // Corrects a student's details, and respells each mention that's linked to them.
 pub fn Book.correct_student(edit self, id: Id, student: Student) {
+  require @roster.students.has(id)
+
+  claim @roster.students.get(id) == student
+  claim every other: Id {
+    other == id or @roster.students.get(other) == (old @roster).students.get(other)
+  }
+
+  // Every page has its old text with these respellings in it, and no other change.
+  claim @pages.size == (old @pages).size
+  claim every at, page in old @pages {
+    @pages[at].draft.text.bytes == corrections.respelled(
+      page.draft.text.bytes,
+      corrections.respellings(page.draft, page.mentions, @roster, id, (old @roster).students[id]),
+    )
+  }
+
   before = copy @roster.student(id)
   var school = copy @roster.value
   school.correct(id, student)
@@ -99,6 +125,8 @@ pub fn Book.correct_student(edit self, id: Id, student: Student) {
 }
 
 pub fn Book.remove_student(edit self, id: Id) {
+  claim have_same_text(@pages, old @pages)
+
   var school = copy @roster.value
   school.remove(id)
   @change_roster(school, (edit page, mentions) => corrections.forget(edit page, mentions, id))

@@ -1,5 +1,5 @@
 // What happens to a page's copy when the roster changes.
-import ./draft { Draft, Span }
+import ./draft { Change, Draft, Span, writes_name }
 import ./linking { Mention }
 import ./roster { Form, Id, Roster, Student }
 import ./words
@@ -16,58 +16,138 @@ pub fn spelling_at(text: Str, at: Size, student: Student, form: Form) -> Text {
   }
 }
 
-data Respelling { span: Span, text: Text, is_full: Bool }
+// `change` writes `name`. With `is_marked`, the name is recorded as this student's.
+pub data Respelling { name: Text, change: Change, is_marked: Bool }
+
+// This gives the mention the student's name, in the form that it had.
+pub spec fn respells(
+  text: Str,
+  mention: Mention,
+  student: Student,
+  respelling: Respelling,
+) -> Bool {
+  mention.status is :linked(name)
+    and (respelling.name == student.spelled(name.form)
+      or name.form is :surname
+        and not student.details.last.is_empty()
+        and respelling.name == student.capital_surname)
+    and writes_name(text.bytes, mention.span, respelling.name.bytes, respelling.change)
+}
+
+spec fn are_in_order(size: Int, respellings: [Respelling]) -> Bool {
+  every i, each in respellings {
+    each.change.span.start <= each.change.span.end <= size
+      and every j in 0..i { respellings[j].change.span.end <= each.change.span.start }
+  }
+}
 
 // Returns what each of the student's linked mentions has to say now.
-fn respellings(
-  text: Str,
+pub fn respellings(
+  page: Draft,
   mentions: [Mention],
+  school: Roster,
   id: Id,
   before: Student,
-  student: Student,
 ) -> List<Respelling> {
-  // Every linked mention gets the corrected name, in the form that it had.
-  claim every mention in mentions {
-    if mention.status is :linked(name) and name.student == id {
-      any change in result {
-        change.span == mention.span and spells(change.text, student, name.form)
-      }
-    }
+  proved require linking.are_found_in(page.text, mentions)
+  require school.students.has(id)
+
+  // There's one for each linked mention, and no other.
+  spec linked = mentions.filter(mention => mention.student() == id)
+  claim result.size == linked.size
+  claim every at in 0..result.size {
+    respells(page.text, linked[at], school.students[id], result[at])
   }
 
-  // Nothing else is touched.
-  claim every change in result {
-    any mention in mentions { mention.span == change.span and mention.student() == id }
-  }
+  // No two touch the same words.
+  claim are_in_order(page.text.size, result)
 
-  var changes = List<Respelling>()
-  for mention in mentions {
+  student = school.student(id)
+  var found = List<Respelling>()
+  for at, mention in mentions {
+    spec done = mentions[..at].filter(each => each.student() == id)
+
+    invariant found.size == done.size
+    invariant every i in 0..found.size { respells(page.text, done[i], student, found[i]) }
+    invariant are_in_order(mentions.get(at)?.span.start else page.text.size, found)
+
     :linked(name) = mention.status else continue
     if name.student != id { continue }
 
     // The writer's choice between "de la Cruz" and "De la Cruz" stands while the surname does.
     is_right = name.form is :surname
+      and not student.details.last.is_empty()
       and student.details.last == before.details.last
       and mention.text == student.capital_surname
     spelled = if is_right {
       mention.text
     } else {
-      spelling_at(text, mention.span.start, student, name.form)
+      spelling_at(page.text, mention.span.start, student, name.form)
     }
 
-    changes.push(Respelling { span: mention.span, text: spelled, is_full: name.form.is_full })
+    limit = mentions.get(at + 1)?.span.start else page.text.size
+    found.push(Respelling {
+      name: spelled,
+      change: draft.name_change(page.text, mention.span, spelled, limit),
+      is_marked: name.form.is_full
+        and (page.marks.any(mark => mark.span == mention.span) or is_shared(school, id, spelled)),
+    })
   }
 
-  changes
+  found
 }
 
-spec fn spells(text: Str, student: Student, form: Form) -> Bool {
-  text == student.spelled(form) or form is :surname and text == student.capital_surname
+spec fn end_of(respellings: [Respelling]) -> Int { respellings.last()?.change.span.end else 0 }
+
+spec fn part(text: [u8], start: Int, end: Int) -> [u8] {
+  if 0 <= start <= end <= text.size { text[start..end] } else { [] }
+}
+
+// The text as far as the last respelling: each one's new words, after the old words before it.
+spec fn respelled_start(text: [u8], respellings: [Respelling]) -> [u8] {
+  last = respellings.last() else return []
+  earlier = respellings[..respellings.size - 1]
+  respelled_start(text, earlier)
+    + part(text, end_of(earlier), last.change.span.start)
+    + last.change.text.bytes
+}
+
+pub spec fn respelled(text: [u8], respellings: [Respelling]) -> [u8] {
+  respelled_start(text, respellings) + part(text, end_of(respellings), text.size)
+}
+
+fn respell(edit page: Draft, changes: [Respelling], id: Id) {
+  proved require are_in_order(page.text.size, changes)
+
+  claim page.text.bytes == respelled((old page).text.bytes, changes)
+
+  var growth = 0
+  for done, each in changes {
+    invariant page.text.bytes == respelled((old page).text.bytes, changes[..done])
+    invariant respelled_start((old page).text.bytes, changes[..done]).size
+      == end_of(changes[..done]) + growth
+
+    start = each.change.span.start + growth
+    end = each.change.span.end + growth
+    page.replace(Span { start, end }, each.change.text)
+    if each.is_marked {
+      page.mark(Span { start, end: start + each.name.size }, :student(id))
+    }
+
+    growth += each.change.text.size - (end - start)
+  }
 }
 
 // `mentions` and `before` are from before the correction, and `school` is the roster after it.
 pub fn correct(edit page: Draft, mentions: [Mention], school: Roster, id: Id, before: Student) {
+  proved require linking.are_found_in(page.text, mentions)
+  require school.students.has(id)
+
+  claim page.text.bytes
+    == respelled((old page).text.bytes, respellings(old page, mentions, school, id, before))
+
   student = school.student(id)
+  changes = respellings(page, mentions, school, id, before)
 
   // Losing a candidate mustn't hand an unsettled name to the one who's left.
   for mention in mentions {
@@ -76,14 +156,7 @@ pub fn correct(edit page: Draft, mentions: [Mention], school: Roster, id: Id, be
     }
   }
 
-  // Going backward keeps the earlier spans valid.
-  for change in reverse respellings(page.text, mentions, id, before, student) {
-    was_chosen = page.marks.any(mark => mark.span == change.span)
-    written = page.put_name(change.span, change.text)
-    if change.is_full and (was_chosen or is_shared(school, id, change.text)) {
-      page.mark(written, :student(id))
-    }
-  }
+  respell(edit page, changes, id)
 }
 
 fn is_contested(mention: Mention, id: Id) -> Bool {
@@ -98,6 +171,8 @@ fn is_shared(school: Roster, id: Id, text: Str) -> Bool {
 
 // Whatever may have meant a student who has been removed is queried.
 pub fn forget(edit page: Draft, mentions: [Mention], id: Id) {
+  claim page.text == (old page).text
+
   for mention in mentions {
     if mention.student() == id or is_contested(mention, id) { page.mark(mention.span, :maybe(id)) }
   }
@@ -105,6 +180,8 @@ pub fn forget(edit page: Draft, mentions: [Mention], id: Id) {
 
 // A name that was left alone because it wasn't on the roster is queried again now that it is.
 pub fn reconsider(edit page: Draft, id: Id, is_new_name: fn(Str) -> Bool) {
+  claim page.text == (old page).text
+
   for mark in copy page.marks {
     text = page.text.slice(mark.span.start, mark.span.end) else continue
     if mark.decision is :not_a_student and is_new_name(text) { page.mark(mark.span, :maybe(id)) }

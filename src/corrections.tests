@@ -1,3 +1,4 @@
+import ./book { Book }
 import ./roster { Name }
 import ./samples { ana, bobby, book_of, dana, maya, older_alex, shown, student, younger_alex }
 
@@ -126,4 +127,12 @@ test "adding and dropping a Jr. leaves each sentence one period" {
   expect shown(yearbook) == "[Maya Chen Jr.=1] ran by [Chen Jr.=1] So did [Chen Jr.=1]"
   yearbook.correct_student(maya, student("Maya", "Chen"))
   expect shown(yearbook) == "[Maya Chen=1] ran by [Chen=1]. So did [Chen=1]."
+}
+
+test "a new Jr. doesn't take the period that begins the next name" {
+  var yearbook = Book(samples.roster_of([student("Maya", "Chen"), student(".Al", "Ng")]), [
+    Draft("Maya Chen.Al Ng"),
+  ])
+  yearbook.correct_student(maya, student("Maya", "Chen Jr."))
+  expect shown(yearbook) == "[Maya Chen Jr.=1][.Al Ng=2]"
 }

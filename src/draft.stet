@@ -72,16 +72,48 @@ pub fn Draft.replace(edit self, span: Span, replacement: Str) {
   }
 }
 
+// What to put in place of a span.
+pub data Change { span: Span, text: Text }
+
+// The change writes this name in place of the span, and nothing else but the period that a name
+// such as "King Jr." shares with its sentence.
+pub spec fn writes_name(text: [u8], span: Span, name: [u8], change: Change) -> Bool {
+  if not span.start <= span.end <= text.size or change.span.start != span.start { return false }
+  had_period = span.start < span.end and text[span.end - 1] == '.'
+  has_period = name.last() == '.'
+  if change.span.end == span.end {
+    change.text.bytes == name or had_period and not has_period and change.text.bytes == name + ['.']
+  } else {
+    change.span.end == span.end + 1
+      and text.get(span.end) == '.'
+      and has_period
+      and not had_period
+      and change.text.bytes == name
+  }
+}
+
+// Returns the change that replaces a span with a name. It leaves the text from `limit` on alone.
+pub fn name_change(text: Str, span: Span, name: Str, limit: Size) -> Change {
+  claim writes_name(text.bytes, span, name.bytes, result)
+  claim result.span.end <= max(span.end, limit)
+
+  // One period ends both "King Jr." and its sentence.
+  match (text[span.start..span.end].ends_with("."), name.ends_with(".")) {
+    (false, true) if span.end < limit and text[span.end..].starts_with(".") => Change {
+      span: Span { ..span, end: span.end + 1 },
+      text: name,
+    }
+    (true, false) if follows_sentence(text[span.end..]) => Change { span, text: "{name}." }
+    else => Change { span, text: name }
+  }
+}
+
 // Replaces a span with a name, and returns where the name is.
 pub fn Draft.put_name(edit self, span: Span, name: Str) -> Span {
-  // One period ends both "King Jr." and its sentence.
-  match (@text[span.start..span.end].ends_with("."), name.ends_with(".")) {
-    (false, true) if @text[span.end..].starts_with(".") =>
-      @replace(Span { ..span, end: span.end + 1 }, name)
-    (true, false) if follows_sentence(@text[span.end..]) => @replace(span, "{name}.")
-    else => @replace(span, name)
-  }
+  claim is_quoted(@text.bytes, result, name.bytes)
 
+  change = name_change(@text, span, name, @text.size)
+  @replace(change.span, change.text)
   Span { start: span.start, end: span.start + name.size }
 }
 

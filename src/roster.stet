@@ -47,6 +47,7 @@ pub type Student {
   claim not @details.first.is_empty()
   claim @given_name
     == if @details.preferred.is_empty() { @details.first } else { @details.preferred }
+  claim @capital_surname.is_empty() == @details.last.is_empty()
   claim @full_name.bytes == with_surname(@given_name, @details.last)
   claim @formal_name.bytes == with_surname(@details.first, @details.last)
 
