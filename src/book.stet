@@ -1,6 +1,6 @@
 // A yearbook: its roster, its pages, and the mentions on each.
 import ./completion { Directory }
-import ./corrections
+import ./corrections { Respelling }
 import ./draft { Draft, Span }
 import ./linking { Mention }
 import ./name_index { NameIndex }
@@ -84,12 +84,14 @@ pub fn Book.add_students(edit self, students: [Student]) -> List<Id> {
 
   var school = copy @roster.value
   ids = students.map(student => school.add(student))
-  @change_roster(
-    school,
-    (edit page, _) => for at, id in ids {
+  @change_roster(school, (edit page, _) => {
+    for at, id in ids {
       corrections.reconsider(edit page, id, text => students[at].has_full_name(text))
-    },
-  )
+    }
+
+    []
+  })
+
   ids
 }
 
@@ -115,12 +117,13 @@ pub fn Book.correct_student(edit self, id: Id, student: Student) {
   var school = copy @roster.value
   school.correct(id, student)
   @change_roster(school, (edit page, mentions) => {
-    corrections.correct(edit page, mentions, school, id, before)
+    changes = corrections.correct(edit page, mentions, school, id, before)
     corrections.reconsider(
       edit page,
       id,
       text => student.has_full_name(text) and not before.has_full_name(text),
     )
+    changes
   })
 }
 
@@ -129,19 +132,53 @@ pub fn Book.remove_student(edit self, id: Id) {
 
   var school = copy @roster.value
   school.remove(id)
-  @change_roster(school, (edit page, mentions) => corrections.forget(edit page, mentions, id))
+  @change_roster(school, (edit page, mentions) => {
+    corrections.forget(edit page, mentions, id)
+    []
+  })
 }
 
-// `update` gets each page with the mentions that it had under the old roster.
-fn Book.change_roster(edit self, school: Roster, update: fn(edit Draft, [Mention])) {
-  var drafts = List<Draft>()
+// `update` gets each page with the mentions that it had under the old roster, and returns the
+// respellings that it made there.
+fn Book.change_roster(
+  edit self,
+  school: Roster,
+  update: fn(edit Draft, [Mention]) -> List<Respelling>,
+) {
+  index = NameIndex(school)
+  var pages = List<Frozen<Page>>()
   for page in @pages {
     var changed = page.draft
-    update(edit changed, page.mentions)
-    drafts.push(changed)
+    changes = update(edit changed, page.mentions)
+    pages.push(rechecked(school, index, changed, page.mentions, changes))
   }
 
-  self = Book(school, drafts, @minimum)
+  directory = Frozen.of(Directory(school))
+  self = Book {
+    roster: Frozen.of(school),
+    index: Frozen.of(index),
+    directory,
+    pages,
+    minimum: @minimum,
+  }
+}
+
+// Checks a page against a new roster, and queries what that would decide without the writer.
+fn rechecked(
+  school: Roster,
+  index: NameIndex,
+  take page: Draft,
+  before: [Mention],
+  changes: [Respelling],
+) -> Frozen<Page> {
+  claim result.draft.text == (old page).text
+  claim result.mentions == mentions_in(school, index, result.draft)
+
+  first = checked(school, index, page)
+  marks = corrections.reopenings(before, changes, first.mentions)
+  if marks.is_empty() { return first }
+  for mark in marks { page.mark(mark.span, mark.decision) }
+  checked(school, index, page)
 }
 
 // Writes a student's name in place of a span, and returns where it is. A full name stays with this

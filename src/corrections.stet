@@ -1,5 +1,5 @@
 // What happens to a page's copy when the roster changes.
-import ./draft { Change, Draft, Span, writes_name }
+import ./draft { Change, Draft, Mark, Span, writes_name }
 import ./linking { Mention }
 import ./roster { Form, Id, Roster, Student }
 import ./words
@@ -134,29 +134,37 @@ fn respell(edit page: Draft, changes: [Respelling], id: Id) {
       page.mark(Span { start, end: start + each.name.size }, :student(id))
     }
 
-    growth += each.change.text.size - (end - start)
+    growth += each.change.growth()
   }
 }
 
 // `mentions` and `before` are from before the correction, and `school` is the roster after it.
-pub fn correct(edit page: Draft, mentions: [Mention], school: Roster, id: Id, before: Student) {
+// Returns the respellings that it made.
+pub fn correct(
+  edit page: Draft,
+  mentions: [Mention],
+  school: Roster,
+  id: Id,
+  before: Student,
+) -> List<Respelling> {
   proved require linking.are_found_in(page.text, mentions)
   require school.students.has(id)
 
-  claim page.text.bytes
-    == respelled((old page).text.bytes, respellings(old page, mentions, school, id, before))
+  claim result == respellings(old page, mentions, school, id, before)
+  claim page.text.bytes == respelled((old page).text.bytes, result)
 
   student = school.student(id)
   changes = respellings(page, mentions, school, id, before)
 
   // Losing a candidate mustn't hand an unsettled name to the one who's left.
   for mention in mentions {
-    if is_contested(mention, id) and student.form_of(mention.text) is none {
-      page.mark(mention.span, :maybe(id))
-    }
+    has_lost_name = student.form_of(mention.text) is none
+      or before.has_full_name(mention.text) and not student.has_full_name(mention.text)
+    if is_contested(mention, id) and has_lost_name { page.mark(mention.span, :maybe(id)) }
   }
 
   respell(edit page, changes, id)
+  changes
 }
 
 fn is_contested(mention: Mention, id: Id) -> Bool {
@@ -175,6 +183,48 @@ pub fn forget(edit page: Draft, mentions: [Mention], id: Id) {
 
   for mention in mentions {
     if mention.student() == id or is_contested(mention, id) { page.mark(mention.span, :maybe(id)) }
+  }
+}
+
+// A change also reaches a mention through the words around it, as when a near miss above it is no
+// longer near. Compares a page's mentions before and after, and returns marks that reopen those
+// that have been decided without the writer.
+pub fn reopenings(before: [Mention], changes: [Respelling], after: [Mention]) -> List<Mark> {
+  claim every mark in result { mark.decision is :maybe(_) }
+
+  var marks = List<Mark>(), done = 0, growth = 0
+  for mention in before {
+    start = mention.span.start + growth
+    var span = Span { start, end: start + mention.text.size }
+    if changes.get(done) is some(each) and each.change.span.start == mention.span.start {
+      span.end = start + each.name.size
+      growth += each.change.growth()
+      done += 1
+    }
+
+    if slighted(mention, span, after) is some(id) {
+      marks.push(Mark { span, decision: :maybe(id) })
+    }
+  }
+
+  marks
+}
+
+// Returns a student who has lost this mention, which is now at `span`, with no query to say so.
+fn slighted(mention: Mention, span: Span, after: [Mention]) -> Id? {
+  now = after.get(after.partition_point(each => each.span.end <= span.start))
+    else return mention.student()
+  if not now.span.overlaps(span) { return mention.student() }
+
+  // If the words are now part of a longer name, that wins.
+  if now.span != span { return none }
+
+  winner = try now.student()
+  match mention.status {
+    :linked(name) if name.student != winner => name.student
+    :queried(query) if query.reason is :namesakes | :shared =>
+      query.choices.first_where(name => name.student != winner)?.student
+    else => none
   }
 }
 

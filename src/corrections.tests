@@ -1,5 +1,6 @@
 import ./book { Book }
 import ./roster { Name }
+import ./roster_changes
 import ./samples { ana, bobby, book_of, dana, maya, older_alex, shown, student, younger_alex }
 
 test "a correction reaches every linked mention on every page, and nothing else" {
@@ -135,4 +136,125 @@ test "a new Jr. doesn't take the period that begins the next name" {
   ])
   yearbook.correct_student(maya, student("Maya", "Chen Jr."))
   expect shown(yearbook) == "[Maya Chen Jr.=1][.Al Ng=2]"
+}
+
+test "a name that two students had in full stays open when one of them gains a surname" {
+  var yearbook =
+    Book(samples.roster_of([student("Alex", ""), student("Alex", "")]), [Draft("Alex")])
+  yearbook.correct_student(Id(1), student("Alex", "Kim"))
+  expect shown(yearbook) == "[Alex?]"
+  expect yearbook.answers_for(yearbook.pages[0].mentions[0])
+    .has(:student(Name { student: Id(1), form: :full }))
+}
+
+test "a shared surname stays open when the near miss above it no longer fits its student" {
+  var yearbook = Book(samples.roster_of([student("Dana", "Kim"), student("Jo", "Kim")]), [
+    Draft("Jo Kim, Dana Kin, Kim"),
+  ])
+  expect shown(yearbook) == "[Jo Kim=2], [Dana Kin?], [Kim?]"
+  yearbook.correct_student(Id(1), student("Bartholomew", "Kim"))
+  expect shown(yearbook) == "[Jo Kim=2], Dana Kin, [Kim?]"
+}
+
+test "a name that loses its last punctuation doesn't run into the word after it" {
+  var yearbook = Book(samples.roster_of([student("Andre'", "King Jr.")]), [
+    Draft("Andre' King Jr.won. Andre's turn"),
+  ])
+  yearbook.correct_student(Id(1), student("Andre", "King"))
+  expect shown(yearbook) == "[Andre King=1].won. [Andre=1]'s turn"
+}
+
+test "a removed student's mention is queried even after a title" {
+  var yearbook =
+    Book(samples.roster_of([student("Maya", ""), student("Maya", "Chen")]), [Draft("Coach Maya")])
+  yearbook.remove_student(Id(1))
+  expect shown(yearbook) == "Coach [Maya?]"
+}
+
+test "a longer name takes its own words, but not the bare names that were someone else's" {
+  var yearbook = book_of(["Maya Chen Lopez ran. Maya won."])
+  _ = yearbook.add_students([student("Maya", "Chen Lopez")])
+  expect shown(yearbook) == "[Maya Chen Lopez=9] ran. [Maya?] won."
+}
+
+// These are few, and alike, so that students often share them.
+table First | text: Str {
+  maya      | "Maya"
+  alex      | "Alex"
+  lee       | "Lee"
+  initials  | "J.R."
+}
+
+table Last | text: Str {
+  kim      | "Kim"
+  chen     | "Chen"
+  missing  | ""
+  lee      | "Lee"
+  double   | "Kim Lee"
+  particle | "de la Cruz"
+  junior   | "Chen Jr."
+  everyday | "He"
+}
+
+table Gap    | text: Str {
+  comma      | ", "
+  period     | ". "
+  words      | " ran à la "
+  possessive | "’s, "
+  line       | "\n"
+  title      | ", Mr. "
+  space      | " "
+}
+
+data Person { first: First, last: Last, preferred: First? }
+
+fn Person.student(self) -> Student {
+  student(@first.text, @last.text, preferred: @preferred?.text else "")
+}
+
+type Seat = Int where 0 <= it < 3
+type Slip = as_spelled | misspelled | chosen | left_alone
+
+data Written { seat: Seat, form: Form, slip: Slip, gap: Gap }
+type Story = List<Written> where it.size <= 6
+type RosterChange = correct(Seat, Person) | remove(Seat) | add(Person)
+type RosterChanges = List<RosterChange> where 1 <= it.size <= 3
+
+fn book_about(people: [Person], story: [Written]) -> Book {
+  var page = Draft()
+  for written in story {
+    start = page.text.size
+    name = people[written.seat].student().spelled(written.form) + ""
+    typed = if written.slip is :misspelled { "{name}q" } else { name }
+    page.replace(Span { start, end: start }, typed + written.gap.text)
+    span = Span { start, end: start + typed.size }
+    if written.slip is :left_alone { page.mark(span, :not_a_student) }
+    if written.slip is :chosen and written.form.is_full {
+      page.mark(span, :student(Id(written.seat + 1)))
+    }
+  }
+
+  Book(samples.roster_of(people.map(person => person.student())), [page])
+}
+
+test "no change to a roster of similar names does harm" (
+  people: [Person; 3],
+  story: Story,
+  changes: RosterChanges,
+) {
+  var yearbook = book_about(people, story)
+  for change in changes {
+    before = yearbook
+    var corrected: Id? = none
+    match change {
+      :correct(seat, person) => if yearbook.roster.students.has(Id(seat + 1)) {
+        corrected = Id(seat + 1)
+        yearbook.correct_student(Id(seat + 1), person.student())
+      }
+      :remove(seat) => yearbook.remove_student(Id(seat + 1))
+      :add(person) => _ = yearbook.add_students([person.student()])
+    }
+
+    roster_changes.expect_no_harm(before, yearbook, corrected)
+  }
 }

@@ -2,6 +2,7 @@
 import json { Json }
 import unicode
 import ./roster { Id }
+import ./words
 
 // A range of a text's bytes.
 pub data Span { start: Size, end: Size }
@@ -14,8 +15,8 @@ pub fn Span.overlaps(self, other: Span) -> Bool { @start < other.end and other.s
 pub spec fn is_apart(a: Span, b: Span) -> Bool { a.end <= b.start or b.end <= a.start }
 
 // Whether these are the words that a text has at this span.
-pub spec fn is_quoted(text: [u8], span: Span, words: [u8]) -> Bool {
-  span.start <= span.end <= text.size and words == text[span.start..span.end]
+pub spec fn is_quoted(text: [u8], span: Span, quoted: [u8]) -> Bool {
+  span.start <= span.end <= text.size and quoted == text[span.start..span.end]
 }
 
 pub type Decision =
@@ -75,19 +76,28 @@ pub fn Draft.replace(edit self, span: Span, replacement: Str) {
 // What to put in place of a span.
 pub data Change { span: Span, text: Text }
 
-// The change writes this name in place of the span, and nothing else but the period that a name
-// such as "King Jr." shares with its sentence.
+pub fn Change.growth(self) -> Int { @text.size - (@span.end - @span.start) }
+
+// Whether the old name ended with this mark, which the new one lacks and the change puts after it.
+spec fn keeps_ending(was: [u8], name: [u8], ending: [u8], change: Change) -> Bool {
+  was.ends_with(ending) and not name.ends_with(ending) and change.text.bytes == name + ending
+}
+
+// The change writes this name in place of the span, and nothing else but a period or an apostrophe
+// that a name shares with the words after it.
 pub spec fn writes_name(text: [u8], span: Span, name: [u8], change: Change) -> Bool {
   if not span.start <= span.end <= text.size or change.span.start != span.start { return false }
-  had_period = span.start < span.end and text[span.end - 1] == '.'
-  has_period = name.last() == '.'
+  was = text[span.start..span.end]
   if change.span.end == span.end {
-    change.text.bytes == name or had_period and not has_period and change.text.bytes == name + ['.']
+    change.text.bytes == name
+      or keeps_ending(was, name, ".".bytes, change)
+      or keeps_ending(was, name, "'".bytes, change)
+      or keeps_ending(was, name, "’".bytes, change)
   } else {
     change.span.end == span.end + 1
       and text.get(span.end) == '.'
-      and has_period
-      and not had_period
+      and name.ends_with(".")
+      and not was.ends_with(".")
       and change.text.bytes == name
   }
 }
@@ -97,8 +107,18 @@ pub fn name_change(text: Str, span: Span, name: Str, limit: Size) -> Change {
   claim writes_name(text.bytes, span, name.bytes, result)
   claim result.span.end <= max(span.end, limit)
 
+  // The name in "Andre's" may be "Andre'", and without that apostrophe it would become "Andres".
+  was = text[span.start..span.end]
+  if words.has_word_char_at(text, span.end) {
+    for ending in [".", "'", "’"] {
+      if was.ends_with(ending) and not name.ends_with(ending) {
+        return Change { span, text: "{name}{ending}" }
+      }
+    }
+  }
+
   // One period ends both "King Jr." and its sentence.
-  match (text[span.start..span.end].ends_with("."), name.ends_with(".")) {
+  match (was.ends_with("."), name.ends_with(".")) {
     (false, true) if span.end < limit and text[span.end..].starts_with(".") => Change {
       span: Span { ..span, end: span.end + 1 },
       text: name,

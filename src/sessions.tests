@@ -36,6 +36,10 @@ pub table Step    | keys: Text {
   roster          | ctrl('r')
   tally           | ctrl('t')
   correct_surname | "{ctrl('r')}kim\r\t\tm\r{escape}"
+  correct_first   | "{ctrl('r')}kim\rs\r{escape}"
+  prefer_name     | "{ctrl('r')}kim\r\tMaya\r{escape}"
+  drop_surname    | "{ctrl('r')}kim\r\t\t{backspace.repeat(8)}\r{escape}"
+  add_junior      | "{ctrl('r')}chen\r\t\t Jr.\r{escape}"
   make_namesake   | "{ctrl('r')}+Dana\t\tKim\r{escape}"
   remove_student  | "{ctrl('r')}kim\r\t\t\t\t\t\r{escape}"
   lower_minimum   | "{ctrl('t')}-{escape}"

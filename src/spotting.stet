@@ -110,6 +110,13 @@ fn Spotter.spot_short_name(edit self, at: Size, name: Exact) -> Size {
   proved require @is_unclaimed(name.span)
   proved require at < @words.size and name.span.start <= @words[at].span.start
 
+  // These words were a student's until the roster changed, so they're asked about wherever they
+  // are.
+  if @decision_on(at, name.span) is some(decision) {
+    @add(name.span, :spelled(decision))
+    return name.end
+  }
+
   if @follows_title(at) { return name.end }
 
   if name.end == at + 1
@@ -136,7 +143,7 @@ fn Spotter.spot_short_name(edit self, at: Size, name: Exact) -> Size {
   }
 
   if first == at and end == name.end {
-    @add(name.span, :spelled(@decision_on(at, name.span)))
+    @add(name.span, :spelled(none))
   } else if not @follows_title(first) {
     span = Span {
       start: min(@words[first].span.start, name.span.start),

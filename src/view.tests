@@ -1,6 +1,7 @@
 // Random sessions at the keyboard, checked against the rules after every step.
 import ./book_json
 import ./driver { Driver, ctrl, down, escape }
+import ./roster_changes
 import ./samples
 import ./sessions { Steps }
 
@@ -15,6 +16,14 @@ test "no keys break a rule, and all that they do can be saved and undone" (steps
     expect reports.copy_text(yearbook) == sessions.model_copy(yearbook)
     expect reports.too_rare_text(yearbook) == sessions.model_too_rare(yearbook)
     expect screen.contains(" {sessions.unmentioned_count(yearbook)} unmentioned")
+
+    if yearbook.roster != before.book.roster and step is not :undo | :redo {
+      corrected = before.book.roster.students.keys().first_where(
+        id => yearbook.roster.students.get(id) is some(student)
+          and student != before.book.roster.student(id)
+      )
+      roster_changes.expect_no_harm(before.book, yearbook, corrected)
+    }
 
     // A change that kept its revision would never be saved.
     expect writer.state.revision > before.revision

@@ -1,0 +1,108 @@
+// What any change to the roster may do to a book, worked out without corrections.stet.
+import ./book { Book, Page }
+import ./draft { Span }
+import ./linking { Mention }
+import ./roster { Details, Form, Id }
+
+// The ways in which this form of a name may be written.
+fn spellings(details: Details, form: Form) -> List<Text> {
+  given = if details.preferred.is_empty() { details.first } else { details.preferred }
+  match form {
+    :full => ["{given} {details.last}".trim()]
+    :formal => ["{details.first} {details.last}".trim()]
+    :surname if not details.last.is_empty() => [details.last, roster.capitalized(details.last)]
+    :surname | :given => [given]
+    :first => [details.first]
+  }
+}
+
+// Expects the page to have the words that it had, apart from the corrected student's linked
+// mentions, and returns where each of its old mentions is now.
+fn follow_mentions(before: Page, text: Str, corrected: (Id, Details)?) -> List<Span> {
+  var places = List<Span>(), done = 0, at = 0
+  for mention in before.mentions {
+    between = before.draft.text[done..mention.span.start]
+    expect text[at..].starts_with(between)
+    at += between.size
+    done = mention.span.end
+
+    var name = mention.text, gained = 0
+    if corrected is some((id, details)) and mention.status is :linked(link) and link.student == id {
+      found = spellings(details, link.form).filter(each => text[at..].starts_with(each))
+      expect not found.is_empty()
+      name = found[0]
+
+      // One period ends both a name and its sentence.
+      is_before_period = before.draft.text[done..].starts_with(".")
+      match (mention.text.ends_with("."), name.ends_with(".")) {
+        (false, true) if is_before_period => done += 1
+        (true, false) if not is_before_period and text[at + name.size..].starts_with(".") =>
+          gained = 1
+        else => {}
+      }
+    }
+
+    expect text[at..].starts_with(name)
+    places.push(Span { start: at, end: at + name.size })
+    at += name.size + gained
+  }
+
+  expect text[at..] == before.draft.text[done..]
+  places
+}
+
+fn is_ambiguous(mention: Mention) -> Bool {
+  mention.status is :queried(query) and query.reason is :namesakes | :shared
+}
+
+fn runs_on(text: Str, place: Span, span: Span) -> Bool {
+  span.start < place.start and text[place.start - 1] == ' '
+    or span.end > place.end and text[place.end] == ' '
+}
+
+// In "Mr. Kim Lee Park", the surname "Kim Lee" is read before the full name "Lee Park" can be.
+fn follows_a_name(yearbook: Book, before: Str) -> Bool {
+  yearbook.roster.students.any(
+    (_, student) => "{student.given_name} {student.formal_name}".words()
+      .any(word => before.ends_with("{word} "))
+  )
+}
+
+// "Mr. Kim Lee" is an adult, and ignored, once the surname "Kim Lee" is what's read there.
+fn is_in_adults_name(yearbook: Book, before: Str) -> Bool {
+  (_, phrase) = before.cut_last(',')
+  follows_a_name(yearbook, before) and (phrase else "").starts_with(" Mr. ")
+}
+
+// `after` is the book once the student `corrected` has been, or once one has been added or removed.
+pub fn expect_no_harm(before: Book, after: Book, corrected: Id?) {
+  expect after.pages.size == before.pages.size and after.minimum == before.minimum
+  correction = corrected.map(id => (id, after.roster.student(id).details))
+  for at, page in before.pages {
+    text = after.pages[at].draft.text
+    places = follow_mentions(page, text, correction)
+    for position, mention in page.mentions {
+      place = places[position]
+      now = after.pages[at].mentions.filter(
+        each => each.span.start < place.end and place.start < each.span.end
+      )
+
+      // Words with only a space between them can come to spell a longer name, and the longest wins.
+      if now.any(each => runs_on(text, place, each.span)) { continue }
+
+      counted = now.filter_map(each => each.student())
+      if is_ambiguous(mention) { expect counted.is_empty() }
+
+      // A link is kept or queried. It never passes to someone else, or goes without a word.
+      :linked(link) = mention.status else continue
+      expect counted.all(id => id == link.student)
+      expect now.any(each => each.status is not :left_alone)
+        or is_in_adults_name(after, text[..place.start])
+      if link.student == corrected
+          and link.form.is_full
+          and not follows_a_name(after, text[..place.start]) {
+        expect counted == [link.student]
+      }
+    }
+  }
+}
