@@ -31,6 +31,7 @@ pub type Book {
 
 fn mentions_in(school: Roster, index: NameIndex, page: Draft) -> List<Mention> {
   claim linking.are_found_in(page.text, result)
+  claim linking.are_fair(school, page.marks, result)
 
   linking.link(school, spotting.spot(index, page))
 }
@@ -113,6 +114,16 @@ pub fn Book.correct_student(edit self, id: Id, student: Student) {
     )
   }
 
+  // A respelled mention doesn't come to count for someone else.
+  claim every at, page in old @pages {
+    corrections.are_still_theirs(
+      @pages[at].mentions,
+      corrections.respellings(page.draft, page.mentions, @roster, id, (old @roster).students[id]),
+      student,
+      id,
+    )
+  }
+
   before = copy @roster.student(id)
   var school = copy @roster.value
   school.correct(id, student)
@@ -173,11 +184,22 @@ fn rechecked(
 ) -> Frozen<Page> {
   claim result.draft.text == (old page).text
   claim result.mentions == mentions_in(school, index, result.draft)
+  claim every id, student in school.students {
+    if corrections.are_written(old page, changes, id)
+        and every each in changes { student.form_of(each.name) is not none } {
+      corrections.are_still_theirs(result.mentions, changes, student, id)
+    }
+  }
 
   first = checked(school, index, page)
   marks = corrections.reopenings(before, changes, first.mentions)
   if marks.is_empty() { return first }
-  for mark in marks { page.mark(mark.span, mark.decision) }
+  for mark in marks {
+    invariant corrections.has_no_new_choice(page, old page)
+
+    page.mark(mark.span, mark.decision)
+  }
+
   checked(school, index, page)
 }
 

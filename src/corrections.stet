@@ -59,6 +59,8 @@ pub fn respellings(
     respells(page.text, linked[at], school.students[id], result[at])
   }
 
+  claim every each in result { school.students[id].form_of(each.name) is not none }
+
   // No two touch the same words.
   claim are_in_order(page.text.size, result)
 
@@ -116,24 +118,103 @@ pub spec fn respelled(text: [u8], respellings: [Respelling]) -> [u8] {
   respelled_start(text, respellings) + part(text, end_of(respellings), text.size)
 }
 
+// How far these respellings move the words after them.
+spec fn shift(changes: [Respelling]) -> Int {
+  changes.sum(each => each.change.text.size - (each.change.span.end - each.change.span.start))
+}
+
+// The name is at `start`, and no answer there says that it's another student's.
+spec fn is_written(page: Draft, start: Int, name: Str, id: Id) -> Bool {
+  0 <= start
+    and start + name.size <= page.text.size
+    and page.text.bytes[start..start + name.size] == name.bytes
+    and every mark in page.marks {
+      if mark.span.start == start
+          and mark.span.end == start + name.size
+          and mark.decision is :student(chosen) {
+        chosen == id
+      }
+    }
+}
+
+pub spec fn are_written(page: Draft, changes: [Respelling], id: Id) -> Bool {
+  every at, each in changes {
+    is_written(page, each.change.span.start + shift(changes[..at]), each.name, id)
+  }
+}
+
+// A respelled full name counts for this student or for nobody, and so does a short one below a
+// mention that's linked to them.
+pub spec fn are_still_theirs(
+  after: [Mention],
+  changes: [Respelling],
+  student: Student,
+  id: Id,
+) -> Bool {
+  every position, mention in after {
+    every at, each in changes {
+      if mention.span.start == each.change.span.start + shift(changes[..at])
+          and mention.span.end == mention.span.start + each.name.size
+          and (student.has_full_name(each.name) or linking.is_named(after, position, id))
+          and mention.student() is some(counted) {
+        counted == id
+      }
+    }
+  }
+}
+
+pub spec fn has_no_new_choice(page: Draft, before: Draft) -> Bool {
+  every mark in page.marks { mark.decision is not :student(_) or before.marks.has(mark) }
+}
+
+fn write(edit page: Draft, span: Span, respelling: Respelling, id: Id) {
+  require span.start <= span.end <= page.text.size
+  proved require not respelling.name.is_empty()
+    and respelling.name.bytes.is_prefix_of(respelling.change.text.bytes)
+
+  claim page.text.bytes
+    == (old page).text.bytes[..span.start]
+      + respelling.change.text.bytes
+      + (old page).text.bytes[span.end..]
+  claim is_written(page, span.start, respelling.name, id)
+  claim every mark in page.marks { mark.span.start >= span.start or (old page).marks.has(mark) }
+
+  page.replace(span, respelling.change.text)
+  if respelling.is_marked {
+    page.mark(Span { ..span, end: span.start + respelling.name.size }, :student(id))
+  }
+}
+
 fn respell(edit page: Draft, changes: [Respelling], id: Id) {
   proved require are_in_order(page.text.size, changes)
+  proved require every each in changes {
+    not each.name.is_empty() and each.name.bytes.is_prefix_of(each.change.text.bytes)
+  }
 
   claim page.text.bytes == respelled((old page).text.bytes, changes)
+  claim are_written(page, changes, id)
 
   var growth = 0
   for done, each in changes {
     invariant page.text.bytes == respelled((old page).text.bytes, changes[..done])
     invariant respelled_start((old page).text.bytes, changes[..done]).size
       == end_of(changes[..done]) + growth
-
-    start = each.change.span.start + growth
-    end = each.change.span.end + growth
-    page.replace(Span { start, end }, each.change.text)
-    if each.is_marked {
-      page.mark(Span { start, end: start + each.name.size }, :student(id))
+    invariant growth == shift(changes[..done])
+    invariant every at in 0..done {
+      changes[at].change.span.start + shift(changes[..at]) + changes[at].name.size
+        <= end_of(changes[..done]) + growth
     }
 
+    invariant every at in 0..done {
+      is_written(page, changes[at].change.span.start + shift(changes[..at]), changes[at].name, id)
+    }
+
+    write(
+      edit page,
+      Span { start: each.change.span.start + growth, end: each.change.span.end + growth },
+      each,
+      id,
+    )
     growth += each.change.growth()
   }
 }
@@ -152,6 +233,7 @@ pub fn correct(
 
   claim result == respellings(old page, mentions, school, id, before)
   claim page.text.bytes == respelled((old page).text.bytes, result)
+  claim are_written(page, result, id)
 
   student = school.student(id)
   changes = respellings(page, mentions, school, id, before)
@@ -231,6 +313,7 @@ fn slighted(mention: Mention, span: Span, after: [Mention]) -> Id? {
 // A name that was left alone because it wasn't on the roster is queried again now that it is.
 pub fn reconsider(edit page: Draft, id: Id, is_new_name: fn(Str) -> Bool) {
   claim page.text == (old page).text
+  claim has_no_new_choice(page, old page)
 
   for mark in copy page.marks {
     text = page.text.slice(mark.span.start, mark.span.end) else continue

@@ -1,6 +1,6 @@
 // Decides which student each name on a page counts for. The spotter only says where to look: every
 // link is checked here against the whole roster.
-import ./draft { Decision, Span, is_quoted }
+import ./draft { Decision, Mark, Span, is_quoted }
 import ./roster { Id, Name, Roster, Student }
 import ./spotting { Query, Reason, Sighting }
 
@@ -21,7 +21,7 @@ pub spec fn are_found_in(text: Str, mentions: [Mention]) -> Bool {
   }
 }
 
-spec fn is_named(mentions: [Mention], before: Int, id: Id) -> Bool {
+pub spec fn is_named(mentions: [Mention], before: Int, id: Id) -> Bool {
   any at in 0..mentions.size { at < before and mentions[at].student() == id }
 }
 
@@ -66,6 +66,20 @@ spec fn is_sound(school: Roster, sighting: Sighting, mentions: [Mention], at: In
     // A bare name is that of this student, who is named earlier, and of nobody else who is.
     is_short_name(school, id, text) and is_named(mentions, at, id) and every other: Id {
       other == id or not (is_short_name(school, other, text) and is_named(mentions, at, other))
+    }
+  }
+}
+
+// Words that could be one student's count for another only if the page has that answer on them.
+pub spec fn are_fair(school: Roster, marks: [Mark], mentions: [Mention]) -> Bool {
+  every at, mention in mentions {
+    if mention.student() is some(id)
+        and not marks.has(Mark { span: mention.span, decision: :student(id) }) {
+      every other: Id {
+        other == id
+          or not (is_full_name(school, other, mention.text)
+            or is_short_name(school, other, mention.text) and is_named(mentions, at, other))
+      }
     }
   }
 }

@@ -49,9 +49,21 @@ type Spotter {
   seen: Set<Id> = Set(),
 }
   claim are_found_in(@text, @sightings)
+  claim every sighting in @sightings {
+    if sighting.kind is :spelled(some(decision)) {
+      @marks.has(Mark { span: sighting.span, decision })
+    }
+  }
 
 pub fn spot(index: NameIndex, page: Draft) -> List<Sighting> {
   claim are_found_in(page.text, result)
+
+  // An answer is only ever applied to the very words that it's on.
+  claim every sighting in result {
+    if sighting.kind is :spelled(some(decision)) {
+      page.marks.has(Mark { span: sighting.span, decision })
+    }
+  }
 
   page_words = words.split(page.text)
   marks = marks_by_word(page, page_words)
@@ -62,6 +74,10 @@ pub fn spot(index: NameIndex, page: Draft) -> List<Sighting> {
 
 // A mark is ignored while it ends inside a word, as when "Chen" has been typed on into "Cheng".
 fn marks_by_word(page: Draft, page_words: [Word]) -> List<Mark?> {
+  claim every each in result {
+    if each is some(mark) { page.marks.has(mark) }
+  }
+
   var marks = List<Mark?>.filled(page_words.size, none)
   for mark in page.marks {
     first = page_words.partition_point(word => word.span.end <= mark.span.start)
@@ -187,6 +203,7 @@ fn Spotter.decision_on(self, at: Size, span: Span) -> Decision? {
 
 fn Spotter.add(edit self, span: Span, take kind: Kind, core: Span? = none) {
   proved require @is_unclaimed(span)
+  proved require if kind is :spelled(some(decision)) { @marks.has(Mark { span, decision }) }
 
   @sightings.push(Sighting { span, text: @text[span.start..span.end], kind, core })
 }
