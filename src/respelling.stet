@@ -1,0 +1,204 @@
+part of corrections
+
+// `change` writes `name`. With `is_marked`, the name is recorded as this student's.
+pub data Respelling { name: Text, change: Change, is_marked: Bool }
+
+// This gives the mention the student's name, in the form that it had.
+pub spec fn respells(
+  text: Str,
+  mention: Mention,
+  student: Student,
+  respelling: Respelling,
+) -> Bool {
+  mention.status is :linked(name)
+    and (respelling.name == student.spelled(name.form)
+      or name.form is :surname
+        and not student.details.last.is_empty()
+        and respelling.name == student.capital_surname)
+    and writes_name(text.bytes, mention.span, respelling.name.bytes, respelling.change)
+}
+
+spec fn are_in_order(size: Int, respellings: [Respelling]) -> Bool {
+  every i, each in respellings {
+    each.change.span.start <= each.change.span.end <= size
+      and every j in 0..i { respellings[j].change.span.end <= each.change.span.start }
+  }
+}
+
+// Returns what each of the student's linked mentions has to say now.
+pub fn respellings(
+  page: Draft,
+  mentions: [Mention],
+  school: Roster,
+  id: Id,
+  before: Student,
+) -> List<Respelling> {
+  proved require linking.are_found_in(page.text, mentions)
+  require school.students.has(id)
+
+  // There's one for each linked mention, and no other.
+  spec linked = mentions.filter(mention => mention.student() == id)
+  claim result.size == linked.size
+  claim every at in 0..result.size {
+    respells(page.text, linked[at], school.students[id], result[at])
+  }
+
+  claim every each in result { school.students[id].form_of(each.name) is not none }
+
+  // No two touch the same words.
+  claim are_in_order(page.text.size, result)
+
+  student = school.student(id)
+  var found = List<Respelling>()
+  for at, mention in mentions {
+    spec done = mentions[..at].filter(each => each.student() == id)
+
+    invariant found.size == done.size
+    invariant every i in 0..found.size { respells(page.text, done[i], student, found[i]) }
+    invariant are_in_order(mentions.get(at)?.span.start else page.text.size, found)
+
+    :linked(name) = mention.status else continue
+    if name.student != id { continue }
+
+    // The writer's choice between "de la Cruz" and "De la Cruz" stands while the surname does.
+    is_right = name.form is :surname
+      and not student.details.last.is_empty()
+      and student.details.last == before.details.last
+      and mention.text == student.capital_surname
+    spelled = if is_right {
+      mention.text
+    } else {
+      spelling_at(page.text, mention.span.start, student, name.form)
+    }
+
+    limit = mentions.get(at + 1)?.span.start else page.text.size
+    found.push(Respelling {
+      name: spelled,
+      change: draft.name_change(page.text, mention.span, spelled, limit),
+      is_marked: name.form.is_full
+        and (page.marks.any(mark => mark.span == mention.span) or is_shared(school, id, spelled)),
+    })
+  }
+
+  found
+}
+
+spec fn end_of(respellings: [Respelling]) -> Int { respellings.last()?.change.span.end else 0 }
+
+spec fn between(text: [u8], start: Int, end: Int) -> [u8] {
+  if 0 <= start <= end <= text.size { text[start..end] } else { [] }
+}
+
+// The text as far as the last respelling: each one's new words, after the old words before it.
+spec fn respelled_start(text: [u8], respellings: [Respelling]) -> [u8] {
+  last = respellings.last() else return []
+  earlier = respellings[..respellings.size - 1]
+  respelled_start(text, earlier)
+    + between(text, end_of(earlier), last.change.span.start)
+    + last.change.text.bytes
+}
+
+pub spec fn respelled(text: [u8], respellings: [Respelling]) -> [u8] {
+  respelled_start(text, respellings) + between(text, end_of(respellings), text.size)
+}
+
+// How far these respellings move the words after them.
+spec fn shift(changes: [Respelling]) -> Int {
+  changes.sum(each => each.change.text.size - (each.change.span.end - each.change.span.start))
+}
+
+// The name is at `start`, and no answer there says that it's another student's.
+spec fn is_written(page: Draft, start: Int, name: Str, id: Id) -> Bool {
+  0 <= start
+    and start + name.size <= page.text.size
+    and page.text.bytes[start..start + name.size] == name.bytes
+    and every mark in page.marks {
+      if mark.span.start == start
+          and mark.span.end == start + name.size
+          and mark.decision is :student(chosen) {
+        chosen == id
+      }
+    }
+}
+
+pub spec fn are_written(page: Draft, changes: [Respelling], id: Id) -> Bool {
+  every at, each in changes {
+    is_written(page, each.change.span.start + shift(changes[..at]), each.name, id)
+  }
+}
+
+// A respelled full name counts for this student or for nobody, and so does a short one below a
+// mention that's linked to them.
+pub spec fn are_still_theirs(
+  after: [Mention],
+  changes: [Respelling],
+  student: Student,
+  id: Id,
+) -> Bool {
+  every position, mention in after {
+    every at, each in changes {
+      if mention.span.start == each.change.span.start + shift(changes[..at])
+          and mention.span.end == mention.span.start + each.name.size
+          and (student.has_full_name(each.name) or linking.is_named(after, position, id))
+          and mention.student() is some(counted) {
+        counted == id
+      }
+    }
+  }
+}
+
+pub spec fn has_no_new_choice(page: Draft, before: Draft) -> Bool {
+  every mark in page.marks { mark.decision is not :student(_) or before.marks.has(mark) }
+}
+
+fn write(edit page: Draft, span: Span, respelling: Respelling, id: Id) {
+  require span.start <= span.end <= page.text.size
+  proved require not respelling.name.is_empty()
+    and respelling.name.bytes.is_prefix_of(respelling.change.text.bytes)
+
+  claim page.text.bytes
+    == (old page).text.bytes[..span.start]
+      + respelling.change.text.bytes
+      + (old page).text.bytes[span.end..]
+  claim is_written(page, span.start, respelling.name, id)
+  claim every mark in page.marks { mark.span.start >= span.start or (old page).marks.has(mark) }
+
+  page.replace(span, respelling.change.text)
+  if respelling.is_marked {
+    page.mark(Span { ..span, end: span.start + respelling.name.size }, :student(id))
+  }
+}
+
+fn respell(edit page: Draft, changes: [Respelling], id: Id) {
+  proved require are_in_order(page.text.size, changes)
+  proved require every each in changes {
+    not each.name.is_empty() and each.name.bytes.is_prefix_of(each.change.text.bytes)
+  }
+
+  claim page.text.bytes == respelled((old page).text.bytes, changes)
+  claim are_written(page, changes, id)
+
+  var growth = 0
+  for done, each in changes {
+    invariant page.text.bytes == respelled((old page).text.bytes, changes[..done])
+    invariant respelled_start((old page).text.bytes, changes[..done]).size
+      == end_of(changes[..done]) + growth
+    invariant growth == shift(changes[..done])
+    invariant every at in 0..done {
+      changes[at].change.span.start + shift(changes[..at]) + changes[at].name.size
+        <= end_of(changes[..done]) + growth
+    }
+
+    invariant every at in 0..done {
+      is_written(page, changes[at].change.span.start + shift(changes[..at]), changes[at].name, id)
+    }
+
+    write(
+      edit page,
+      Span { start: each.change.span.start + growth, end: each.change.span.end + growth },
+      each,
+      id,
+    )
+    growth += each.change.growth()
+  }
+}
