@@ -46,6 +46,10 @@ pub type App {
   pub wants_export: Bool = false,
   pub save_problem: Text? = none,
 }
+  // Main saves when the revision isn't the one it last saved, so no change may keep or reuse one.
+  claim every method {
+    @revision > old @revision or @revision == old @revision and identical(@book, old @book)
+  }
 
 pub fn App.new(take yearbook: Book) -> App {
   var state = App { book: yearbook }

@@ -1,7 +1,7 @@
 // A yearbook: its roster, its pages, and the mentions on each.
 import ./completion { Directory }
 import ./corrections { Respelling }
-import ./draft { Draft, Span }
+import ./draft { Draft, Mark, Span }
 import ./linking { Mention }
 import ./name_index { NameIndex }
 import ./roster { Id, Name, Roster, Student }
@@ -57,7 +57,13 @@ pub fn Page.query_count(self) -> Size { @mentions.count(mention => mention.statu
 
 pub fn Book.query_count(self) -> Int { @pages.sum(page => page.query_count()) }
 
+spec fn differ_only_at(a: [Frozen<Page>], b: [Frozen<Page>], changed: Int) -> Bool {
+  a.size == b.size and every at in 0..a.size { at == changed or a[at] == b[at] }
+}
+
 pub fn Book.edit_page(edit self, at: Size, change: fn(edit Draft)) {
+  claim differ_only_at(@pages, old @pages, at)
+
   var changed = @pages[at].draft
   change(edit changed)
   @pages[at] = checked(@roster, @index, changed)
@@ -206,6 +212,13 @@ fn rechecked(
 // Writes a student's name in place of a span, and returns where it is. A full name stays with this
 // student even if there's a namesake. A short one is linked by the usual rule, like any other.
 pub fn Book.write_name(edit self, page: Size, span: Span, name: Name) -> Span {
+  claim differ_only_at(@pages, old @pages, page)
+  claim if name.form.is_full {
+    @pages[page].draft.marks.has(Mark { span: result, decision: :student(name.student) })
+      and @roster.students.get(name.student) is some(student)
+      and draft.is_quoted(@pages[page].draft.text.bytes, result, student.spelled(name.form).bytes)
+  }
+
   var changed = @pages[page].draft
   spelled =
     corrections.spelling_at(changed.text, span.start, @roster.student(name.student), name.form)
@@ -240,6 +253,9 @@ pub fn Book.answers_for(self, mention: Mention) -> List<Answer> {
 
 // Applies an answer to the mention at this span, and returns where its words now end.
 pub fn Book.settle(edit self, page: Size, span: Span, answer: Answer) -> Size {
+  claim differ_only_at(@pages, old @pages, page)
+  claim answer is :student(_) or have_same_text(@pages, old @pages)
+
   match answer {
     :student(name) => return @write_name(page, span, name).end
     :not_a_student => @edit_page(page, (edit changed) => changed.mark(span, :not_a_student))
