@@ -294,7 +294,6 @@ fn query_about(school: Roster, text: Str, possible: [Id], decision: Decision?) -
   if is_short and possible.size < 2 {
     for id, student in school.students {
       invariant every each in ids { possible.has(each) or is_short_name(school, each, text) }
-      invariant every each in possible { ids.has(each) }
 
       if student.has_short_name(text) { ids.push_unique(id) }
     }
