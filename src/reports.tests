@@ -41,3 +41,9 @@ test "a student who has just the minimum isn't listed" {
     expect tally.too_rare(yearbook).size == listed
   }
 }
+
+test "a listed student's line has each page that mentions them, once" {
+  var yearbook = book_of(["Maya Chen, Chen", "Dana Kim", "Maya Chen", "Maya Chen"])
+  yearbook.minimum = 5
+  expect too_rare_text(yearbook).ends_with("\n4  Maya Chen (grade 11), on pages 1, 3, 4\n")
+}
