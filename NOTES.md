@@ -7,7 +7,7 @@
 - **Is the roster's first name wrong for a student who has a preferred name?** Both are accepted as a full name. The editor itself always writes the preferred one.
 
 ## Rules that must always hold
-1. A mention counts for exactly one student. One that's ambiguous counts for nobody until it's settled.
+1. A mention counts for exactly one student, and no words are in two mentions. One that's ambiguous counts for nobody until it's settled.
 2. A bare surname is linked only when one student named earlier on that page has it.
 3. A name is linked only if it's spelled as the roster has it, and a student's first linked mention on each page is in full.
 4. Correcting the roster updates every linked mention, and changes no other words.
@@ -22,7 +22,7 @@
 - The longest name wins, and a name never runs across a line break.
 - Each mention of namesakes is asked about separately. Choosing from the list of completions settles it.
 - A bare name stays queried while an open query above it might be another student who has that name.
-- A bare name after a title, as in "Mr. Kim" or "Coach Kim", is taken for an adult's and ignored.
+- A bare name after a title, as in "Mr. Kim" or "Coach Kim", is taken for an adult's and ignored, unless it was a student's mention until the roster changed.
 - A bare name beside another capitalized word, as in "Pat Kim", is queried, unless that's an everyday word such as "Then" or "Senior".
 - An everyday word that begins a sentence, such as "He", is queried only if a student of that name is above it.
 - A full name is a near miss within 1 slip, 2 from eight letters, or 3 from thirteen. So is one with only part of a long surname. A misspelled bare name is queried if its student is above it, if it has seven letters or more, or if only its accents, case or punctuation differ.
