@@ -48,3 +48,11 @@ test "the queried name is highlighted" {
 test "o keeps the name and sets aside the word beside it" {
   expect Driver(["Dana Kim. Goalie Kim"]).book_after("{next}o") == "[Dana Kim=6]. (Goalie) [Kim=6]"
 }
+
+test "a misspelled surname counts for the namesake who's chosen, and not the one above it" {
+  var writer = Driver(["Alex Kim ran. Kimm won."])
+  asked = writer.press("{next}1")
+  expect writer.book_after("2") == "[Alex Kim=4] ran. [Alex Kim=5] won."
+  expect asked.contains("1  Kim, for Alex Kim (grade 12)")
+    and asked.contains("2  Alex Kim (grade 9)")
+}
