@@ -219,6 +219,11 @@ pub fn Book.write_name(edit self, page: Size, span: Span, name: Name) -> Span {
       and draft.is_quoted(@pages[page].draft.text.bytes, result, student.spelled(name.form).bytes)
   }
 
+  // Whatever form it's in, the name never counts for anyone but the student who was chosen.
+  claim every mention in @pages[page].mentions {
+    if mention.span == result and mention.student() is some(id) { id == name.student }
+  }
+
   var changed = @pages[page].draft
   spelled =
     corrections.spelling_at(changed.text, span.start, @roster.student(name.student), name.form)
