@@ -5,7 +5,12 @@ pub data Question { mention: Mention, answers: List<Answer>, selected: Size = 0 
 
 fn App.ask_about(edit self, take mention: Mention) {
   @suggestions = none
-  @question = Question { answers: @book.answers_for(mention), mention }
+  answers = @book.answers_for(mention).map(answer => match answer {
+    :student(name) => Answer.student(@book.in_clear_form(@page, mention.span, name))
+    else => answer
+  })
+
+  @question = Question { answers, mention }
 }
 
 fn first_query(page: Page, from: Size) -> Mention? {

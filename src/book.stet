@@ -224,13 +224,27 @@ pub fn Book.write_name(edit self, page: Size, span: Span, name: Name) -> Span {
     if mention.span == result and mention.student() is some(id) { id == name.student }
   }
 
+  (changed, written) = @page_with_name(page, span, @in_clear_form(page, span, name))
+  @pages[page] = changed
+  written
+}
+
+// Returns the name in full, unless its short form would be linked to its student at this span.
+pub fn Book.in_clear_form(self, page: Size, span: Span, name: Name) -> Name {
+  if name.form.is_full { return name }
+  (tried, written) = @page_with_name(page, span, name)
+  is_clear = tried.mentions.any(each => each.span == written and each.student() == name.student)
+  if is_clear { name } else { Name { ..name, form: :full } }
+}
+
+// Returns the page as it would be with a name in place of a span, and where the name would be.
+fn Book.page_with_name(self, page: Size, span: Span, name: Name) -> (Frozen<Page>, Span) {
   var changed = @pages[page].draft
   spelled =
     corrections.spelling_at(changed.text, span.start, @roster.student(name.student), name.form)
   written = changed.put_name(span, spelled)
   if name.form.is_full { changed.mark(written, :student(name.student)) }
-  @pages[page] = checked(@roster, @index, changed)
-  written
+  (checked(@roster, @index, changed), written)
 }
 
 // What the writer can say about a mention.
