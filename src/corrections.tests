@@ -177,6 +177,13 @@ test "a longer name takes its own words, but not the bare names that were someon
   expect shown(yearbook) == "[Maya Chen Lopez=9] ran. [Maya?] won."
 }
 
+test "a query about the old spelling is still open after the correction" {
+  var yearbook = book_of(["Chen won.", "CHEN", "Goalie Chen", "Maya Chen and Maya chne"])
+  yearbook.correct_student(maya, student("Maya", "Zheng"))
+  expect shown(yearbook)
+    == "[Chen?] won. / [CHEN?] / [Goalie Chen?] / [Maya Zheng=1] and [Maya chne?]"
+}
+
 // These are few, and alike, so that students often share them.
 table First | text: Str {
   maya      | "Maya"
