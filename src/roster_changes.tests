@@ -93,6 +93,15 @@ pub fn expect_no_harm(before: Book, after: Book, corrected: Id?) {
       counted = now.filter_map(each => each.student())
       if is_ambiguous(mention) { expect counted.is_empty() }
 
+      // Only the writer closes a query, unless its words have turned out to be right.
+      if mention.status is :queried(_) {
+        expect now.any(each => match each.status {
+          :queried(_) => true
+          :linked(name) => each.span == place or name.form.is_full
+          :left_alone => false
+        })
+      }
+
       // A link is kept or queried. It never passes to someone else, or goes without a word.
       :linked(link) = mention.status else continue
       expect counted.all(id => id == link.student)
