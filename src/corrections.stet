@@ -93,19 +93,25 @@ pub fn reopenings(before: [Mention], changes: [Respelling], after: [Mention]) ->
 
 // Returns a student who has lost this mention, which is now at `span`, with no query to say so.
 fn slighted(mention: Mention, span: Span, after: [Mention]) -> Id? {
-  now = after.get(after.partition_point(each => each.span.end <= span.start))
-    else return mention.student()
-  if not now.span.overlaps(span) { return mention.student() }
-
-  // If the words are now part of a longer name, that wins.
-  if now.span != span { return none }
-
-  winner = try now.student()
+  first = after.partition_point(each => each.span.end <= span.start)
+  now = after[first..after.partition_point(each => each.span.start < span.end)]
+  winner = now.first_where(each => each.span == span)?.student()
   match mention.status {
-    :linked(name) if name.student != winner => name.student
-    :queried(query) if query.reason is :namesakes | :shared =>
-      query.choices.first_where(name => name.student != winner)?.student
+    :linked(name) if now.is_empty() or winner is some(id) and id != name.student => name.student
+    :queried(query) if query.reason is :namesakes | :shared and winner is some(id) =>
+      query.choices.first_where(name => name.student != id)?.student
+    :queried(query) if not now.any(each => replaces_query(each, span)) =>
+      query.choices.first()?.student
     else => none
+  }
+}
+
+// Whether this mention can stand in for a query that was at `span`.
+fn replaces_query(mention: Mention, span: Span) -> Bool {
+  match mention.status {
+    :queried(_) => true
+    :linked(name) => mention.span.covers(span) or name.form.is_full
+    :left_alone => false
   }
 }
 

@@ -7,7 +7,7 @@ test "a correction reaches every linked mention on every page, and nothing else"
   var yearbook = book_of(["Maya Chen's goal. Chen, Maya and Mr. Chen.", "Chen? Maya Chen!"])
   yearbook.correct_student(maya, student("Maïa", "Cheng"))
   expect shown(yearbook)
-    == "[Maïa Cheng=1]'s goal. [Cheng=1], [Maïa=1] and Mr. Chen. / Chen? [Maïa Cheng=1]!"
+    == "[Maïa Cheng=1]'s goal. [Cheng=1], [Maïa=1] and Mr. Chen. / [Chen?]? [Maïa Cheng=1]!"
 }
 
 test "each mention keeps its form" {
@@ -153,7 +153,7 @@ test "a shared surname stays open when the near miss above it no longer fits its
   ])
   expect shown(yearbook) == "[Jo Kim=2], [Dana Kin?], [Kim?]"
   yearbook.correct_student(Id(1), student("Bartholomew", "Kim"))
-  expect shown(yearbook) == "[Jo Kim=2], Dana Kin, [Kim?]"
+  expect shown(yearbook) == "[Jo Kim=2], [Dana Kin?], [Kim?]"
 }
 
 test "a name that loses its last punctuation doesn't run into the word after it" {
@@ -182,6 +182,13 @@ test "a query about the old spelling is still open after the correction" {
   yearbook.correct_student(maya, student("Maya", "Zheng"))
   expect shown(yearbook)
     == "[Chen?] won. / [CHEN?] / [Goalie Chen?] / [Maya Zheng=1] and [Maya chne?]"
+}
+
+test "a link or a query isn't lost in what has become an adult's name" {
+  (typed, expected) = each(("Mr. Kim Lee Park", "[Lee Park?]"), ("Mr. Kim Lee Prak", "[Lee Prak?]"))
+  var yearbook = Book(samples.roster_of([student("Lee", "Park")]), [Draft(typed)])
+  _ = yearbook.add_students([student("Jo", "Kim Lee")])
+  expect shown(yearbook) == "Mr. Kim {expected}"
 }
 
 // These are few, and alike, so that students often share them.

@@ -68,12 +68,6 @@ fn follows_a_name(yearbook: Book, before: Str) -> Bool {
   )
 }
 
-// "Mr. Kim Lee" is an adult, and ignored, once the surname "Kim Lee" is what's read there.
-fn is_in_adults_name(yearbook: Book, before: Str) -> Bool {
-  (_, phrase) = before.cut_last(',')
-  follows_a_name(yearbook, before) and (phrase else "").starts_with(" Mr. ")
-}
-
 // `after` is the book once the student `corrected` has been, or once one has been added or removed.
 pub fn expect_no_harm(before: Book, after: Book, corrected: Id?) {
   expect after.pages.size == before.pages.size and after.minimum == before.minimum
@@ -97,7 +91,7 @@ pub fn expect_no_harm(before: Book, after: Book, corrected: Id?) {
       if mention.status is :queried(_) {
         expect now.any(each => match each.status {
           :queried(_) => true
-          :linked(name) => each.span == place or name.form.is_full
+          :linked(name) => each.span.covers(place) or name.form.is_full
           :left_alone => false
         })
       }
@@ -106,7 +100,6 @@ pub fn expect_no_harm(before: Book, after: Book, corrected: Id?) {
       :linked(link) = mention.status else continue
       expect counted.all(id => id == link.student)
       expect now.any(each => each.status is not :left_alone)
-        or is_in_adults_name(after, text[..place.start])
       if link.student == corrected
           and link.form.is_full
           and not follows_a_name(after, text[..place.start]) {

@@ -133,7 +133,7 @@ fn Spotter.spot_short_name(edit self, at: Size, name: Exact) -> Size {
     return name.end
   }
 
-  if @follows_title(at) { return name.end }
+  if @follows_title(at) { return @end_of_adults_name(at, name.end) }
 
   if name.end == at + 1
       and @words[at].is_everyday
@@ -158,9 +158,11 @@ fn Spotter.spot_short_name(edit self, at: Size, name: Exact) -> Size {
     end = other.end
   }
 
+  if @follows_title(first) { return @end_of_adults_name(at, end) }
+
   if first == at and end == name.end {
     @add(name.span, :spelled(none))
-  } else if not @follows_title(first) {
+  } else {
     span = Span {
       start: min(@words[first].span.start, name.span.start),
       end: max(@words[end - 1].span.end, name.span.end),
@@ -194,6 +196,15 @@ fn Spotter.could_extend_name(self, at: Size) -> Bool {
 
 fn Spotter.follows_title(self, at: Size) -> Bool {
   at > 0 and @words[at].is_joined and @words[at - 1].is_capitalized and @words[at - 1].is_title()
+}
+
+// An adult's name is passed over, but not words in it that a change to the roster has left open.
+fn Spotter.end_of_adults_name(self, at: Size, end: Size) -> Size {
+  for inner in at + 1..end {
+    if @marks[inner] is not none { return inner }
+  }
+
+  end
 }
 
 fn Spotter.decision_on(self, at: Size, span: Span) -> Decision? {
