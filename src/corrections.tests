@@ -177,6 +177,12 @@ test "a longer name takes its own words, but not the bare names that were someon
   expect shown(yearbook) == "[Maya Chen Lopez=9] ran. [Maya?] won."
 }
 
+test "a correction that makes two mentions spell another name doesn't count them for that one" {
+  var yearbook = book_of(["Maya Chen met Lin He. We gave Maya He's hat."])
+  yearbook.correct_student(maya, student("Lin", "Chen"))
+  expect shown(yearbook) == "[Lin Chen=1] met [Lin He=8]. We gave [Lin He?]'s hat."
+}
+
 test "a query about the old spelling is still open after the correction" {
   var yearbook = book_of(["Chen won.", "CHEN", "Goalie Chen", "Maya Chen and Maya chne"])
   yearbook.correct_student(maya, student("Maya", "Zheng"))
