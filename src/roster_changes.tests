@@ -81,9 +81,6 @@ pub fn expect_no_harm(before: Book, after: Book, corrected: Id?) {
         each => each.span.start < place.end and place.start < each.span.end
       )
 
-      // Words with only a space between them can come to spell a longer name, and the longest wins.
-      if now.any(each => runs_on(text, place, each.span)) { continue }
-
       counted = now.filter_map(each => each.student())
       if is_ambiguous(mention) { expect counted.is_empty() }
 
@@ -100,8 +97,11 @@ pub fn expect_no_harm(before: Book, after: Book, corrected: Id?) {
       :linked(link) = mention.status else continue
       expect counted.all(id => id == link.student)
       expect now.any(each => each.status is not :left_alone)
+
+      // A corrected full name stays linked, unless the words beside it make another name of it.
       if link.student == corrected
           and link.form.is_full
+          and not now.any(each => runs_on(text, place, each.span))
           and not follows_a_name(after, text[..place.start]) {
         expect counted == [link.student]
       }
