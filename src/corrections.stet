@@ -48,10 +48,21 @@ pub fn correct(
   changes
 }
 
+fn is_ambiguous(mention: Mention) -> Bool {
+  mention.status is :queried(query) and query.reason is :namesakes | :shared
+}
+
+// The students whom a mention counts for, or may.
+fn candidates_for(mention: Mention) -> List<Id> {
+  match mention.status {
+    :linked(name) => [name.student]
+    :queried(query) => query.choices.map(name => name.student)
+    :left_alone => []
+  }
+}
+
 fn is_contested(mention: Mention, id: Id) -> Bool {
-  mention.status is :queried(query)
-    and query.reason is :namesakes | :shared
-    and query.choices.any(name => name.student == id)
+  is_ambiguous(mention) and candidates_for(mention).has(id)
 }
 
 fn is_shared(school: Roster, id: Id, text: Str) -> Bool {
@@ -83,31 +94,44 @@ pub fn reopenings(before: [Mention], changes: [Respelling], after: [Mention]) ->
       done += 1
     }
 
-    if slighted(mention, span, after) is some(id) {
-      marks.push(Mark { span, decision: :maybe(id) })
-    }
+    marks.append(reopen(mention, span, after))
   }
 
   marks
 }
 
-// Returns a student who has lost this mention, which is now at `span`, with no query to say so.
-fn slighted(mention: Mention, span: Span, after: [Mention]) -> Id? {
+// Returns marks for a mention, which is now at `span`, if it has gone to someone else or just gone.
+fn reopen(mention: Mention, span: Span, after: [Mention]) -> List<Mark> {
+  claim every mark in result { mark.decision is :maybe(_) }
+
+  candidates = candidates_for(mention)
   first = after.partition_point(each => each.span.end <= span.start)
   now = after[first..after.partition_point(each => each.span.start < span.end)]
-  winner = now.first_where(each => each.span == span)?.student()
-  match mention.status {
-    :linked(name) if now.is_empty() or winner is some(id) and id != name.student => name.student
-    :queried(query) if query.reason is :namesakes | :shared and winner is some(id) =>
-      query.choices.first_where(name => name.student != id)?.student
-    :queried(query) if not now.any(each => replaces_query(each, span)) =>
-      query.choices.first()?.student
-    else => none
+  var marks = List<Mark>()
+  if mention.status is :linked(_) or is_ambiguous(mention) {
+    for each in now {
+      winner = each.student() else continue
+      loser = candidates.first_where(id => id != winner) else continue
+      marks.push(Mark { span: each.span, decision: :maybe(loser) })
+    }
   }
+
+  is_gone = marks.is_empty() and not now.any(each => stands_in(each, span))
+  if is_gone and candidates.first() is some(id) {
+    // A mark that cut through a name would leave the rest of that name unqueried.
+    whole = Span {
+      start: min(span.start, now.first()?.span.start else span.start),
+      end: max(span.end, now.last()?.span.end else span.end),
+    }
+
+    marks.push(Mark { span: whole, decision: :maybe(id) })
+  }
+
+  marks
 }
 
-// Whether this mention can stand in for a query that was at `span`.
-fn replaces_query(mention: Mention, span: Span) -> Bool {
+// Whether this mention accounts for one that was at `span`.
+fn stands_in(mention: Mention, span: Span) -> Bool {
   match mention.status {
     :queried(_) => true
     :linked(name) => mention.span.covers(span) or name.form.is_full

@@ -171,10 +171,10 @@ test "a removed student's mention is queried even after a title" {
   expect shown(yearbook) == "Coach [Maya?]"
 }
 
-test "a longer name takes its own words, but not the bare names that were someone else's" {
+test "a new, longer name takes no words unasked that were someone else's" {
   var yearbook = book_of(["Maya Chen Lopez ran. Maya won."])
   _ = yearbook.add_students([student("Maya", "Chen Lopez")])
-  expect shown(yearbook) == "[Maya Chen Lopez=9] ran. [Maya?] won."
+  expect shown(yearbook) == "[Maya Chen Lopez?] ran. [Maya?] won."
 }
 
 test "a correction that makes two mentions spell another name doesn't count them for that one" {
@@ -195,6 +195,14 @@ test "a link or a query isn't lost in what has become an adult's name" {
   var yearbook = Book(samples.roster_of([student("Lee", "Park")]), [Draft(typed)])
   _ = yearbook.add_students([student("Jo", "Kim Lee")])
   expect shown(yearbook) == "Mr. Kim {expected}"
+}
+
+test "a query that stays open takes in the whole of a name that it overlaps" {
+  people = [student("Maya", "Chen Jr."), student("J.R.", "Chen")]
+  var yearbook = Book(samples.roster_of(people), [Draft("Maya Chen Jr., J.R.q Chen Jr.")])
+  expect shown(yearbook) == "[Maya Chen Jr.=1], [J.R.q Chen?] [Jr?]."
+  yearbook.correct_student(Id(2), student("Alex", "Kim"))
+  expect shown(yearbook) == "[Maya Chen Jr.=1], [J.R.q Chen Jr.?]"
 }
 
 // These are few, and alike, so that students often share them.
