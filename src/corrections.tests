@@ -122,6 +122,13 @@ test "a surname's capital can be corrected, but the writer's stands while the su
   expect shown(yearbook) == "[Anna de Vries=3], said [de Vries=3]"
 }
 
+test "a surname that the writer left in lower case gets no capital from a correction" {
+  var yearbook = book_of(["Ana de la Cruz ran. “We won!” de la Cruz said."])
+  last = each("de la Cruz", "del Río")
+  yearbook.correct_student(ana, student("Ana", last, grade: "11"))
+  expect shown(yearbook) == "[Ana {last}=3] ran. “We won!” [{last}=3] said."
+}
+
 test "adding and dropping a Jr. leaves each sentence one period" {
   var yearbook = book_of(["Maya Chen ran by Chen. So did Chen."])
   yearbook.correct_student(maya, student("Maya", "Chen Jr."))
