@@ -1,5 +1,5 @@
 import ./book { Book }
-import ./roster { Name }
+import ./roster { Details, Name }
 import ./roster_changes
 import ./samples { ana, bobby, book_of, dana, maya, older_alex, shown, student, younger_alex }
 
@@ -292,4 +292,20 @@ test "no change to a roster of similar names does harm" (
 
     roster_changes.expect_no_harm(before, yearbook, corrected)
   }
+}
+
+test "a correction that changes no name changes no words and no links" (
+  people: [Person; 3],
+  story: Story,
+  seat: Seat,
+) {
+  (form, gap) = (each(Form.all), each(Gap.all))
+
+  // The page opens with the student's name twice, so that each of its forms gets linked.
+  opening = Written { seat, form: :full, slip: :chosen, gap }
+  var yearbook = book_about(people, [opening, Written { ..opening, form }] + story)
+  before = shown(yearbook)
+  details = Details { ..people[seat].student().details, grade: "12" }
+  yearbook.correct_student(Id(seat + 1), Student(details))
+  expect shown(yearbook) == before
 }
