@@ -32,7 +32,7 @@
 ### Changing the roster
 - `--roster` is refused once the book has students, since a second import couldn't tell a corrected name from a new student. One bad row refuses the whole file. Two identical rows are two students.
 - A student needs a first name. The surname may be blank.
-- A correction keeps each mention's form. Giving a student a preferred name for the first time puts it in place of their first name.
+- A correction keeps each mention's form, and adds no capital to a surname that was written in lower case. Giving a student a preferred name for the first time puts it in place of their first name.
 - A change never settles an ambiguous mention by leaving one candidate. It stays queried, and so do a removed student's mentions.
 - A change closes a query only if its words now spell a student's name. So one about the old spelling stays open after a correction.
 - A change never passes a link to another student, or drops it without a query. If its words have become part of another student's name, that name is queried.

@@ -60,17 +60,7 @@ pub fn respellings(
     :linked(name) = mention.status else continue
     if name.student != id { continue }
 
-    // The writer's choice between "de la Cruz" and "De la Cruz" stands while the surname does.
-    is_right = name.form is :surname
-      and not student.details.last.is_empty()
-      and student.details.last == before.details.last
-      and mention.text == student.capital_surname
-    spelled = if is_right {
-      mention.text
-    } else {
-      spelling_at(page.text, mention.span.start, student, name.form)
-    }
-
+    spelled = new_spelling(page.text, mention, name.form, before, student)
     limit = mentions.get(at + 1)?.span.start else page.text.size
     found.push(Respelling {
       name: spelled,
@@ -81,6 +71,23 @@ pub fn respellings(
   }
 
   found
+}
+
+// The writer's "de la Cruz" stays in lower case, since only they know where a sentence begins.
+// Their "De la Cruz" stands while the surname does.
+fn new_spelling(
+  text: Str,
+  mention: Mention,
+  form: Form,
+  before: Student,
+  student: Student,
+) -> Text {
+  if form is :surname and not student.details.last.is_empty() {
+    if mention.text != before.capital_surname { return student.details.last }
+    if student.details.last == before.details.last { return student.capital_surname }
+  }
+
+  spelling_at(text, mention.span.start, student, form)
 }
 
 spec fn end_of(respellings: [Respelling]) -> Int { respellings.last()?.change.span.end else 0 }
