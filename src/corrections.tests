@@ -137,6 +137,13 @@ test "adding and dropping a Jr. leaves each sentence one period" {
   expect shown(yearbook) == "[Maya Chen=1] ran by [Chen=1]. So did [Chen=1]."
 }
 
+test "dropping a Jr. leaves the sentence its period before a quotation" {
+  var yearbook =
+    Book(samples.roster_of([student("Al", "King Jr.")]), [Draft("said Al King Jr. “We won.”")])
+  yearbook.correct_student(Id(1), student("Al", "King"))
+  expect shown(yearbook) == "said [Al King=1]. “We won.”"
+}
+
 test "a new Jr. doesn't take the period that begins the next name" {
   var yearbook = Book(samples.roster_of([student("Maya", "Chen"), student(".Al", "Ng")]), [
     Draft("Maya Chen.Al Ng"),
