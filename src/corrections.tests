@@ -137,6 +137,23 @@ test "adding and dropping a Jr. leaves each sentence one period" {
   expect shown(yearbook) == "[Maya Chen=1] ran by [Chen=1]. So did [Chen=1]."
 }
 
+test "adding a Jr. and dropping it again gives back the text, however its sentence goes on" {
+  closing = each("", "”", "\"", "’", ")", "’”")
+  next = each("", "\nWe", " We", " “We", " \"We", " ‘We", "\u{a0}We")
+  rest = each(
+    ".{closing}{next}",
+    "...{closing}{next}",
+    "!{closing}{next}",
+    "{closing} ran",
+    "’s",
+    " (Grade 9)",
+  )
+  var yearbook = book_of(["Maya Chen{rest}"])
+  yearbook.correct_student(maya, student("Maya", "Chen Jr."))
+  yearbook.correct_student(maya, student("Maya", "Chen"))
+  expect shown(yearbook) == "[Maya Chen=1]{rest}"
+}
+
 test "dropping a Jr. leaves the sentence its period before a quotation" {
   var yearbook =
     Book(samples.roster_of([student("Al", "King Jr.")]), [Draft("said Al King Jr. “We won.”")])
