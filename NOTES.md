@@ -36,7 +36,7 @@
 - A change never settles an ambiguous mention by leaving one candidate. It stays queried, and so do a removed student's mentions.
 - A change closes a query only if its words now spell a student's name. So one about the old spelling stays open after a correction.
 - A change never passes a link to another student, or drops it without a query. If its words have become part of another student's name, that name is queried.
-- A name shares its final period with its sentence, as "King Jr." does. A final period or apostrophe that touches the next word stays, so correcting Andre' to Andre leaves "Andre's".
+- A name shares its final period with its sentence, as "King Jr." does. When a correction drops the "Jr.", the period stays if a capital or the end of the line comes next, past any quotation marks. A final period or apostrophe that touches the next word stays, so correcting Andre' to Andre leaves "Andre's".
 - Gaining a namesake makes a student's mentions queries again, except those that the writer chose. A corrected student keeps theirs.
 - A name that was marked as not a student is queried again if it becomes a student's full name.
 

@@ -118,12 +118,14 @@ pub fn name_change(text: Str, span: Span, name: Str, limit: Size) -> Change {
   }
 
   // One period ends both "King Jr." and its sentence.
+  rest = text[span.end..]
   match (was.ends_with("."), name.ends_with(".")) {
-    (false, true) if span.end < limit and text[span.end..].starts_with(".") => Change {
-      span: Span { ..span, end: span.end + 1 },
-      text: name,
-    }
-    (true, false) if follows_sentence(text[span.end..]) => Change { span, text: "{name}." }
+    (false, true)
+      if span.end < limit and rest.starts_with(".") and not rest.starts_with("..") => Change {
+        span: Span { ..span, end: span.end + 1 },
+        text: name,
+      }
+    (true, false) if follows_sentence(rest) => Change { span, text: "{name}." }
     else => Change { span, text: name }
   }
 }
@@ -137,9 +139,14 @@ pub fn Draft.put_name(edit self, span: Span, name: Str) -> Span {
   Span { start: span.start, end: span.start + name.size }
 }
 
+// A quotation may close, and another open, before the next sentence's capital.
 fn follows_sentence(rest: Str) -> Bool {
-  (next, _) = rest.trim_start_chars(" ").decode_char(0) else return true
-  next is '\n' or unicode.is_upper(next)
+  (_, closed) = unicode.split_prefix_where(rest, c => c is '"' | '\'' | '”' | '’' | ')')
+  (spaces, next) = unicode.split_prefix_where(closed, c => c.is_space())
+  if next.is_empty() or spaces.has('\n') { return true }
+
+  (_, opened) = unicode.split_prefix_where(next, c => c is '"' | '\'' | '“' | '‘')
+  not spaces.is_empty() and opened.decode_char(0) is some((first, _)) and unicode.is_upper(first)
 }
 
 pub fn Draft.mark(edit self, span: Span, decision: Decision) {
