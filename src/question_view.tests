@@ -56,3 +56,15 @@ test "a misspelled surname counts for the namesake who's chosen, and not the one
   expect asked.contains("1  Kim, for Alex Kim (grade 12)")
     and asked.contains("2  Alex Kim (grade 9)")
 }
+
+test "accepting a name leaves no piece of the misspelled one beside it" {
+  (typed, first, last) = each(
+    ("Marcus King, Jr.", "Marcus", "King Jr."),
+    ("Minh Nguyen", "Minh Anh", "Nguyễn"),
+    ("'Aukia Lee", "'Aukai", "Lee"),
+    ("Lucca Calo'", "Luca", "Calo'"),
+  )
+  var writer = Driver([""])
+  _ = writer.press("{ctrl('r')}+{first}\t\t{last}\r{escape}")
+  expect writer.book_after("by {typed} and{next}1") == "by [{first} {last}=9] and"
+}

@@ -1,5 +1,5 @@
 import extra/term_ui as ui
-import ./driver { Driver, down, escape, up }
+import ./driver { Driver, down, escape, left, up }
 
 test "names are offered as they're typed, with how often each is mentioned" {
   var writer = Driver(["Dana Kim and "])
@@ -29,4 +29,8 @@ test "ordinary words bring up no list" {
 
 test "Tab says if nobody fits" {
   expect Driver(["Xy"]).press("\t").contains("No student's name")
+}
+
+test "Tab inside a name doesn't write the rest of it twice" {
+  expect Driver(["Ma Chen ran"]).book_after("{left.repeat(9)}y\t") == "[Maya Chen=1] ran"
 }
