@@ -1,3 +1,4 @@
+import unicode
 import ./samples { book_of, older_alex, shown, younger_alex }
 
 // Gives the first query on the first page its answer at this position.
@@ -82,4 +83,45 @@ test "two choices stay with their own namesakes through any edit between them" {
   between: List<Id?> = if typed.contains("Alex") { [none] } else { [] }
   expect yearbook.pages[0].mentions.map(mention => mention.student())
     == [some(younger_alex)] + between + [some(older_alex)]
+}
+
+fn students_with_odd_names() -> List<Student> {
+  [
+    samples.student("Maya", "Chen"),
+    samples.student("Minh Anh", "Nguyễn"),
+    samples.student("Zoë", "O'Brien-Kowalski"),
+    samples.student("Ana", "de la Cruz"),
+    samples.student("Marcus", "King Jr."),
+    samples.student("Albert", "Smith, III"),
+    samples.student("'Aukai", "Calo'"),
+    samples.student("J.R.", "St. John"),
+  ]
+}
+
+test "answering the query on a name with any one wrong letter leaves just the right name" {
+  student = each(students_with_odd_names())
+  var letters = student.full_name.char_list()
+  at = each(0..letters.size)
+  if not unicode.is_letter(letters[at]) { return }
+  letters[at] = if unicode.is_upper(letters[at]) { 'Q' } else { 'q' }
+  typed = letters.map(c => "{c}").join("")
+  var yearbook = Book(samples.roster_of([student]), [Draft("by {typed}, who")])
+  answer_first(edit yearbook, 0)
+  expect shown(yearbook) == "by [{student.full_name}=1], who"
+}
+
+test "completing a name from any place in it leaves just that name" {
+  student = each(students_with_odd_names())
+  name = student.full_name
+  begun = name.first_bytes(each(1..=name.size))
+  text = "by {each(begun, name)}, who"
+  var yearbook = Book(samples.roster_of([student]), [Draft(text)])
+  cursor = "by {begun}".size
+  found = yearbook.directory.complete(text, cursor) else {
+    expect not words.split(text).any(word => word.span.end == cursor)
+    return
+  }
+
+  _ = yearbook.write_name(0, found.span, Name { student: Id(1), form: :full })
+  expect shown(yearbook) == "by [{name}=1], who"
 }
