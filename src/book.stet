@@ -6,6 +6,7 @@ import ./linking { Mention }
 import ./name_index { NameIndex }
 import ./roster { Id, Name, Roster, Student }
 import ./spotting
+import ./typos
 import ./words
 
 // How many mentions each student should have.
@@ -242,9 +243,31 @@ fn Book.page_with_name(self, page: Size, span: Span, name: Name) -> (Frozen<Page
   var changed = @pages[page].draft
   spelled =
     corrections.spelling_at(changed.text, span.start, @roster.student(name.student), name.form)
-  written = changed.put_name(span, spelled)
+  written = changed.put_name(@pages[page].whole_name(span, spelled, name.student), spelled)
   if name.form.is_full { changed.mark(written, :student(name.student)) }
   (checked(@roster, @index, changed), written)
+}
+
+// Widens a span over the start or the end of a name that's already beside it, such as the "Minh" of
+// "Minh Nguyen", so that writing the name there doesn't repeat it.
+fn Page.whole_name(self, span: Span, name: Str, student: Id) -> Span {
+  text = @draft.text
+  others =
+    @mentions.filter(each => not each.span.overlaps(span) and not each.candidates().has(student))
+  page_words = words.split(text)
+  var spans: List<Span> = [span]
+  for lead in 0..name.size {
+    if not text.bytes[..span.start].ends_with(name.bytes.first_items(lead)) { continue }
+    for tail in 0..name.size {
+      if not text.bytes[span.end..].starts_with(name.bytes.last_items(tail)) { continue }
+      wider = Span { start: span.start - lead, end: span.end + tail }
+      cuts_word = page_words.any(word => wider.overlaps(word.span) and not wider.covers(word.span))
+      if not cuts_word and not others.any(each => each.span.overlaps(wider)) { spans.push(wider) }
+    }
+  }
+
+  spans.min_by(each => typos.distance(text[each.start..each.end].char_list(), name.char_list()))
+    else panic("the span itself is among them")
 }
 
 // What the writer can say about a mention.

@@ -52,17 +52,8 @@ fn is_ambiguous(mention: Mention) -> Bool {
   mention.status is :queried(query) and query.reason is :namesakes | :shared
 }
 
-// The students whom a mention counts for, or may.
-fn candidates_for(mention: Mention) -> List<Id> {
-  match mention.status {
-    :linked(name) => [name.student]
-    :queried(query) => query.choices.map(name => name.student)
-    :left_alone => []
-  }
-}
-
 fn is_contested(mention: Mention, id: Id) -> Bool {
-  is_ambiguous(mention) and candidates_for(mention).has(id)
+  is_ambiguous(mention) and mention.candidates().has(id)
 }
 
 fn is_shared(school: Roster, id: Id, text: Str) -> Bool {
@@ -104,7 +95,7 @@ pub fn reopenings(before: [Mention], changes: [Respelling], after: [Mention]) ->
 fn reopen(mention: Mention, span: Span, after: [Mention]) -> List<Mark> {
   claim every mark in result { mark.decision is :maybe(_) }
 
-  candidates = candidates_for(mention)
+  candidates = mention.candidates()
   first = after.partition_point(each => each.span.end <= span.start)
   now = after[first..after.partition_point(each => each.span.start < span.end)]
   var marks = List<Mark>()

@@ -13,6 +13,15 @@ pub fn Mention.student(self) -> Id? {
   if @status is :linked(name) { name.student } else { none }
 }
 
+// The students whom this mention counts for, or may.
+pub fn Mention.candidates(self) -> List<Id> {
+  match @status {
+    :linked(name) => [name.student]
+    :queried(query) => query.choices.map(name => name.student)
+    :left_alone => []
+  }
+}
+
 // Each mention is the text's own words, and ends before the next begins. So no words count twice.
 pub spec fn are_found_in(text: Str, mentions: [Mention]) -> Bool {
   every i, mention in mentions {

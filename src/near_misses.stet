@@ -104,12 +104,17 @@ fn Spotter.near_short_names(self, at: Size, end: Size) -> List<Name> {
 // "A Maya Chen" is one slip from Maya Chen, but correcting it would delete a word.
 fn Spotter.needs_every_word(self, at: Size, end: Size, found: Match) -> Bool {
   if end == at + 1 { return true }
+  if typos.distance(@key_of(at, end - 1).char_list(), found.key) <= found.distance { return false }
+
+  without_first = typos.distance(@key_of(at + 1, end).char_list(), found.key)
+
+  // A wrong first initial, as in "A.J." for "T.J.", is part of the name too.
+  gap = @text[@words[at].span.end..@words[at + 1].span.start]
+  if gap == "." and @key_of(at, at + 2).char_count() == 2 { return without_first >= found.distance }
+
   first = @words[at].key.char_list()
   if @words[at].is_everyday and found.key.first_items(first.size) != first { return false }
-
-  [@key_of(at + 1, end), @key_of(at, end - 1)].all(
-    shorter => typos.distance(shorter.char_list(), found.key) > found.distance
-  )
+  without_first > found.distance
 }
 
 fn Spotter.cuts_full_name(self, at: Size, end: Size) -> Bool {

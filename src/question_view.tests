@@ -62,6 +62,7 @@ test "accepting a name leaves no piece of the misspelled one beside it" {
     ("Marcus King, Jr.", "Marcus", "King Jr."),
     ("Minh Nguyen", "Minh Anh", "Nguyễn"),
     ("'Aukia Lee", "'Aukai", "Lee"),
+    ("A.J. Smith", "T.J.", "Smith"),
     ("Lucca Calo'", "Luca", "Calo'"),
   )
   var writer = Driver([""])

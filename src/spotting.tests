@@ -109,6 +109,7 @@ test "a surname that's slightly off is queried if it's long or its student is on
 
 test "a near miss doesn't swallow the words around a name" {
   expect shown("A Maya Chen photo. In Dana Kim I trust.") == "Maya Chen | Dana Kim"
+  expect shown("in the U.S. Maya Chen, Jr. Class President") == "Maya Chen"
   expect shown("Maya then left.") == "Maya"
   expect shown("A Maya Chne photo") == "Maya Chne? near_miss"
   students = roster_of([student("Theo", "Morgan"), student("Morgan", "Lee")])

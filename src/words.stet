@@ -28,6 +28,7 @@ const everyday_words = word_set("""
 
 const short_titles = word_set("mr mrs ms mx dr prof rev")
 const long_titles = word_set("miss coach principal professor superintendent nurse officer")
+const suffixes = word_set("jr sr ii iii iv")
 
 fn word_set(text: Str) -> Set<Text> { Set.of(text.words().map(word => "{word}")) }
 
@@ -82,8 +83,11 @@ fn is_lone_s(text: Str, at: Size) -> Bool {
   text.get(at) is some('s' | 'S') and not has_word_char_at(text, at + 1)
 }
 
-// Spaces join two words, and so does the period of "J. Smith", "St. John" or "Mr. Kim".
-fn joins(previous: Word, gap: Str) -> Bool {
+// Spaces join two words, and so does the period of "J. Smith", "St. John" or "Mr. Kim", and the
+// comma of "King, Jr.".
+fn joins(previous: Word, gap: Str, key: Str) -> Bool {
+  if gap == ", " and suffixes.has(key) { return true }
+
   is_abbreviation = previous.is_capitalized
     and (previous.key.char_count() == 1 or previous.key == "st" or short_titles.has(previous.key))
   spaces = if is_abbreviation { gap.trim_prefix(".") } else { gap }
@@ -99,10 +103,11 @@ pub fn split(text: Str) -> List<Word> {
     }
 
     end = word_end(text, at)
-    is_joined = found.last() is some(previous) and joins(previous, text[previous.span.end..at])
+    key = key_of(text[at..end])
+    is_joined = found.last() is some(previous) and joins(previous, text[previous.span.end..at], key)
     found.push(Word {
       span: Span { start: at, end },
-      key: key_of(text[at..end]),
+      key,
       is_capitalized: not unicode.is_lower(c) and not unicode.is_digit(c),
       is_everyday: is_everyday(text[at..end]),
       is_joined,
