@@ -107,6 +107,14 @@ test "a surname that's slightly off is queried if it's long or its student is on
     == "Ana de la Cruz | de la Crux? near_miss | De La Cruz? near_miss | Cruz? near_miss"
 }
 
+test "a misspelled surname is queried before a full name, and if its last word has no capital" {
+  (text, expected) = each(
+    ("Maya Chen gave Chne Dana Kim's hat", "Maya Chen | Chne? near_miss | Dana Kim"),
+    ("Ana de la Cruz, said de la cruz", "Ana de la Cruz | de la cruz? near_miss"),
+  )
+  expect shown(text) == expected
+}
+
 test "a near miss doesn't swallow the words around a name" {
   expect shown("A Maya Chen photo. In Dana Kim I trust.") == "Maya Chen | Dana Kim"
   expect shown("in the U.S. Maya Chen, Jr. Class President") == "Maya Chen"
