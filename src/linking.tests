@@ -1,3 +1,4 @@
+import unicode
 import ./draft { Draft }
 import ./name_index { NameIndex }
 import ./samples { dana, older_alex, roster_of, school, student, younger_alex }
@@ -83,5 +84,25 @@ test "any one slip in a full name is queried, with the right student on offer" {
   expect mentions_in(school(), Draft("by {typed}.")).any(
     mention => mention.status is :queried(query)
       and query.choices.any(name => name.student == Id(number + 1))
+  )
+}
+
+test "a slip in the surname of a student who's named above is queried, whatever follows it" {
+  member = samples.students()[each(0, 1, 2, 6)]
+  var slipped = member.details.last.char_list()
+
+  // With a small first letter, a surname of one word may be an ordinary word.
+  at = each(1..slipped.size)
+  slipped[at] = if unicode.is_upper(slipped[at]) {
+    each('Q', slipped[at].lower_ascii())
+  } else {
+    'q'
+  }
+
+  typed = slipped.map(c => "{c}").join("")
+  rest = each("", " won", "'s hat", " Friday", " Dana Kim's hat")
+  expect mentions_in(school(), Draft("{member.full_name}, and {typed}{rest}")).any(
+    mention => mention.status is :queried(_)
+      and mention.candidates().any(id => school().student(id) == member)
   )
 }
