@@ -74,20 +74,27 @@ fn Spotter.slips_allowed(self, at: Size, end: Size, key: Str) -> Size {
 }
 
 fn Spotter.near_short_names(self, at: Size, end: Size) -> List<Name> {
-  if not @words[end - 1].is_capitalized or @words[at].is_everyday or @follows_title(at) {
+  is_capitalized = @words[end - 1].is_capitalized
+  if end == at + 1 and not is_capitalized { return [] }
+  if @words[at].is_everyday or @follows_title(at) { return [] }
+
+  // With a short name after it, this word is the first of a stranger's.
+  if @words.get(end) is some(next)
+      and next.is_joined
+      and @exact_at(end) is some(name)
+      and not name.is_full() {
     return []
   }
-
-  // With an exact name after it, this word is the first of a stranger's.
-  if @words.get(end) is some(next) and next.is_joined and @exact_at(end) is not none { return [] }
 
   key = @key_of(at, end)
   letters = key.char_count()
   limit = short_name_limit(letters + 1, true)
   matches = if end == at + 1 {
     @index.short_names.near(key, limit)
-  } else {
+  } else if is_capitalized or @capitals_in(end - 1) > 0 {
     @index.short_names.near(key, 0) + @index.compound_names.near(key, limit)
+  } else {
+    @index.compound_names.near(key, 0)
   }
 
   var on_page = List<Name>(), others = List<Name>()

@@ -111,6 +111,7 @@ test "a misspelled surname is queried before a full name, and if its last word h
   (text, expected) = each(
     ("Maya Chen gave Chne Dana Kim's hat", "Maya Chen | Chne? near_miss | Dana Kim"),
     ("Ana de la Cruz, said de la cruz", "Ana de la Cruz | de la cruz? near_miss"),
+    ("Ana de la Cruz, said de laqCruz", "Ana de la Cruz | de laqCruz? near_miss"),
   )
   expect shown(text) == expected
 }
