@@ -202,6 +202,13 @@ test "a removed student's mention is queried even after a title" {
   expect shown(yearbook) == "Coach [Maya?]"
 }
 
+test "a student who has one name isn't taken for others who have it as a surname" {
+  var yearbook =
+    Book(samples.roster_of([student("Lee", "")]), [Draft("Lee, Mr. Lee and Harper Lee")])
+  yearbook.correct_student(Id(1), student("Li", ""))
+  expect shown(yearbook) == "[Li=1], Mr. Lee and [Harper Lee?]"
+}
+
 test "a new, longer name takes no words unasked that were someone else's" {
   var yearbook = book_of(["Maya Chen Lopez ran. Maya won."])
   _ = yearbook.add_students([student("Maya", "Chen Lopez")])
