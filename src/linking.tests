@@ -1,6 +1,7 @@
 import unicode
 import ./draft { Draft }
 import ./name_index { NameIndex }
+import ./roster { Form }
 import ./samples { dana, older_alex, roster_of, school, student, younger_alex }
 
 fn mentions_in(students: Roster, page: Draft) -> List<Mention> {
@@ -105,4 +106,13 @@ test "a slip in the surname of a student who's named above is queried, whatever 
     mention => mention.status is :queried(_)
       and mention.candidates().any(id => school().student(id) == member)
   )
+}
+
+test "no name of one word is linked inside an adult's or a stranger's name" {
+  member = each(student("Lee", ""), student("Leroy", "", preferred: "Lee"), student("Jo", "Lee"))
+  word = member.spelled(each(Form.surname, Form.given, Form.first))
+  other = each("Mr. {word}", "Coach Pat {word}", "Harper {word}", "{word} Angelou", "{word} Cher")
+  students = roster_of([member, student("Cher", "")])
+  mentions = mentions_in(students, Draft("{member.full_name} met {other}."))
+  expect mentions.filter_map(mention => mention.student()) == [Id(1)]
 }
