@@ -25,6 +25,7 @@
 - A bare name after a title, as in "Mr. Kim" or "Coach Kim", is taken for an adult's and ignored, unless it was a student's mention until the roster changed.
 - A bare name beside another capitalized word, as in "Pat Kim", is queried, unless that's an everyday word such as "Then" or "Senior".
 - An everyday word that begins a sentence, such as "He", is queried only if a student of that name is above it.
+- A student's only name is their full name. But if it's one word, it's ignored after a title and queried beside a capitalized word, as a bare name is. As an everyday word that begins a sentence, it's always queried.
 - A full name is a near miss within 1 slip, 2 from eight letters, or 3 from thirteen. So is one with only part of a long surname. A misspelled bare name is queried if its student is above it, if it has seven letters or more, or if only its accents, case or punctuation differ. One word in lower case, such as "young", is taken for an ordinary word.
 - A comma before Jr., Sr., II, III or IV doesn't end a name. So "Marcus King, Jr." is a near miss of Marcus King Jr., and "Chen, Jr." is queried.
 - An answer or a completion also replaces the start or the end of that name if it's already there, as "Minh" is before "Nguyen" for Minh Anh Nguyễn.

@@ -198,6 +198,7 @@ test "a name that loses its last punctuation doesn't run into the word after it"
 test "a removed student's mention is queried even after a title" {
   var yearbook =
     Book(samples.roster_of([student("Maya", ""), student("Maya", "Chen")]), [Draft("Coach Maya")])
+  _ = yearbook.write_name(0, Span { start: 6, end: 10 }, Name { student: Id(1), form: :full })
   yearbook.remove_student(Id(1))
   expect shown(yearbook) == "Coach [Maya?]"
 }

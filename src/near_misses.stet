@@ -82,7 +82,7 @@ fn Spotter.near_short_names(self, at: Size, end: Size) -> List<Name> {
   if @words.get(end) is some(next)
       and next.is_joined
       and @exact_at(end) is some(name)
-      and not name.is_full() {
+      and is_short(end, name) {
     return []
   }
 

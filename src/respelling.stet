@@ -66,7 +66,9 @@ pub fn respellings(
       name: spelled,
       change: draft.name_change(page.text, mention.span, spelled, limit),
       is_marked: name.form.is_full
-        and (page.marks.any(mark => mark.span == mention.span) or is_shared(school, id, spelled)),
+        and (page.marks.any(mark => mark.span == mention.span)
+          or is_shared(school, id, spelled)
+          or spelled != mention.text and student.details.last.is_empty()),
     })
   }
 

@@ -116,11 +116,14 @@ fn Spotter.spot_at(edit self, at: Size) -> Size {
   }
 
   name = exact else return at + 1
-  if not name.is_full() { return @spot_short_name(at, name) }
-  @seen.extend(name.names.map(each => each.student))
+  if name.is_full() { @seen.extend(name.names.map(each => each.student)) }
+  if is_short(at, name) { return @spot_short_name(at, name) }
   @add(name.span, :spelled(@decision_on(at, name.span)))
   name.end
 }
+
+// A student's only name counts as short, since it may just as well be part of someone else's.
+fn is_short(at: Size, name: Exact) -> Bool { not name.is_full() or name.end == at + 1 }
 
 fn Spotter.spot_short_name(edit self, at: Size, name: Exact) -> Size {
   proved require @is_unclaimed(name.span)
@@ -153,7 +156,7 @@ fn Spotter.spot_short_name(edit self, at: Size, name: Exact) -> Size {
       break
     }
 
-    if other.is_full() { break }
+    if not is_short(end, other) { break }
     names.extend(other.names)
     end = other.end
   }

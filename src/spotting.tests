@@ -71,8 +71,9 @@ test "punctuation at the start of a name makes it the longer one" {
 
 test "any student's full name is found" (details: Details) {
   member = Student(details) catch _ { return }
-  form = each(Form.full, Form.formal)
-  expect shown_in(roster_of([member]), Draft(member.spelled(form))) == member.spelled(form)
+  name = member.spelled(each(Form.full, Form.formal))
+  query = if words.split(name) is [word] and word.is_everyday { "? everyday" } else { "" }
+  expect shown_in(roster_of([member]), Draft(name)) == "{name}{query}"
 }
 
 test "a misspelled full name is queried as a whole" {
