@@ -244,6 +244,14 @@ test "a query that stays open takes in the whole of a name that it overlaps" {
   expect shown(yearbook) == "[Maya Chen Jr.=1], [J.R.q Chen Jr.?]"
 }
 
+test "correcting a grade keeps an answer that overlaps the student's name" {
+  var yearbook = book_of(["Chen Diaz"])
+  _ = yearbook.settle(0, Span { start: 0, end: 9 }, :not_a_student)
+  yearbook.edit_page(0, (edit page) => page.replace(Span { start: 0, end: 0 }, "Maya "))
+  yearbook.correct_student(maya, student("Maya", "Chen", grade: "12"))
+  expect shown(yearbook) == "[Maya Chen=1] Diaz"
+}
+
 // These are few, and alike, so that students often share them.
 table First | text: Str {
   maya      | "Maya"
