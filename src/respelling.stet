@@ -172,6 +172,10 @@ fn write(edit page: Draft, span: Span, respelling: Respelling, id: Id) {
   claim is_written(page, span.start, respelling.name, id)
   claim every mark in page.marks { mark.span.start >= span.start or (old page).marks.has(mark) }
 
+  // Rewriting words that are right already would drop any answer that overlaps them.
+  is_chosen = page.marks.any(mark => mark.span.start == span.start and mark.decision is :student(_))
+  if page.text[span.start..span.end] == respelling.change.text and not is_chosen { return }
+
   page.replace(span, respelling.change.text)
   if respelling.is_marked {
     page.mark(Span { ..span, end: span.start + respelling.name.size }, :student(id))
