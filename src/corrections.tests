@@ -252,6 +252,13 @@ test "correcting a grade keeps an answer that overlaps the student's name" {
   expect shown(yearbook) == "[Maya Chen=1] Diaz"
 }
 
+test "keeping one query open doesn't close another below it" {
+  people = [student("Alex", "", preferred: "Lee"), student("Lee", "de la Cruz", preferred: "Alex")]
+  var yearbook = Book(samples.roster_of(people), [Draft("Mr. Lee de la Cruzq, Alexq")])
+  yearbook.remove_student(Id(2))
+  expect shown(yearbook) == "Mr. [Lee de la Cruzq?], [Alexq?]"
+}
+
 // These are few, and alike, so that students often share them.
 table First | text: Str {
   maya      | "Maya"
