@@ -198,16 +198,24 @@ fn rechecked(
     }
   }
 
-  first = checked(school, index, page)
-  marks = corrections.reopenings(before, changes, first.mentions)
-  if marks.is_empty() { return first }
-  for mark in marks {
-    invariant corrections.has_no_new_choice(page, old page)
+  // Reopening one mention can change how the next is read, so each may need a round of its own.
+  var latest = checked(school, index, page)
+  for _ in before {
+    invariant page.text == (old page).text and corrections.has_no_new_choice(page, old page)
+    invariant latest.draft == page and latest.mentions == mentions_in(school, index, page)
 
-    page.mark(mark.span, mark.decision)
+    marks = corrections.reopenings(before, changes, latest.mentions)
+    if marks.all(mark => page.marks.has(mark)) { break }
+    for mark in marks {
+      invariant corrections.has_no_new_choice(page, old page)
+
+      page.mark(mark.span, mark.decision)
+    }
+
+    latest = checked(school, index, page)
   }
 
-  checked(school, index, page)
+  latest
 }
 
 // Writes a student's name in place of a span, and returns where it is. A full name stays with this
