@@ -259,6 +259,13 @@ test "keeping one query open doesn't close another below it" {
   expect shown(yearbook) == "Mr. [Lee de la Cruzq?], [Alexq?]"
 }
 
+test "a corrected student keeps a full name whose words didn't change" {
+  people = [student("Maya", "Kim Lee"), student("Maya", "", preferred: "Lee")]
+  var yearbook = Book(samples.roster_of(people), [Draft("Lee Lee ran to Maya")])
+  yearbook.correct_student(Id(2), student("Maya", ""))
+  expect yearbook.pages[0].mentions.last()?.student() == Id(2)
+}
+
 // These are few, and alike, so that students often share them.
 table First | text: Str {
   maya      | "Maya"

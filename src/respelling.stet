@@ -174,9 +174,10 @@ fn write(edit page: Draft, span: Span, respelling: Respelling, id: Id) {
 
   // Rewriting words that are right already would drop any answer that overlaps them.
   is_chosen = page.marks.any(mark => mark.span.start == span.start and mark.decision is :student(_))
-  if page.text[span.start..span.end] == respelling.change.text and not is_chosen { return }
+  if is_chosen or page.text[span.start..span.end] != respelling.change.text {
+    page.replace(span, respelling.change.text)
+  }
 
-  page.replace(span, respelling.change.text)
   if respelling.is_marked {
     page.mark(Span { ..span, end: span.start + respelling.name.size }, :student(id))
   }
