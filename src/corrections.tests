@@ -266,6 +266,14 @@ test "a corrected student keeps a full name whose words didn't change" {
   expect yearbook.pages[0].mentions.last()?.student() == Id(2)
 }
 
+test "a query about a removed student stays open when another's name takes part of it" {
+  people = [student("Bo", "Ng"), student("Ann", "Lee")]
+  var yearbook = Book(samples.roster_of(people), [Draft("Bo Ng gave Mary Ann Lee's hat")])
+  yearbook.remove_student(Id(2))
+  yearbook.correct_student(Id(1), student("Mary Ann", "Ng"))
+  expect shown(yearbook) == "[Mary Ann Ng=1] gave [Mary Ann Lee?]'s hat"
+}
+
 // These are few, and alike, so that students often share them.
 table First | text: Str {
   maya      | "Maya"
