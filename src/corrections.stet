@@ -108,7 +108,10 @@ fn reopen(mention: Mention, span: Span, after: [Mention]) -> List<Mark> {
   }
 
   is_gone = marks.is_empty() and not now.any(each => stands_in(each, span))
-  if is_gone and candidates.first() is some(id) {
+
+  // A query about a removed student may have had nobody to offer.
+  offered = candidates + now.filter_map(each => each.student())
+  if is_gone and offered.first() is some(id) {
     // A mark that cut through a name would leave the rest of that name unqueried.
     whole = Span {
       start: min(span.start, now.first()?.span.start else span.start),
