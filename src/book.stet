@@ -90,6 +90,9 @@ spec fn have_same_text(a: [Frozen<Page>], b: [Frozen<Page>]) -> Bool {
 pub fn Book.add_students(edit self, students: [Student]) -> List<Id> {
   claim have_same_text(@pages, old @pages)
 
+  // Nobody drops off the roster, and so off the too-rare list.
+  claim every id, student in (old @roster).students { @roster.students.get(id) == student }
+
   var school = copy @roster.value
   ids = students.map(student => school.add(student))
   @change_roster(school, (edit page, _) => {
@@ -147,6 +150,10 @@ pub fn Book.correct_student(edit self, id: Id, student: Student) {
 
 pub fn Book.remove_student(edit self, id: Id) {
   claim have_same_text(@pages, old @pages)
+  claim not @roster.students.has(id)
+  claim every other: Id {
+    other == id or @roster.students.get(other) == (old @roster).students.get(other)
+  }
 
   var school = copy @roster.value
   school.remove(id)

@@ -118,6 +118,10 @@ pub fn Student.has_full_name(self, text: Str) -> Bool {
 }
 
 pub fn Student.has_short_name(self, text: Str) -> Bool {
+  // A name that was missed here would be linked to another student who shares it.
+  claim if text == @details.first or text == @details.last { result }
+  claim if text == @details.preferred and not text.is_empty() { result }
+
   text == @details.last or text == @capital_surname or text == @given_name or text == @details.first
 }
 
