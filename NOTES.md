@@ -5,6 +5,12 @@
 - **Can a writer settle a bare surname that two students on the page share?** The spec links one "only when" one student has it, so settling it writes the name out in full.
 - **What about a bare first name?** The spec is silent. It follows the rule for a bare surname.
 - **Is the roster's first name wrong for a student who has a preferred name?** Both are accepted as a full name. The editor itself always writes the preferred one.
+- **Should a name that's also a word be queried at the start of a sentence?** Below Will Young, "Will we win?" and "Young players" count for him, and a correction respells them, unless the writer unlinks them. Querying them needs a longer list of everyday words, and means more queries.
+- **Is `Robert "Bobby" Diaz` one mention?** It's read as three bare names, so it counts three times below his full name. "Diaz, Bobby" counts twice. Either could be accepted as a full name instead.
+- **Is "Chen-led" a mention?** A hyphenated word is read whole, so it isn't counted or corrected, and choosing the student for "Maya Chen-led" drops "-led". A linked "King Jr.-led" stops counting when the "Jr." goes. Splitting such words would also split a stranger's hyphenated surname.
+- **Should a query about a misspelled surname take in the capitalized word before it?** It doesn't, so "Katie van der Burg" becomes "Katie Katelyn van der Berg". If it did, the same answer would drop the "Goalie" of "Goalie van der Burg".
+- **Should "Ana del Rio" be queried if she isn't on the roster?** Her "Ana" counts for an Ana who's named above, since the next word has no capital. Querying it needs a list of particles such as "del".
+- **May a name begin with punctuation other than an apostrophe?** It may. If it's typed with no space before it, correcting ".Bo" to "Bo" turns "ran.Bo" into "ranBo". The roster could refuse such names.
 
 ## Rules that must always hold
 1. A mention counts for exactly one student, and no words are in two mentions. One that's ambiguous counts for nobody until it's settled.
