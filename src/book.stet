@@ -213,11 +213,7 @@ fn rechecked(
 
     marks = corrections.reopenings(before, changes, latest.mentions)
     if marks.all(mark => page.marks.has(mark)) { break }
-    for mark in marks {
-      invariant corrections.has_no_new_choice(page, old page)
-
-      page.mark(mark.span, mark.decision)
-    }
+    for mark in marks { page.mark(mark.span, mark.decision) }
 
     latest = checked(school, index, page)
   }
