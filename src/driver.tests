@@ -2,6 +2,7 @@
 import extra/term_ui as ui
 import extra/tui { Frame }
 import ./app { App }
+import ./book { Book }
 import ./samples
 import ./view
 
@@ -22,6 +23,10 @@ pub data Driver { state: App, session: ui.Session }
 // Opens a book of these pages, with the sample school's roster.
 pub fn Driver.new(pages: [Str], size: (Int, Int) = (80, 24)) -> Driver {
   Driver { state: App(samples.book_of(pages)), session: ui.Session.new(size) }
+}
+
+pub fn Driver.of(take yearbook: Book) -> Driver {
+  Driver { state: App(yearbook), session: ui.Session.new((80, 24)) }
 }
 
 pub fn Driver.frame(edit self) -> Frame {

@@ -1,6 +1,7 @@
 // A small school for the tests to share.
-import ./book { Book }
+import ./book { Answer, Book }
 import ./draft { Draft }
+import ./linking { Mention }
 import ./roster { Details, Id, Roster, Student }
 
 pub const maya = Id(1)
@@ -36,6 +37,25 @@ pub fn roster_of(members: [Student]) -> Roster {
 pub fn school() -> Roster { roster_of(students()) }
 
 pub fn book_of(texts: [Str]) -> Book { Book(school(), texts.map(text => Draft(text))) }
+
+pub fn book_with(members: [Student], text: Str) -> Book { Book(roster_of(members), [Draft(text)]) }
+
+fn first_query(yearbook: Book) -> Mention {
+  yearbook.pages[0].mentions.first_where(each => each.status is :queried(_))
+    else panic("there's a query")
+}
+
+// Gives the first query on the first page the first answer on offer that's wanted.
+pub fn answer(edit yearbook: Book, is_wanted: fn(Answer) -> Bool) {
+  mention = first_query(yearbook)
+  offered = yearbook.answers_for(mention).filter(each => is_wanted(each))
+  expect not offered.is_empty()
+  _ = yearbook.settle(0, mention.span, offered[0])
+}
+
+pub fn choose(edit yearbook: Book, id: Id) {
+  answer(edit yearbook, each => each is :student(name) and name.student == id)
+}
 
 // Shows a link as [Maya Chen=1], a query as [Chen?] and what's left alone as (Chen). A slash comes
 // between pages.
