@@ -1,11 +1,6 @@
 # Notes
 
 ## Open questions
-- **How rare is too rare?** The spec gives no number. It's fewer than 3 mentions, until someone changes that on the tally screen. Every linked mention counts, even two on one page.
-- **Can a writer settle a bare surname that two students on the page share?** The spec links one "only when" one student has it, so settling it writes the name out in full.
-- **What about a bare first name?** The spec is silent. It follows the rule for a bare surname.
-- **Is the roster's first name wrong for a student who has a preferred name?** Both are accepted as a full name. The editor itself always writes the preferred one.
-- **Should a name that's also a word be queried at the start of a sentence?** Below Will Young, "Will we win?" and "Young players" count for him, and a correction respells them, unless the writer unlinks them. Querying them needs a longer list of everyday words, and means more queries.
 - **Is `Robert "Bobby" Diaz` one mention?** It's read as three bare names, so it counts three times below his full name. "Diaz, Bobby" counts twice. Either could be accepted as a full name instead.
 - **Is "Chen-led" a mention?** A hyphenated word is read whole, so it isn't counted or corrected, and choosing the student for "Maya Chen-led" drops "-led". A linked "King Jr.-led" stops counting when the "Jr." goes. Splitting such words would also split a stranger's hyphenated surname.
 - **Should a query about a misspelled surname take in the capitalized word before it?** It doesn't, so "Katie van der Burg" becomes "Katie Katelyn van der Berg". If it did, the same answer would drop the "Goalie" of "Goalie van der Burg".
@@ -25,13 +20,16 @@
 ### Linking
 - A name is matched with its case, accents and punctuation. "MAYA CHEN", or a curly apostrophe where the roster's is straight, is a near miss.
 - A surname such as "de la Cruz" is also accepted with a capital, and gets one when the editor writes it at the start of a sentence.
+- A full name has the first name or the preferred one. The editor itself writes the preferred one.
+- A bare first name follows the rule for a bare surname. Settling one that two students on the page share writes it out in full.
 - The longest name wins, and a name never runs across a line break.
 - Each mention of namesakes is asked about separately. Choosing from the list of completions settles it.
 - A bare name stays queried while an open query above it might be another student who has that name.
 - A bare name after a title, as in "Mr. Kim" or "Coach Kim", is taken for an adult's and ignored, unless it was a student's mention until the roster changed.
 - A bare name beside another capitalized word, as in "Pat Kim", is queried, unless that's an everyday word such as "Then" or "Senior".
 - An everyday word that begins a sentence, such as "He", is queried only if a student of that name is above it.
-- A student's only name is their full name. But if it's one word, it's ignored after a title and queried beside a capitalized word, as a bare name is. As an everyday word that begins a sentence, it's always queried.
+- A listed name that's also a word, such as "Will", is queried where it begins a sentence and would otherwise be linked. A quotation after a comma or a colon begins one too. Choosing the student, there or by Tab, keeps it short. That answer only says that it's a name, so the other rules for a bare name still apply to it.
+- A student's only name is their full name. But if it's one word, it's ignored after a title, and queried beside a capitalized word or as a listed word, as a bare name is. As an everyday word that begins a sentence, it's always queried.
 - A full name is a near miss within 1 slip, 2 from eight letters, or 3 from thirteen. So is one with only part of a long surname. A misspelled bare name is queried if its student is above it, if it has seven letters or more, or if only its accents, case or punctuation differ. One word in lower case, such as "young", is taken for an ordinary word.
 - A comma before Jr., Sr., II, III or IV doesn't end a name. So "Marcus King, Jr." is a near miss of Marcus King Jr., and "Chen, Jr." is queried.
 - An answer or a completion also replaces the start or the end of that name if it's already there, as "Minh" is before "Nguyen" for Minh Anh Nguyễn.
@@ -42,12 +40,16 @@
 - `--roster` is refused once the book has students, since a second import couldn't tell a corrected name from a new student. One bad row refuses the whole file. Two identical rows are two students.
 - A student needs a first name. The surname may be blank.
 - A correction keeps each mention's form, and adds no capital to a surname that was written in lower case. Giving a student a preferred name for the first time puts it in place of their first name.
+- A mention that's corrected to a listed word, such as "Long", stays linked.
 - A change never settles an ambiguous mention by leaving one candidate. It stays queried, and so do a removed student's mentions.
 - A change closes a query only if its words now spell a student's name. So one about the old spelling stays open after a correction.
 - A change never passes a link to another student, or drops it without a query. If its words have become part of another student's name, that name is queried.
 - A name shares its final period with its sentence, as "King Jr." does. When a correction drops the "Jr.", the period stays if a capital or the end of the line comes next, past any quotation marks. A final period or apostrophe that touches the next word stays, so correcting Andre' to Andre leaves "Andre's".
 - Gaining a namesake makes a student's mentions queries again, except those that the writer chose. A corrected student keeps theirs.
 - A name that was marked as not a student is queried again if it becomes a student's full name.
+
+### The tally
+- Too rare is fewer than 3 mentions, until someone changes that on the tally screen. Every linked mention counts, even two on one page.
 
 ### Pages and files
 - Pages are numbered by their order, and listed by their first line. There's always at least one.

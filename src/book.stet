@@ -251,11 +251,29 @@ pub fn Book.in_clear_form(self, page: Size, span: Span, name: Name) -> Name {
 
 // Returns the page as it would be with a name in place of a span, and where the name would be.
 fn Book.page_with_name(self, page: Size, span: Span, name: Name) -> (Frozen<Page>, Span) {
+  claim result.0.mentions == mentions_in(@roster, @index, result.0.draft)
+  claim if name.form.is_full {
+    result.0.draft.marks.has(Mark { span: result.1, decision: :student(name.student) })
+      and @roster.students.get(name.student) is some(student)
+      and draft.is_quoted(result.0.draft.text.bytes, result.1, student.spelled(name.form).bytes)
+  }
+
+  claim every mention in result.0.mentions {
+    if name.form.is_full and mention.span == result.1 and mention.student() is some(id) {
+      id == name.student
+    }
+  }
+
   var changed = @pages[page].draft
   spelled =
     corrections.spelling_at(changed.text, span.start, @roster.student(name.student), name.form)
   written = changed.put_name(@pages[page].whole_name(span, spelled, name.student), spelled)
-  if name.form.is_full { changed.mark(written, :student(name.student)) }
+  if name.form.is_full {
+    changed.mark(written, :student(name.student))
+  } else if words.is_ordinary_name(spelled) {
+    changed.mark(written, :a_name)
+  }
+
   (checked(@roster, @index, changed), written)
 }
 
@@ -279,6 +297,18 @@ fn Page.whole_name(self, span: Span, name: Str, student: Id) -> Span {
 
   spans.min_by(each => typos.distance(text[each.start..each.end].char_list(), name.char_list()))
     else panic("the span itself is among them")
+}
+
+// Returns the name that completes these words for this student. It's in full, unless they're a
+// name already and the only doubt is whether they're an ordinary word.
+pub fn Page.completed(self, typed: Span, student: Id) -> Name {
+  for mention in @mentions {
+    :queried(query) = mention.status else continue
+    if mention.span != typed or query.reason is not :everyday { continue }
+    if query.choices.first_where(name => name.student == student) is some(name) { return name }
+  }
+
+  Name { student, form: :full }
 }
 
 // What the writer can say about a mention.

@@ -23,6 +23,7 @@ pub type Decision =
   | student(Id)  // The writer meant this student.
   | maybe(Id)    // It could have meant this student before the roster changed.
   | not_a_student
+  | a_name  // It isn't the ordinary word that it's spelled like. The usual rules say whose it is.
 
 pub data Mark { span: Span, decision: Decision }
 

@@ -108,10 +108,12 @@ spec fn may_be_offered(school: Roster, sighting: Sighting, id: Id) -> Bool {
 }
 
 // The writer chose this student, or else the name can only be theirs and they've been introduced.
+// One that may be an ordinary word needs an answer first.
 spec fn is_clear(school: Roster, sighting: Sighting, mentions: [Mention], at: Int, id: Id) -> Bool {
   is_full = is_full_name(school, id, sighting.text)
   is_full and is_chosen(sighting, id)
     or sighting.kind is :spelled(none)
+      and not sighting.may_be_word
       and (is_full or is_short_name(school, id, sighting.text) and is_named(mentions, at, id))
       and every other: Id { other == id or not fits(school, mentions, at, other) }
 }
@@ -219,6 +221,7 @@ fn decide(school: Roster, named: Set<Id>, pending: Set<Id>, sighting: Sighting) 
   claim every id: Id {
     if is_chosen(sighting, id) and is_full_name(school, id, sighting.text)
         or sighting.kind is :spelled(none)
+          and not sighting.may_be_word
           and could_mean(school, named, sighting.text, id)
           and every other: Id {
             other == id
@@ -231,7 +234,7 @@ fn decide(school: Roster, named: Set<Id>, pending: Set<Id>, sighting: Sighting) 
 
   claim if result is :linked(name) {
     is_chosen(sighting, name.student) and is_full_name(school, name.student, sighting.text)
-      or sighting.kind is :spelled(none) and every other: Id {
+      or sighting.kind is :spelled(none) and not sighting.may_be_word and every other: Id {
         other == name.student or not could_mean(school, pending, sighting.text, other)
       }
   }
@@ -253,7 +256,12 @@ fn decide(school: Roster, named: Set<Id>, pending: Set<Id>, sighting: Sighting) 
   if decision is none
       and possible is [id]
       and (named.has(id) or school.student(id).has_full_name(text)) {
-    return :linked(name_of(school, id, text))
+    name = name_of(school, id, text)
+    if sighting.may_be_word {
+      return :queried(Query { reason: :everyday, choices: [name] })
+    }
+
+    return :linked(name)
   }
 
   :queried(query_about(school, text, possible, decision))

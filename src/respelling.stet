@@ -174,12 +174,14 @@ fn write(edit page: Draft, span: Span, respelling: Respelling, id: Id) {
 
   // Rewriting words that are right already would drop any answer that overlaps them.
   is_chosen = page.marks.any(mark => mark.span.start == span.start and mark.decision is :student(_))
-  if is_chosen or page.text[span.start..span.end] != respelling.change.text {
-    page.replace(span, respelling.change.text)
-  }
+  is_different = page.text[span.start..span.end] != respelling.change.text
+  if is_chosen or is_different { page.replace(span, respelling.change.text) }
 
+  written = Span { ..span, end: span.start + respelling.name.size }
   if respelling.is_marked {
-    page.mark(Span { ..span, end: span.start + respelling.name.size }, :student(id))
+    page.mark(written, :student(id))
+  } else if is_different and words.is_ordinary_name(respelling.name) {
+    page.mark(written, :a_name)
   }
 }
 

@@ -28,7 +28,14 @@ pub type Kind =
   | left_alone  // The writer has said that it isn't a student.
 
 // `core` is a part of a doubtful span that would be a name without the words around it.
-pub data Sighting { span: Span, text: Text, kind: Kind, core: Span? = none }
+pub data Sighting {
+  span: Span,
+  text: Text,
+  kind: Kind,
+  core: Span? = none,
+  // It begins a sentence and is also an ordinary word, and nobody has said which it is here.
+  may_be_word: Bool = false,
+}
 
 // Each sighting is the text's own words, and ends before the next begins.
 pub spec fn are_found_in(text: Str, sightings: [Sighting]) -> Bool {
@@ -44,6 +51,8 @@ type Spotter {
   words: List<Word>,
   // The mark that each word is in, if any.
   marks: List<Mark?>,
+  // Those that are marked as `a_name` are here instead, since they're read as unmarked words are.
+  known_names: List<Span>,
   sightings: List<Sighting> = [],
   // The students whose full names have been seen so far, linked or not.
   seen: Set<Id> = Set(),
@@ -67,7 +76,8 @@ pub fn spot(index: NameIndex, page: Draft) -> List<Sighting> {
 
   page_words = words.split(page.text)
   marks = marks_by_word(page, page_words)
-  var spotter = Spotter { index, text: page.text, words: page_words, marks }, at = 0
+  known_names = page.marks.filter(mark => mark.decision is :a_name).map(mark => mark.span)
+  var spotter = Spotter { index, text: page.text, words: page_words, marks, known_names }, at = 0
   while at < spotter.words.size { at = spotter.spot_at(at) }
   take spotter.sightings
 }
@@ -80,6 +90,7 @@ fn marks_by_word(page: Draft, page_words: [Word]) -> List<Mark?> {
 
   var marks = List<Mark?>.filled(page_words.size, none)
   for mark in page.marks {
+    if mark.decision is :a_name { continue }
     first = page_words.partition_point(word => word.span.end <= mark.span.start)
     end = page_words.partition_point(word => word.span.start < mark.span.end)
     is_in_text = page.text.slice(mark.span.start, mark.span.end) is not none
@@ -164,7 +175,7 @@ fn Spotter.spot_short_name(edit self, at: Size, name: Exact) -> Size {
   if @follows_title(first) { return @end_of_adults_name(at, end) }
 
   if first == at and end == name.end {
-    @add(name.span, :spelled(none))
+    @add(name.span, :spelled(none), may_be_word: @may_be_word(name.span))
   } else {
     span = Span {
       start: min(@words[first].span.start, name.span.start),
@@ -177,6 +188,12 @@ fn Spotter.spot_short_name(edit self, at: Size, name: Exact) -> Size {
   }
 
   end
+}
+
+fn Spotter.may_be_word(self, span: Span) -> Bool {
+  words.is_ordinary_name(@text[span.start..span.end])
+    and (words.starts_sentence(@text, span.start) or words.starts_quotation(@text, span.start))
+    and not @known_names.has(span)
 }
 
 fn Spotter.exact_at(self, at: Size) -> Exact? {
@@ -215,11 +232,17 @@ fn Spotter.decision_on(self, at: Size, span: Span) -> Decision? {
   if mark.span == span { mark.decision } else { none }
 }
 
-fn Spotter.add(edit self, span: Span, take kind: Kind, core: Span? = none) {
+fn Spotter.add(
+  edit self,
+  span: Span,
+  take kind: Kind,
+  core: Span? = none,
+  may_be_word: Bool = false,
+) {
   proved require @is_unclaimed(span)
   proved require if kind is :spelled(some(decision)) { @marks.has(Mark { span, decision }) }
 
-  @sightings.push(Sighting { span, text: @text[span.start..span.end], kind, core })
+  @sightings.push(Sighting { span, text: @text[span.start..span.end], kind, core, may_be_word })
 }
 
 fn Spotter.add_query(edit self, span: Span, reason: Reason, names: [Name], core: Span? = none) {

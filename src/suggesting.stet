@@ -33,9 +33,8 @@ pub fn App.complete(edit self) {
 
 fn App.accept(edit self, span: Span, student: Id) {
   page = @page
-  @move_to(
-    @change((edit yearbook) => yearbook.write_name(page, span, Name { student, form: :full })).end
-  )
+  name = @current_page().completed(span, student)
+  @move_to(@change((edit yearbook) => yearbook.write_name(page, span, name)).end)
 }
 
 pub fn App.move_suggestion(edit self, step: Int) {

@@ -26,6 +26,11 @@ const everyday_words = word_set("""
   which while who why with without yesterday yet you your
   """)
 
+// Names that are also ordinary words, so that a sentence's capital says nothing about them.
+const ordinary_names = word_set("""
+  art black brown chase faith grace green hope joy king long mark may park white will young
+  """)
+
 const short_titles = word_set("mr mrs ms mx dr prof rev")
 const long_titles = word_set("miss coach principal professor superintendent nurse officer")
 const suffixes = word_set("jr sr ii iii iv")
@@ -38,6 +43,8 @@ fn is_everyday(word: Str) -> Bool {
   (stem, ending) = plain.cut('\'')
   ending is none | some("m" | "d" | "ll" | "re" | "ve") and everyday_words.has(stem)
 }
+
+pub fn is_ordinary_name(name: Str) -> Bool { ordinary_names.has(name.lower_ascii()) }
 
 pub fn Word.is_title(self) -> Bool { short_titles.has(@key) or long_titles.has(@key) }
 
@@ -130,4 +137,12 @@ pub fn starts_sentence(text: Str, at: Size) -> Bool {
     c => c is ' ' | '"' | '\'' | '“' | '”' | '‘' | '’' | '(' | ')',
   )
   before.is_empty() or before.bytes.last() is some('.' | '!' | '?' | '\n')
+}
+
+// Whether a quotation begins here, as in `she asked, “Will we win?”`.
+pub fn starts_quotation(text: Str, at: Size) -> Bool {
+  require text.is_boundary(at)
+
+  (before, quotes) = unicode.split_suffix_where(text[..at], c => c is '"' | '\'' | '“' | '‘')
+  not quotes.is_empty() and (before.ends_with(", ") or before.ends_with(": "))
 }
