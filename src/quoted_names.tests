@@ -1,6 +1,9 @@
 // Full names that have the preferred name in quotation marks.
-import ./roster { Id }
-import ./samples { bobby, book_of, shown, student }
+import unicode
+import ./driver { Driver, left }
+import ./roster { Details, Id, Student }
+import ./samples { bobby, book_of, book_with, choose, shown, student }
+import ./words
 
 test "a quoted preferred name is part of one full name, through its corrections" {
   var yearbook = book_of(["Robert “Bobby” Diaz scored. Diaz waved."])
@@ -9,4 +12,71 @@ test "a quoted preferred name is part of one full name, through its corrections"
   expect shown(yearbook) == "[Roberto “Beto” Díaz=2] scored. [Díaz=2] waved."
   yearbook.correct_student(bobby, student("Roberto", "Díaz"))
   expect shown(yearbook) == "[Roberto Díaz=2] scored. [Díaz=2] waved."
+}
+
+fn people() -> List<Student> {
+  [
+    student("Robert", "Diaz", preferred: "Bobby"),
+    student("Ana María", "de la Cruz", preferred: "Ana"),
+    student("Theodore", "King Jr.", preferred: "T.J."),
+    student("Minh", "O'Brien-Lee", preferred: "Mary Kate"),
+  ]
+}
+
+const quotes: List<(Str, Str)> = [("\"", "\""), ("“", "”")]
+
+fn quoted(member: Student, marks: (Str, Str)) -> Text {
+  Details { first, last, preferred, .. } = member.details
+  middle: Text = if preferred.is_empty() { "" } else { " {marks.0}{preferred}{marks.1}" }
+  "{first}{middle} {last}".trim()
+}
+
+test "a quoted name counts once, and any correction keeps its form" {
+  everyone = people() + [student("Cherilyn", "", preferred: "Cher")]
+  (before, marks) = (each(everyone), each(quotes))
+  after = each(everyone + [student("Jo", "Li"), student("Jo", "")])
+  name = quoted(before, marks)
+  var yearbook = book_with([before], "by {name}, and “{name}’s” hat")
+  expect shown(yearbook) == "by [{name}=1], and “[{name}=1]’s” hat"
+  yearbook.correct_student(Id(1), after)
+  expect shown(yearbook) == "by [{quoted(after, marks)}=1], and “[{quoted(after, marks)}=1]’s” hat"
+}
+
+test "a quoted name with any one wrong letter is one query, whose answer keeps its form" {
+  member = each(people())
+  name = quoted(member, each(quotes))
+  var letters = name.char_list()
+  at = each(0..letters.size)
+  if not unicode.is_letter(letters[at]) { return }
+  letters[at] = if unicode.is_upper(letters[at]) { 'Q' } else { 'q' }
+  var yearbook =
+    book_with([member], "{member.full_name} saw {letters.map(c => "{c}").join("")}, who")
+  expect yearbook.pages[0].mentions.size == 2
+  choose(edit yearbook, Id(1))
+  expect shown(yearbook) == "[{member.full_name}=1] saw [{name}=1], who"
+}
+
+test "choosing between namesakes keeps the quoted name" {
+  member = each(people())
+  name = quoted(member, each(quotes))
+  var yearbook = book_with([member, member], "by {name}, who")
+  expect shown(yearbook) == "by [{name}?], who"
+  choose(edit yearbook, Id(2))
+  expect shown(yearbook) == "by [{name}=2], who"
+}
+
+test "Tab in a quoted name, or in its unfinished surname, repeats none of it" {
+  member = each(people())
+  name = quoted(member, each(quotes))
+  begun = name.first_bytes(each(1..=name.size))
+  if not words.split(name).any(word => word.span.end == begun.size) { return }
+  is_in_surname = begun.size > name.size - member.details.last.size
+  rest = if is_in_surname { each(name[begun.size..], "") } else { name[begun.size..] }
+  var writer = Driver.of(book_with([member], "by {begun}{rest}, who"))
+  expect writer.book_after("{left.repeat(rest.char_count() + 5)}\t") == "by [{name}=1], who"
+}
+
+test "other quotations beside a name aren't part of it" {
+  expect shown(book_of(["Robert Diaz: Robert “Bobby” said, and Diaz “Great game” too"]))
+    == "[Robert Diaz=2]: [Robert=2] “[Bobby=2]” said, and [Diaz=2] “Great game” too"
 }
