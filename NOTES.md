@@ -1,7 +1,7 @@
 # Notes
 
 ## Open questions
-- **Is `Robert "Bobby" Diaz` one mention?** It's read as three bare names, so it counts three times below his full name. "Diaz, Bobby" counts twice. Either could be accepted as a full name instead.
+- **Should `Robert "Tank" Diaz` be queried whole, if the roster doesn't have "Tank"?** It's two bare names, so it counts twice below his full name. If it were queried whole, choosing him would drop the nickname.
 - **Is "Chen-led" a mention?** A hyphenated word is read whole, so it isn't counted or corrected, and choosing the student for "Maya Chen-led" drops "-led". A linked "King Jr.-led" stops counting when the "Jr." goes. Splitting such words would also split a stranger's hyphenated surname.
 - **Should a query about a misspelled surname take in the capitalized word before it?** It doesn't, so "Katie van der Burg" becomes "Katie Katelyn van der Berg". If it did, the same answer would drop the "Goalie" of "Goalie van der Burg".
 - **Should "Ana del Rio" be queried if she isn't on the roster?** Her "Ana" counts for an Ana who's named above, since the next word has no capital. Querying it needs a list of particles such as "del".
@@ -21,6 +21,7 @@
 - A name is matched with its case, accents and punctuation. "MAYA CHEN", or a curly apostrophe where the roster's is straight, is a near miss.
 - A surname such as "de la Cruz" is also accepted with a capital, and gets one when the editor writes it at the start of a sentence.
 - A full name has the first name or the preferred one. The editor itself writes the preferred one.
+- `Robert "Bobby" Diaz` is one full name too, with straight or curly double quotes. A near miss of it is queried whole. An answer, a completion and a correction all keep its form, but the quoted part goes if the preferred name is removed.
 - A bare first name follows the rule for a bare surname. Settling one that two students on the page share writes it out in full.
 - The longest name wins, and a name never runs across a line break.
 - Each mention of namesakes is asked about separately. Choosing from the list of completions settles it.

@@ -8,7 +8,7 @@ import ./draft { Span }
 import ./layout { Layout }
 import ./linking { Mention }
 import ./reports
-import ./roster { Details, Id, Name, Student }
+import ./roster { Details, Id, Student }
 import ./words
 
 pub table Screen | title: Str | key: Str {

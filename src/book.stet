@@ -4,7 +4,7 @@ import ./corrections { Respelling }
 import ./draft { Draft, Mark, Span }
 import ./linking { Mention }
 import ./name_index { NameIndex }
-import ./roster { Id, Name, Roster, Student }
+import ./roster { Form, Id, Name, Roster, Student }
 import ./spotting
 import ./typos
 import ./words
@@ -299,16 +299,28 @@ fn Page.whole_name(self, span: Span, name: Str, student: Id) -> Span {
     else panic("the span itself is among them")
 }
 
-// Returns the name that completes these words for this student. It's in full, unless they're a
-// name already and the only doubt is whether they're an ordinary word.
-pub fn Page.completed(self, typed: Span, student: Id) -> Name {
-  for mention in @mentions {
-    :queried(query) = mention.status else continue
-    if mention.span != typed or query.reason is not :everyday { continue }
-    if query.choices.first_where(name => name.student == student) is some(name) { return name }
+// Returns the words that a completion replaces, and the name that it puts there. That's the usual
+// full name, unless the words are a name in another form that has to stay.
+pub fn Book.completed(self, page: Size, typed: Span, id: Id) -> (Span, Name) {
+  for mention in @pages[page].mentions {
+    if not mention.span.overlaps(typed) { continue }
+    name = mention.name_for(id) else continue
+    if name.form.is_quoted() { return (mention.span.joined_to(typed), name) }
+    is_word = mention.status is :queried(query) and query.reason is :everyday
+    if is_word and mention.span == typed { return (typed, name) }
   }
 
-  Name { student, form: :full }
+  // The surname of a quoted name may be all that's unfinished.
+  student = @roster.student(id)
+  before = @pages[page].draft.text[..typed.start]
+  for form in [Form.straight, Form.curly] {
+    opening = student.spelled(form).trim_suffix(student.details.last)
+    if student.form_of(student.spelled(form)) == form and before.ends_with(opening) {
+      return (Span { ..typed, start: typed.start - opening.size }, Name { student: id, form })
+    }
+  }
+
+  (typed, Name { student: id, form: :full })
 }
 
 // What the writer can say about a mention.

@@ -12,6 +12,11 @@ pub fn Span.covers(self, other: Span) -> Bool { @start <= other.start and other.
 // An empty span overlaps another only if it's strictly inside it.
 pub fn Span.overlaps(self, other: Span) -> Bool { @start < other.end and other.start < @end }
 
+// The smallest span that covers both.
+pub fn Span.joined_to(self, other: Span) -> Span {
+  Span { start: min(@start, other.start), end: max(@end, other.end) }
+}
+
 pub spec fn is_apart(a: Span, b: Span) -> Bool { a.end <= b.start or b.end <= a.start }
 
 // Whether these are the words that a text has at this span.
@@ -84,8 +89,8 @@ spec fn keeps_ending(was: [u8], name: [u8], ending: [u8], change: Change) -> Boo
   was.ends_with(ending) and not name.ends_with(ending) and change.text.bytes == name + ending
 }
 
-// The change writes this name in place of the span, and nothing else but a period or an apostrophe
-// that a name shares with the words after it.
+// The change writes this name in place of the span, and nothing else but a period, an apostrophe or
+// a quotation mark that a name shares with the words after it.
 pub spec fn writes_name(text: [u8], span: Span, name: [u8], change: Change) -> Bool {
   if not span.start <= span.end <= text.size or change.span.start != span.start { return false }
   was = text[span.start..span.end]
@@ -94,6 +99,8 @@ pub spec fn writes_name(text: [u8], span: Span, name: [u8], change: Change) -> B
       or keeps_ending(was, name, ".".bytes, change)
       or keeps_ending(was, name, "'".bytes, change)
       or keeps_ending(was, name, "’".bytes, change)
+      or keeps_ending(was, name, "\"".bytes, change)
+      or keeps_ending(was, name, "”".bytes, change)
   } else {
     change.span.end == span.end + 1
       and text.get(span.end) == '.'
@@ -111,7 +118,7 @@ pub fn name_change(text: Str, span: Span, name: Str, limit: Size) -> Change {
   // The name in "Andre's" may be "Andre'", and without that apostrophe it would become "Andres".
   was = text[span.start..span.end]
   if words.has_word_char_at(text, span.end) {
-    for ending in [".", "'", "’"] {
+    for ending in [".", "'", "’", "\"", "”"] {
       if was.ends_with(ending) and not name.ends_with(ending) {
         return Change { span, text: "{name}{ending}" }
       }

@@ -22,6 +22,15 @@ pub fn Mention.candidates(self) -> List<Id> {
   }
 }
 
+// The form in which this mention has the student's name, or offers it.
+pub fn Mention.name_for(self, id: Id) -> Name? {
+  match @status {
+    :linked(name) => if name.student == id { name } else { none }
+    :queried(query) => query.choices.first_where(name => name.student == id)
+    :left_alone => none
+  }
+}
+
 // Each mention is the text's own words, and ends before the next begins. So no words count twice.
 pub spec fn are_found_in(text: Str, mentions: [Mention]) -> Bool {
   every i, mention in mentions {
@@ -328,7 +337,11 @@ fn query_about(school: Roster, text: Str, possible: [Id], decision: Decision?) -
 
   choices = ids.map(id => Name {
     student: id,
-    form: if school.student(id).form_of(text) == :formal { :formal } else { :full },
+    form: if school.student(id).form_of(text) is some(form) and form.is_full {
+      form
+    } else {
+      :full
+    },
   })
 
   Query { reason, choices }

@@ -1,6 +1,6 @@
 // The roster's names, arranged so that they can be found in copy.
 import ./draft { Span }
-import ./roster { Form, Id, Name, Roster, Student }
+import ./roster { Details, Form, Id, Name, Roster, Student }
 import ./typos { Lexicon }
 import ./words { Word }
 
@@ -13,14 +13,20 @@ pub type NameIndex {
   pub readonly short_names: Lexicon = Lexicon.new(),
   // The short names that have several parts, such as "de la Cruz".
   pub readonly compound_names: Lexicon = Lexicon.new(),
-  // The most parts that any full name has.
+  // The full names that have a preferred name in quotation marks, which aren't in `full_names`.
+  pub readonly quoted_names: Lexicon = Lexicon.new(),
+  // The most parts that any of `full_names` has.
   pub readonly max_parts: Size = 0,
 }
 
 pub fn NameIndex.new(school: Roster) -> NameIndex {
   var index = NameIndex {}
   for id, student in school.students {
-    for form in Form.all { index.add(student.spelled(form), Name { student: id, form }) }
+    for form in Form.all {
+      if form.is_quoted() and student.details.preferred.is_empty() { continue }
+      index.add(student.spelled(form), Name { student: id, form })
+    }
+
     if student.capital_surname != student.details.last {
       index.add(student.capital_surname, Name { student: id, form: :surname })
     }
@@ -47,6 +53,7 @@ fn NameIndex.add(edit self, text: Str, name: Name) {
 
 fn NameIndex.add_keys(edit self, id: Id, student: Student) {
   for form in Form.all {
+    if form.is_quoted() { continue }
     name = Name { student: id, form }
     key = words.key_of(student.spelled(form))
     part_count = words.parts_of(student.spelled(form)).size
@@ -59,6 +66,8 @@ fn NameIndex.add_keys(edit self, id: Id, student: Student) {
     }
   }
 
+  @add_quoted_key(id, student.details, student.details.last)
+
   // Writers often keep just one word of a long surname, as in "Ana Cruz".
   for part in words.parts_of(student.details.last) {
     if not part.is_capitalized or part.key.char_count() < 3 { continue }
@@ -68,7 +77,15 @@ fn NameIndex.add_keys(edit self, id: Id, student: Student) {
       student: id,
       form: :formal,
     })
+
+    @add_quoted_key(id, student.details, part.key)
   }
+}
+
+fn NameIndex.add_quoted_key(edit self, id: Id, details: Details, surname: Str) {
+  if details.preferred.is_empty() { return }
+  key = words.key_of("{details.first} {details.preferred} {surname}")
+  @quoted_names.add(key, Name { student: id, form: :straight })
 }
 
 // A name in the copy that's spelled as the roster has it. `end` is the word after its last.

@@ -23,19 +23,16 @@ fn Spotter.spot_near_miss(edit self, at: Size, exact: Exact?) -> Size? {
   is_settled = exact is some(name) and @decision_on(at, name.span) is not none
   if is_settled or @is_left_alone(at) or not @is_unclaimed(@words[at].span) { return none }
 
-  // A stray space or a middle initial makes one word more than the name has.
-  var farthest = at + 1
-  while farthest <= at + @index.max_parts
-      and @words.get(farthest) is some(next)
-      and next.is_joined
-      and not @is_left_alone(farthest) {
-    farthest += 1
-  }
+  farthest = @end_of_run(at)
+  for end in reverse (exact?.end else at) + 1..(@end_of_quoted(farthest) else farthest) + 1 {
+    var choices = if end > farthest {
+      @near_quoted_names(at, end)
+    } else {
+      @near_full_names(at, end)
+    }
 
-  for end in reverse (exact?.end else at) + 1..farthest + 1 {
-    var choices = @near_full_names(at, end)
     is_full = not choices.is_empty()
-    if not is_full { choices = @near_short_names(at, end) }
+    if not is_full and end <= farthest { choices = @near_short_names(at, end) }
     if choices.is_empty() or @cuts_full_name(at, end) { continue }
 
     span = Span { start: @words[at].span.start, end: @words[end - 1].span.end }
@@ -47,11 +44,47 @@ fn Spotter.spot_near_miss(edit self, at: Size, exact: Exact?) -> Size? {
   none
 }
 
+// Returns the word after those that could be in one name with this one.
+fn Spotter.end_of_run(self, at: Size) -> Size {
+  // A stray space or a middle initial makes one word more than the name has.
+  var end = at + 1
+  while end <= at + @index.max_parts
+      and @words.get(end) is some(next)
+      and next.is_joined
+      and not @is_left_alone(end) {
+    end += 1
+  }
+
+  end
+}
+
+// If a few words in quotation marks begin here, returns the end of the run that follows them.
+fn Spotter.end_of_quoted(self, at: Size) -> Size? {
+  if not @is_past_quote(at) { return none }
+  after = @end_of_run(at)
+  if @is_past_quote(after) { @end_of_run(after) } else { none }
+}
+
+fn Spotter.is_past_quote(self, at: Size) -> Bool {
+  @words.get(at) is some(word) and word.is_joined_by_quote and not @is_left_alone(at)
+}
+
+fn Spotter.near_quoted_names(self, at: Size, end: Size) -> List<Name> {
+  if @words[at + 1..end].count(word => word.is_joined_by_quote) != 2 { return [] }
+
+  is_straight = @text[@words[at].span.end..@words[end - 1].span.start].has('"')
+  @near_among(@index.quoted_names, at, end)
+    .map(name => Name { ..name, form: if is_straight { :straight } else { :curly } })
+}
+
 fn Spotter.near_full_names(self, at: Size, end: Size) -> List<Name> {
   if end == at + 1 and not @words[at].is_capitalized { return [] }
+  @near_among(@index.full_names, at, end)
+}
 
+fn Spotter.near_among(self, full_names: Lexicon, at: Size, end: Size) -> List<Name> {
   key = @key_of(at, end)
-  @index.full_names.near(key, @slips_allowed(at, end, key))
+  full_names.near(key, @slips_allowed(at, end, key))
     .filter(found => @needs_every_word(at, end, found))
     .map(found => found.name)
 }

@@ -20,10 +20,14 @@ pub data Details {
 pub table Form | is_full: Bool {
   full         | true   // Bobby Diaz, with the preferred name if there is one
   formal       | true   // Robert Diaz
+  straight     | true   // Robert "Bobby" Diaz, or Robert Diaz if there's no preferred name
+  curly        | true   // Robert “Bobby” Diaz, likewise
   surname      | false  // Diaz
   given        | false  // Bobby
   first        | false  // Robert
 }
+
+pub fn Form.is_quoted(self) -> Bool { self is :straight | :curly }
 
 // One way to refer to one student.
 pub data Name { student: Id, form: Form }
@@ -39,6 +43,8 @@ pub type Student {
   pub readonly given_name: Text,
   pub readonly full_name: Text,
   pub readonly formal_name: Text,
+  pub readonly straight_name: Text,
+  pub readonly curly_name: Text,
   // The surname as it begins a sentence, such as "De la Cruz".
   pub readonly capital_surname: Text,
   // Orders students by surname, whatever its case and accents.
@@ -50,9 +56,16 @@ pub type Student {
   claim @capital_surname.is_empty() == @details.last.is_empty()
   claim @full_name.bytes == with_surname(@given_name, @details.last)
   claim @formal_name.bytes == with_surname(@details.first, @details.last)
+  claim @straight_name.bytes == with_quotes(@details, "\"", "\"")
+  claim @curly_name.bytes == with_quotes(@details, "“", "”")
 
 spec fn with_surname(name: Str, surname: Str) -> [u8] {
   if surname.is_empty() { name.bytes } else { name.bytes + [' '] + surname.bytes }
+}
+
+spec fn with_quotes(details: Details, open: Str, close: Str) -> [u8] {
+  if details.preferred.is_empty() { return with_surname(details.first, details.last) }
+  with_surname("{details.first} {open}{details.preferred}{close}", details.last)
 }
 
 pub fn Student.new(typed: Details) -> Student {
@@ -73,11 +86,19 @@ pub fn Student.new(typed: Details) -> Student {
 
   given_name = if details.preferred.is_empty() { details.first } else { details.preferred }
   ending: Text = if details.last.is_empty() { "" } else { " {details.last}" }
+  (straight, curly): (Text, Text) = if details.preferred.is_empty() {
+    ("", "")
+  } else {
+    (" \"{details.preferred}\"", " “{details.preferred}”")
+  }
+
   Student {
     details,
     given_name,
     full_name: given_name + ending,
     formal_name: details.first + ending,
+    straight_name: details.first + straight + ending,
+    curly_name: details.first + curly + ending,
     capital_surname: capitalized(details.last),
     sort_key: text_search.fold("{details.last}\t{given_name}".trim_start()),
   }
@@ -102,6 +123,8 @@ pub fn Student.spelled(self, form: Form) -> Str {
   match form {
     :full => @full_name
     :formal => @formal_name
+    :straight => @straight_name
+    :curly => @curly_name
     :surname => if @details.last.is_empty() { @given_name } else { @details.last }
     :given => @given_name
     :first => @details.first
@@ -112,9 +135,11 @@ pub fn Student.has_full_name(self, text: Str) -> Bool {
   claim result
     == (text.bytes == with_surname(@details.first, @details.last)
       or not @details.preferred.is_empty()
-        and text.bytes == with_surname(@details.preferred, @details.last))
+        and text.bytes == with_surname(@details.preferred, @details.last)
+      or text.bytes == with_quotes(@details, "\"", "\"")
+      or text.bytes == with_quotes(@details, "“", "”"))
 
-  text == @full_name or text == @formal_name
+  text == @full_name or text == @formal_name or text == @straight_name or text == @curly_name
 }
 
 pub fn Student.has_short_name(self, text: Str) -> Bool {
@@ -134,6 +159,8 @@ pub fn Student.form_of(self, text: Str) -> Form? {
 
   if text == @full_name { return :full }
   if text == @formal_name { return :formal }
+  if text == @straight_name { return :straight }
+  if text == @curly_name { return :curly }
   if text == @details.last or text == @capital_surname { return :surname }
   if text == @given_name { return :given }
   if text == @details.first { return :first }

@@ -1,7 +1,14 @@
 test "a preferred name leads, and the first name still counts as full" {
   bobby = Student(Details { first: "Robert", preferred: "Bobby", last: "Diaz" })
-  expect Form.all.map(form => "{bobby.spelled(form)}")
-    == ["Bobby Diaz", "Robert Diaz", "Diaz", "Bobby", "Robert"]
+  expect Form.all.map(form => "{bobby.spelled(form)}") == [
+    "Bobby Diaz",
+    "Robert Diaz",
+    `Robert "Bobby" Diaz`,
+    "Robert “Bobby” Diaz",
+    "Diaz",
+    "Bobby",
+    "Robert",
+  ]
   expect Form.all.all(form => bobby.form_of(bobby.spelled(form)) == form)
   expect bobby.form_of("Bob Diaz") is none
 }

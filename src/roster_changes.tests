@@ -1,4 +1,5 @@
 // What any change to the roster may do to a book, worked out without corrections.stet.
+import unicode
 import ./book { Book, Page }
 import ./draft { Span }
 import ./linking { Mention }
@@ -9,7 +10,13 @@ fn spellings(details: Details, form: Form) -> List<Text> {
   given = if details.preferred.is_empty() { details.first } else { details.preferred }
   match form {
     :full => ["{given} {details.last}".trim()]
-    :formal => ["{details.first} {details.last}".trim()]
+    :straight if not details.preferred.is_empty() => [
+      "{details.first} \"{given}\" {details.last}".trim(),
+    ]
+    :curly if not details.preferred.is_empty() => [
+      "{details.first} “{given}” {details.last}".trim(),
+    ]
+    :formal | :straight | :curly => ["{details.first} {details.last}".trim()]
     :surname if not details.last.is_empty() => [details.last, roster.capitalized(details.last)]
     :surname | :given => [given]
     :first => [details.first]
@@ -40,6 +47,12 @@ fn follow_mentions(before: Page, text: Str, corrected: (Id, Details)?) -> List<S
           gained = 1
         else => {}
       }
+
+      // Punctuation that keeps a name apart from the next word stays.
+      last = "{mention.text.char_list().last() else panic("a mention isn't empty")}"
+      is_touching =
+        before.draft.text.decode_char(mention.span.end) is some((c, _)) and unicode.is_letter(c)
+      if is_touching and not name.ends_with(last) { gained = last.size }
     }
 
     expect text[at..].starts_with(name)

@@ -13,6 +13,7 @@ pub table Step    | keys: Text {
   sibling         | "Dana Kim"
   surname         | "Kim"
   long_name       | "Ana de la Cruz. "
+  quoted_name     | "Robert “Bobby” Diaz"
   near_miss       | "Maya Chne "
   stranger        | "Pat "
   accent          | "e\u{308}"
@@ -63,7 +64,13 @@ pub fn expect_rules_hold(yearbook: Book) {
 
       :linked(name) = mention.status else continue
       details = yearbook.roster.student(name.student).details
-      if [details.first, details.preferred].any(given => text == "{given} {details.last}".trim()) {
+      beginnings = [
+        details.first,
+        details.preferred,
+        "{details.first} \"{details.preferred}\"",
+        "{details.first} “{details.preferred}”",
+      ]
+      if beginnings.any(given => text == "{given} {details.last}".trim()) {
         named.push_unique(name.student)
       } else {
         expect named.filter(id => {

@@ -5,7 +5,7 @@ import unicode
 import ./draft { Decision, Draft, Mark, Span, is_quoted }
 import ./name_index { Exact, NameIndex }
 import ./roster { Id, Name }
-import ./typos { Match }
+import ./typos { Lexicon, Match }
 import ./words { Word }
 
 // Why some words can't be linked as they stand.

@@ -71,7 +71,7 @@ test "punctuation at the start of a name makes it the longer one" {
 
 test "any student's full name is found" (details: Details) {
   member = Student(details) catch _ { return }
-  name = member.spelled(each(Form.full, Form.formal))
+  name = member.spelled(each(Form.full, Form.formal, Form.straight, Form.curly))
   query = if words.split(name) is [word] and word.is_everyday { "? everyday" } else { "" }
   expect shown_in(roster_of([member]), Draft(name)) == "{name}{query}"
 }

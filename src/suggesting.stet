@@ -31,9 +31,9 @@ pub fn App.complete(edit self) {
   }
 }
 
-fn App.accept(edit self, span: Span, student: Id) {
+fn App.accept(edit self, typed: Span, student: Id) {
   page = @page
-  name = @current_page().completed(span, student)
+  (span, name) = @book.completed(page, typed, student)
   @move_to(@change((edit yearbook) => yearbook.write_name(page, span, name)).end)
 }
 

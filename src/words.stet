@@ -11,6 +11,8 @@ pub data Word {
   is_everyday: Bool,
   // Whether this word and the one before it could be parts of one name.
   is_joined: Bool,
+  // Whether they could be but for a double quotation mark, as in `Robert "Bobby" Diaz`.
+  is_joined_by_quote: Bool,
 }
 
 // Words that are often capitalized next to a name without being part of it.
@@ -101,6 +103,11 @@ fn joins(previous: Word, gap: Str, key: Str) -> Bool {
   not spaces.has('\n') and unicode.trim(spaces).is_empty()
 }
 
+fn joins_by_quote(previous: Word, gap: Str, key: Str) -> Bool {
+  (before, rest) = unicode.split_prefix_where(gap, c => c is not '"' | '“' | '”')
+  rest.decode_char(0) is some((_, size)) and joins(previous, "{before}{rest[size..]}", key)
+}
+
 pub fn split(text: Str) -> List<Word> {
   var found = List<Word>(), at = 0
   while text.decode_char(at) is some((c, size)) {
@@ -111,13 +118,16 @@ pub fn split(text: Str) -> List<Word> {
 
     end = word_end(text, at)
     key = key_of(text[at..end])
-    is_joined = found.last() is some(previous) and joins(previous, text[previous.span.end..at], key)
+    gap = text[(found.last()?.span.end else 0)..at]
+    is_joined = found.last() is some(previous) and joins(previous, gap, key)
+    is_joined_by_quote = found.last() is some(previous) and joins_by_quote(previous, gap, key)
     found.push(Word {
       span: Span { start: at, end },
       key,
       is_capitalized: not unicode.is_lower(c) and not unicode.is_digit(c),
       is_everyday: is_everyday(text[at..end]),
       is_joined,
+      is_joined_by_quote,
     })
 
     at = end
