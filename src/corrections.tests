@@ -301,6 +301,7 @@ table Gap    | text: Str {
   line       | "\n"
   title      | ", Mr. "
   space      | " "
+  ending     | "-led "
 }
 
 data Person { first: First, last: Last, preferred: First? }
