@@ -2,7 +2,6 @@
 
 ## Open questions
 - **Should `Robert "Tank" Diaz` be queried whole, if the roster doesn't have "Tank"?** It's two bare names, so it counts twice below his full name. If it were queried whole, choosing him would drop the nickname.
-- **Is "Chen-led" a mention?** A hyphenated word is read whole, so it isn't counted or corrected, and choosing the student for "Maya Chen-led" drops "-led". A linked "King Jr.-led" stops counting when the "Jr." goes. Splitting such words would also split a stranger's hyphenated surname.
 - **Should a query about a misspelled surname take in the capitalized word before it?** It doesn't, so "Katie van der Burg" becomes "Katie Katelyn van der Berg". If it did, the same answer would drop the "Goalie" of "Goalie van der Burg".
 - **Should "Ana del Rio" be queried if she isn't on the roster?** Her "Ana" counts for an Ana who's named above, since the next word has no capital. Querying it needs a list of particles such as "del".
 - **May a name begin with punctuation other than an apostrophe?** It may. If it's typed with no space before it, correcting ".Bo" to "Bo" turns "ran.Bo" into "ranBo". The roster could refuse such names.
@@ -24,6 +23,7 @@
 - `Robert "Bobby" Diaz` is one full name too, with straight or curly double quotes. A near miss of it is queried whole. An answer, a completion and a correction all keep its form, but the quoted part goes if the preferred name is removed.
 - A bare first name follows the rule for a bare surname. Settling one that two students on the page share writes it out in full.
 - The longest name wins, and a name never runs across a line break.
+- A surname or a full name before a hyphen and a lower-case word, as in "Chen-led", is a mention, and its ending always stays. A first name there isn't one. The word is read whole if that makes it a roster name or a near miss of one, as "Min-jun" and "Min-jum" are, or if a capital follows the hyphen.
 - Each mention of namesakes is asked about separately. Choosing from the list of completions settles it.
 - A bare name stays queried while an open query above it might be another student who has that name.
 - A bare name after a title, as in "Mr. Kim" or "Coach Kim", is taken for an adult's and ignored, unless it was a student's mention until the roster changed.

@@ -7,7 +7,7 @@ import ./name_index { NameIndex }
 import ./roster { Form, Id, Name, Roster, Student }
 import ./spotting
 import ./typos
-import ./words
+import ./words { Word }
 
 // How many mentions each student should have.
 pub type Minimum = Int where it >= 1
@@ -290,13 +290,21 @@ fn Page.whole_name(self, span: Span, name: Str, student: Id) -> Span {
     for tail in 0..name.size {
       if not text.bytes[span.end..].starts_with(name.bytes.last_items(tail)) { continue }
       wider = Span { start: span.start - lead, end: span.end + tail }
-      cuts_word = page_words.any(word => wider.overlaps(word.span) and not wider.covers(word.span))
-      if not cuts_word and not others.any(each => each.span.overlaps(wider)) { spans.push(wider) }
+      if page_words.any(word => cuts(text, wider, word)) { continue }
+      if not others.any(each => each.span.overlaps(wider)) { spans.push(wider) }
     }
   }
 
   spans.min_by(each => typos.distance(text[each.start..each.end].char_list(), name.char_list()))
     else panic("the span itself is among them")
+}
+
+// A name may stop at a word's ending, but nowhere else inside a word.
+fn cuts(text: Str, span: Span, word: Word) -> Bool {
+  span.overlaps(word.span)
+    and not span.covers(word.span)
+    and not words.stems_of(text, word)
+      .any(stem => span.covers(stem.span) and span.end == stem.span.end)
 }
 
 // Returns the words that a completion replaces, and the name that it puts there. That's the usual

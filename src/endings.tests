@@ -87,9 +87,20 @@ test "a misspelled full name is read with its hyphens" {
   expect shown(book_with(people, "Sara Min met {typed}.")) == "[Sara Min=1] met [{typed}?]."
 }
 
+test "a full name keeps its ending beside a longer one, unless that's one slip away and unchosen" {
+  people = [
+    student("Maria", "Garcia"),
+    student("Maria", "Garcia Lopez"),
+    student("Al", "Kim Lee"),
+    student("Al", "Kim"),
+  ]
+  var writer = Driver.of(book_with(people, "Maria Garcia-led, Al Kim-led, "))
+  expect writer.book_after("Al Kim\t-led") == "[Maria Garcia=1]-led, [Al Kim-led?], [Al Kim=4]-led"
+}
+
 test "a first name takes no ending, and a stranger's hyphenated name is still a stranger's" {
   expect shown(book_of(["Dana Kim, a Dana-led day, Ji-won Kim, First-year Kim, anti-Kim, Kim-2"]))
-    == "[Dana Kim=6], a Dana-led day, [Ji-won Kim?], [First-year Kim?], anti-Kim, Kim-2"
+    == "[Dana Kim=6], a Dana-led day, [Ji-won Kim?], [First-year Kim?], anti-Kim, [Kim-2?]"
 }
 
 test "a name isn't found in the start of a longer ending" {

@@ -111,9 +111,13 @@ pub fn NameIndex.exact_at(self, text: Str, copy_words: [Word], at: Size) -> Exac
       true
     }
 
-    if is_longer and copy_words[end - 1].span.end <= span.end {
-      longest = Exact { span, end, names: spelling.names }
-    }
+    last = copy_words[end - 1]
+    if not is_longer or span.end < last.span.end { continue }
+
+    // Only a surname or a full name takes an ending, and it stops at the hyphen.
+    takes_ending = span.end == last.span.end
+      and spelling.names.any(name => name.form.is_full or name.form is :surname)
+    if takes_ending or not last.has_ending { longest = Exact { span, end, names: spelling.names } }
   }
 
   longest

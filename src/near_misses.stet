@@ -48,12 +48,7 @@ fn Spotter.spot_near_miss(edit self, at: Size, exact: Exact?) -> Size? {
 fn Spotter.end_of_run(self, at: Size) -> Size {
   // A stray space or a middle initial makes one word more than the name has.
   var end = at + 1
-  while end <= at + @index.max_parts
-      and @words.get(end) is some(next)
-      and next.is_joined
-      and not @is_left_alone(end) {
-    end += 1
-  }
+  while end <= at + @index.max_parts and @runs_on_to(end) and not @is_left_alone(end) { end += 1 }
 
   end
 }
@@ -74,19 +69,18 @@ fn Spotter.near_quoted_names(self, at: Size, end: Size) -> List<Name> {
 
   is_straight = @text[@words[at].span.end..@words[end - 1].span.start].has('"')
   @near_among(@index.quoted_names, at, end)
-    .map(name => Name { ..name, form: if is_straight { :straight } else { :curly } })
+    .map(found => Name { ..found.name, form: if is_straight { :straight } else { :curly } })
 }
 
 fn Spotter.near_full_names(self, at: Size, end: Size) -> List<Name> {
   if end == at + 1 and not @words[at].is_capitalized { return [] }
-  @near_among(@index.full_names, at, end)
+  @near_among(@index.full_names, at, end).map(found => found.name)
 }
 
-fn Spotter.near_among(self, full_names: Lexicon, at: Size, end: Size) -> List<Name> {
+fn Spotter.near_among(self, full_names: Lexicon, at: Size, end: Size) -> List<Match> {
   key = @key_of(at, end)
   full_names.near(key, @slips_allowed(at, end, key))
     .filter(found => @needs_every_word(at, end, found))
-    .map(found => found.name)
 }
 
 // "Maya then" is one slip from Maya Chen, so the less words look like a name, the closer they must
@@ -132,6 +126,7 @@ fn Spotter.near_short_names(self, at: Size, end: Size) -> List<Name> {
 
   var on_page = List<Name>(), others = List<Name>()
   for found in matches {
+    if @words[end - 1].has_ending and found.name.form is not :surname { continue }
     is_on_page = @seen.has(found.name.student)
     if found.distance > short_name_limit(max(letters, found.key.size), is_on_page) { continue }
     if not @needs_every_word(at, end, found) { continue }

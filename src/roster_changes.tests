@@ -70,7 +70,7 @@ fn is_ambiguous(mention: Mention) -> Bool {
 
 fn runs_on(text: Str, place: Span, span: Span) -> Bool {
   span.start < place.start and text[place.start - 1] == ' '
-    or span.end > place.end and text[place.end] == ' '
+    or span.end > place.end and text[place.end] is ' ' | '-'
 }
 
 // In "Mr. Kim Lee Park", the surname "Kim Lee" is read before the full name "Lee Park" can be.

@@ -1,5 +1,5 @@
 // Finds the places on a page that name a student, or might. It links nothing: see linking.stet.
-part near_misses
+part near_misses, hyphens
 
 import unicode
 import ./draft { Decision, Draft, Mark, Span, is_quoted }
@@ -50,7 +50,7 @@ type Spotter {
   text: Str,
   words: List<Word>,
   // The mark that each word is in, if any.
-  marks: List<Mark?>,
+  marks: List<Mark?> = [],
   // Those that are marked as `a_name` are here instead, since they're read as unmarked words are.
   known_names: List<Span>,
   sightings: List<Sighting> = [],
@@ -74,10 +74,12 @@ pub fn spot(index: NameIndex, page: Draft) -> List<Sighting> {
     }
   }
 
-  page_words = words.split(page.text)
-  marks = marks_by_word(page, page_words)
   known_names = page.marks.filter(mark => mark.decision is :a_name).map(mark => mark.span)
-  var spotter = Spotter { index, text: page.text, words: page_words, marks, known_names }, at = 0
+  var spotter = Spotter { index, text: page.text, words: words.split(page.text), known_names }
+  spotter.drop_endings(page.marks)
+  spotter.marks = marks_by_word(page, spotter.words)
+
+  var at = 0
   while at < spotter.words.size { at = spotter.spot_at(at) }
   take spotter.sightings
 }
@@ -161,7 +163,7 @@ fn Spotter.spot_short_name(edit self, at: Size, name: Exact) -> Size {
   // "Pat Kim" and "Maya Angelou" aren't the Kim and the Maya who were named above.
   first = if at > 0 and @words[at].is_joined and @could_extend_name(at - 1) { at - 1 } else { at }
   var end = name.end, names = name.names
-  while @words.get(end) is some(next) and next.is_joined and @could_extend_name(end) {
+  while @runs_on_to(end) and @could_extend_name(end) {
     other = @exact_at(end) else {
       end += 1
       break
@@ -205,10 +207,16 @@ fn Spotter.is_unclaimed(self, span: Span) -> Bool {
   if @sightings.last() is some(last) { last.span.end <= span.start } else { true }
 }
 
+// Whether a name that has the word before this one could go on to it. An ending is never inside
+// one.
+fn Spotter.runs_on_to(self, at: Size) -> Bool {
+  @words.get(at) is some(word) and word.is_joined and not @words[at - 1].has_ending
+}
+
 fn Spotter.could_extend_name(self, at: Size) -> Bool {
   word = @words[at]
   word.is_capitalized
-    and not word.is_everyday
+    and (word.has_ending or not word.is_everyday)
     and not word.is_title()
     and @marks[at] is none
     and @is_unclaimed(word.span)

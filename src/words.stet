@@ -13,6 +13,8 @@ pub data Word {
   is_joined: Bool,
   // Whether they could be but for a double quotation mark, as in `Robert "Bobby" Diaz`.
   is_joined_by_quote: Bool,
+  // Whether this is just the stem of a longer word, as "Chen" is of "Chen-led".
+  has_ending: Bool = false,
 }
 
 // Words that are often capitalized next to a name without being part of it.
@@ -48,7 +50,9 @@ fn is_everyday(word: Str) -> Bool {
 
 pub fn is_ordinary_name(name: Str) -> Bool { ordinary_names.has(name.lower_ascii()) }
 
-pub fn Word.is_title(self) -> Bool { short_titles.has(@key) or long_titles.has(@key) }
+pub fn Word.is_title(self) -> Bool {
+  not @has_ending and (short_titles.has(@key) or long_titles.has(@key))
+}
 
 // What's left of a name without its case, accents, spaces and punctuation.
 pub fn key_of(text: Str) -> Text {
@@ -134,6 +138,29 @@ pub fn split(text: Str) -> List<Word> {
   }
 
   found
+}
+
+// Returns the word as far as each hyphen that has a lower-case word after it, the shortest first.
+pub fn stems_of(text: Str, word: Word) -> List<Word> {
+  var stems = List<Word>(), end = word.span.start
+  while text[end..word.span.end].find('-') is some(offset) {
+    hyphen = end + offset
+    end = hyphen + 1
+    (next, _) = text[end..word.span.end].cut('-')
+    is_lower = next.decode_char(0) is some((first, _)) and unicode.is_lower(first)
+    if not is_lower or next.char_list().any(c => unicode.is_upper(c)) { continue }
+
+    stem = text[word.span.start..hyphen]
+    stems.push(Word {
+      ..word,
+      span: Span { ..word.span, end: hyphen },
+      key: key_of(stem),
+      is_everyday: is_everyday(stem),
+      has_ending: true,
+    })
+  }
+
+  stems
 }
 
 // A name's words, with each half of a hyphenated one by itself.
