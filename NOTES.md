@@ -3,7 +3,6 @@
 ## Open questions
 - **Should `Robert "Tank" Diaz` be queried whole, if the roster doesn't have "Tank"?** It's two bare names, so it counts twice below his full name. If it were queried whole, choosing him would drop the nickname.
 - **Should a query about a misspelled surname take in the capitalized word before it?** It doesn't, so "Katie van der Burg" becomes "Katie Katelyn van der Berg". If it did, the same answer would drop the "Goalie" of "Goalie van der Burg".
-- **Should "Ana del Rio" be queried if she isn't on the roster?** Her "Ana" counts for an Ana who's named above, since the next word has no capital. Querying it needs a list of particles such as "del".
 - **May a name begin with punctuation other than an apostrophe?** It may. If it's typed with no space before it, correcting ".Bo" to "Bo" turns "ran.Bo" into "ranBo". The roster could refuse such names.
 
 ## Rules that must always hold
@@ -28,6 +27,7 @@
 - A bare name stays queried while an open query above it might be another student who has that name.
 - A bare name after a title, as in "Mr. Kim" or "Coach Kim", is taken for an adult's and ignored, unless it was a student's mention until the roster changed.
 - A bare name beside another capitalized word, as in "Pat Kim", is queried, unless that's an everyday word such as "Then" or "Senior".
+- Listed particles, with or without a capital, join those words too. So "Ana del Rio", "Omar al-Rashid" and "Maria del Rio" are queried whole, "Mr. del Rio" is an adult, and "Chen-van Dyke" isn't Chen.
 - An everyday word that begins a sentence, such as "He", is queried only if a student of that name is above it.
 - A listed name that's also a word, such as "Will", is queried where it begins a sentence and would otherwise be linked. A quotation after a comma or a colon begins one too. Choosing the student, there or by Tab, keeps it short. That answer only says that it's a name, so the other rules for a bare name still apply to it.
 - A student's only name is their full name. But if it's one word, it's ignored after a title, and queried beside a capitalized word or as a listed word, as a bare name is. As an everyday word that begins a sentence, it's always queried.

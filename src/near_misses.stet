@@ -36,8 +36,15 @@ fn Spotter.spot_near_miss(edit self, at: Size, exact: Exact?) -> Size? {
     if choices.is_empty() or @cuts_full_name(at, end) { continue }
 
     span = Span { start: @words[at].span.start, end: @words[end - 1].span.end }
+    core = @core_of(at, end, span)
+
+    // "van Berg" is one slip from Dan Berg, but in "Maria van Berg" it's the end of a stranger's
+    // name.
+    is_small_particle = @is_particle(at) and not @words[at].is_capitalized
+    if is_full and is_small_particle and core is not none and @start_of_name(at) < at { continue }
+
     if is_full { @seen.extend(choices.map(name => name.student)) }
-    @add_query(span, :near_miss, choices, core: @core_of(at, end, span))
+    @add_query(span, :near_miss, choices, core)
     return end
   }
 
@@ -106,11 +113,10 @@ fn Spotter.near_short_names(self, at: Size, end: Size) -> List<Name> {
   if @words[at].is_everyday or @follows_title(at) { return [] }
 
   // With a short name after it, this word is the first of a stranger's.
-  if @words.get(end) is some(next)
-      and next.is_joined
-      and @exact_at(end) is some(name)
-      and is_short(end, name) {
-    return []
+  if @words.get(end) is some(next) and next.is_joined {
+    for later in end..=(@past_particles(end) else end) {
+      if @exact_at(later) is some(name) and is_short(later, name) { return [] }
+    }
   }
 
   key = @key_of(at, end)

@@ -160,13 +160,14 @@ fn Spotter.spot_short_name(edit self, at: Size, name: Exact) -> Size {
     return name.end
   }
 
-  // "Pat Kim" and "Maya Angelou" aren't the Kim and the Maya who were named above.
-  first = if at > 0 and @words[at].is_joined and @could_extend_name(at - 1) { at - 1 } else { at }
+  // "Pat Kim" and "Ana del Rio" aren't the Kim and the Ana who were named above.
+  first = @start_of_name(at)
   var end = name.end, names = name.names
-  while @runs_on_to(end) and @could_extend_name(end) {
+  while @runs_on_to(end) and (@could_extend_name(end) or @past_particles(end) is not none) {
     other = @exact_at(end) else {
       end += 1
-      break
+      if @past_particles(end - 1) is none { break }
+      continue
     }
 
     if not is_short(end, other) { break }
@@ -215,15 +216,48 @@ fn Spotter.runs_on_to(self, at: Size) -> Bool {
 
 fn Spotter.could_extend_name(self, at: Size) -> Bool {
   word = @words[at]
-  word.is_capitalized
+  (word.is_capitalized or words.has_particle(@text[word.span.start..word.span.end]))
     and (word.has_ending or not word.is_everyday)
     and not word.is_title()
-    and @marks[at] is none
-    and @is_unclaimed(word.span)
+    and @is_free(at)
+}
+
+fn Spotter.is_free(self, at: Size) -> Bool { @marks[at] is none and @is_unclaimed(@words[at].span) }
+
+fn Spotter.is_particle(self, at: Size) -> Bool { @words[at].is_particle() and @is_free(at) }
+
+// Returns the last word that could extend a name, of those that particles lead to from here.
+fn Spotter.past_particles(self, at: Size) -> Size? {
+  var next = at, reached: Size? = none
+  while @is_particle(next) and @runs_on_to(next + 1) {
+    next += 1
+    if @exact_at(next) is some(name) and not is_short(next, name) { break }
+    if @could_extend_name(next) { reached = next }
+  }
+
+  reached
+}
+
+// Returns the first of the particles that lead up to this word, or the word itself.
+fn Spotter.before_particles(self, at: Size) -> Size {
+  var first = at
+  while @words[first].is_joined and @is_particle(first - 1) { first -= 1 }
+  first
+}
+
+// Returns the capitalized word that begins a longer name with this one, or the word itself.
+fn Spotter.start_of_name(self, at: Size) -> Size {
+  first = @before_particles(at)
+  for earlier in (if @words[first].is_joined { first - 1 } else { first })..at {
+    if @could_extend_name(earlier) { return earlier }
+  }
+
+  at
 }
 
 fn Spotter.follows_title(self, at: Size) -> Bool {
-  at > 0 and @words[at].is_joined and @words[at - 1].is_capitalized and @words[at - 1].is_title()
+  first = @before_particles(at)
+  @words[first].is_joined and @words[first - 1].is_capitalized and @words[first - 1].is_title()
 }
 
 // An adult's name is passed over, but not words in it that a change to the roster has left open.

@@ -52,7 +52,7 @@ test "no bare name is linked inside a stranger's name that has particles" {
 
 test "no bare name is linked inside an adult's name that has particles" {
   particle = each(particles)
-  adult = each("Mr. {particle}Rio", "Coach Harper {particle}Rio", "Dr. Leo {particle}Rio")
+  adult = each("Mr. {particle}Rio", "Coach Harper {particle}Rio", "Dr. Rio {particle}Leo")
   expect shown(book_with(people()[..1], "Leo Rio met {adult}.")) == "[Leo Rio=1] met {adult}."
 }
 

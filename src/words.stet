@@ -37,6 +37,10 @@ const ordinary_names = word_set("""
 
 const short_titles = word_set("mr mrs ms mx dr prof rev")
 const long_titles = word_set("miss coach principal professor superintendent nurse officer")
+
+const particles =
+  word_set("al bin da das de del della den der di dos du el ibn la las le los van von")
+
 const suffixes = word_set("jr sr ii iii iv")
 
 fn word_set(text: Str) -> Set<Text> { Set.of(text.words().map(word => "{word}")) }
@@ -52,6 +56,14 @@ pub fn is_ordinary_name(name: Str) -> Bool { ordinary_names.has(name.lower_ascii
 
 pub fn Word.is_title(self) -> Bool {
   not @has_ending and (short_titles.has(@key) or long_titles.has(@key))
+}
+
+pub fn Word.is_particle(self) -> Bool { not @has_ending and particles.has(@key) }
+
+// Whether this is a capitalized word with a particle on its front, as "al-Rashid" is.
+pub fn has_particle(word: Str) -> Bool {
+  (front, rest) = word.cut('-')
+  particles.has(front) and rest?.decode_char(0) is some((first, _)) and unicode.is_upper(first)
 }
 
 // What's left of a name without its case, accents, spaces and punctuation.
@@ -149,6 +161,9 @@ pub fn stems_of(text: Str, word: Word) -> List<Word> {
     (next, _) = text[end..word.span.end].cut('-')
     is_lower = next.decode_char(0) is some((first, _)) and unicode.is_lower(first)
     if not is_lower or next.char_list().any(c => unicode.is_upper(c)) { continue }
+
+    // "Chen-van Dyke" is one surname.
+    if particles.has(next) { continue }
 
     stem = text[word.span.start..hyphen]
     stems.push(Word {
