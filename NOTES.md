@@ -2,7 +2,6 @@
 
 ## Open questions
 - **Should `Robert "Tank" Diaz` be queried whole, if the roster doesn't have "Tank"?** It's two bare names, so it counts twice below his full name. If it were queried whole, choosing him would drop the nickname.
-- **Should a query about a misspelled surname take in the capitalized word before it?** It doesn't, so "Katie van der Burg" becomes "Katie Katelyn van der Berg". If it did, the same answer would drop the "Goalie" of "Goalie van der Burg".
 - **May a name begin with punctuation other than an apostrophe?** It may. If it's typed with no space before it, correcting ".Bo" to "Bo" turns "ran.Bo" into "ranBo". The roster could refuse such names.
 
 ## Rules that must always hold
@@ -32,8 +31,9 @@
 - A listed name that's also a word, such as "Will", is queried where it begins a sentence and would otherwise be linked. A quotation after a comma or a colon begins one too. Choosing the student, there or by Tab, keeps it short. That answer only says that it's a name, so the other rules for a bare name still apply to it.
 - A student's only name is their full name. But if it's one word, it's ignored after a title, and queried beside a capitalized word or as a listed word, as a bare name is. As an everyday word that begins a sentence, it's always queried.
 - A full name is a near miss within 1 slip, 2 from eight letters, or 3 from thirteen. So is one with only part of a long surname. A misspelled bare name is queried if its student is above it, if it has seven letters or more, or if only its accents, case or punctuation differ. One word in lower case, such as "young", is taken for an ordinary word.
-- A comma before Jr., Sr., II, III or IV doesn't end a name. So "Marcus King, Jr." is a near miss of Marcus King Jr., and "Chen, Jr." is queried.
-- An answer or a completion also replaces the start or the end of that name if it's already there, as "Minh" is before "Nguyen" for Minh Anh Nguyễn.
+- A misspelled surname's query takes in the capitalized word before it, as in "Katie van der Burg". Saying that only part of it is the name leaves just the misspelling queried.
+- A comma before Jr., Jnr., Sr., Snr., II, III or IV doesn't end a name. So "Marcus King, Jr." is a near miss of Marcus King Jr., and "Chen, Jr." is queried.
+- An answer or a completion also replaces the start or the end of that name if it's already there, as "Minh" is before "Nguyen" for Minh Anh Nguyễn. A name that has a suffix replaces any suffix that was typed.
 - An answer writes a short name only where that would be linked to the student who was chosen. Elsewhere it writes the name in full.
 - An answer is about one mention, and is dropped if that mention's words are edited.
 

@@ -295,8 +295,27 @@ fn Page.whole_name(self, span: Span, name: Str, student: Id) -> Span {
     }
   }
 
-  spans.min_by(each => typos.distance(text[each.start..each.end].char_list(), name.char_list()))
-    else panic("the span itself is among them")
+  closest = spans.min_by(
+    each => typos.distance(text[each.start..each.end].char_list(), name.char_list())
+  ) else panic("the span itself is among them")
+  suffixed = with_suffix(text, page_words, closest, name)
+  if others.any(each => each.span.overlaps(suffixed)) { closest } else { suffixed }
+}
+
+// Widens a span over the suffix that this name's takes the place of, such as the ", Snr." of
+// "King, Snr.". The sentence gets the period back if it needs it.
+fn with_suffix(text: Str, page_words: [Word], span: Span, name: Str) -> Span {
+  if words.split(name).last()?.is_suffix() != true { return span }
+
+  next = page_words.partition_point(word => word.span.start < span.end)
+  for word in page_words[max(next - 1, 0)..].first_items(2) {
+    if not word.is_suffix() or not (span.covers(word.span) or word.is_joined) { continue }
+    rest = text[word.span.end..]
+    has_period = word.key.ends_with("r") and rest.starts_with(".") and not rest.starts_with("..")
+    return span.joined_to(Span { ..word.span, end: word.span.end + if has_period { 1 } else { 0 } })
+  }
+
+  span
 }
 
 // A name may stop at a word's ending, but nowhere else inside a word.

@@ -17,9 +17,58 @@ table short_name_limit(letters: Size, is_on_page: Bool) -> Size {
   _     | false => 1
 }
 
-// Queries the longest near miss that begins at this word and goes beyond the exact name there.
-// Returns the word after it.
+// `end` is the word after its last, and `core` is an exact name inside it.
+data NearMiss { span: Span, end: Size, names: List<Name>, is_full: Bool, core: Span? }
+
+// Queries a near miss that begins at this word, and returns the word after it.
 fn Spotter.spot_near_miss(edit self, at: Size, exact: Exact?) -> Size? {
+  own = @near_miss_at(at, exact)
+
+  // "Katie" is in the query on "van der Burg", or its answer would leave her behind.
+  is_lone_word = if own is some(found) { found.end == at + 1 } else { true }
+  if exact is none
+      and is_lone_word
+      and @could_extend_name(at)
+      and @misspelled_surname_from(at + 1) is some(surname) {
+    span = @words[at].span.joined_to(surname.span)
+    @add_query(span, :near_miss, in_full(surname.names + (own?.names else [])), core: surname.span)
+    return surname.end
+  }
+
+  found = try own
+  if found.is_full { @seen.extend(found.names.map(name => name.student)) }
+
+  // A student who isn't on the page yet has to be named in full.
+  choices = found.names.map(name => if @seen.has(name.student) {
+    name
+  } else {
+    Name { ..name, form: :full }
+  })
+
+  @add_query(found.span, :near_miss, choices, core: found.core)
+  found.end
+}
+
+// Returns a misspelled surname that's joined to the word before this one, directly or by particles.
+fn Spotter.misspelled_surname_from(self, at: Size) -> NearMiss? {
+  var start = at
+  while @words.get(start) is some(word) and word.is_joined {
+    exact = @exact_at(start)
+    if @near_miss_at(start, exact) is some(found) {
+      return if found.names.any(name => name.form is :surname) { found } else { none }
+    }
+
+    if exact is not none or not @is_particle(start) { break }
+    start += 1
+  }
+
+  none
+}
+
+// Returns the longest near miss that begins at this word and goes beyond the exact name there.
+fn Spotter.near_miss_at(self, at: Size, exact: Exact?) -> NearMiss? {
+  claim if result is some(found) { @is_unclaimed(found.span) }
+
   is_settled = exact is some(name) and @decision_on(at, name.span) is not none
   if is_settled or @is_left_alone(at) or not @is_unclaimed(@words[at].span) { return none }
 
@@ -42,10 +91,7 @@ fn Spotter.spot_near_miss(edit self, at: Size, exact: Exact?) -> Size? {
     // name.
     is_small_particle = @is_particle(at) and not @words[at].is_capitalized
     if is_full and is_small_particle and core is not none and @start_of_name(at) < at { continue }
-
-    if is_full { @seen.extend(choices.map(name => name.student)) }
-    @add_query(span, :near_miss, choices, core)
-    return end
+    return NearMiss { span, end, names: choices, is_full, core }
   }
 
   none
@@ -139,7 +185,7 @@ fn Spotter.near_short_names(self, at: Size, end: Size) -> List<Name> {
     if is_on_page { on_page.push(found.name) } else { others.push(found.name) }
   }
 
-  on_page + in_full(others)
+  on_page + others
 }
 
 // "A Maya Chen" is one slip from Maya Chen, but correcting it would delete a word.

@@ -27,7 +27,8 @@ pub type Kind =
   | doubtful(Query)
   | left_alone  // The writer has said that it isn't a student.
 
-// `core` is a part of a doubtful span that would be a name without the words around it.
+// `core` is a part of a doubtful span that would be a name, or a near miss, without the words
+// around it.
 pub data Sighting {
   span: Span,
   text: Text,
@@ -162,8 +163,15 @@ fn Spotter.spot_short_name(edit self, at: Size, name: Exact) -> Size {
 
   // "Pat Kim" and "Ana del Rio" aren't the Kim and the Ana who were named above.
   first = @start_of_name(at)
-  var end = name.end, names = name.names
-  while @runs_on_to(end) and (@could_extend_name(end) or @past_particles(end) is not none) {
+  var end = name.end, names = name.names, core = name.span
+  while @runs_on_to(end) {
+    if @misspelled_surname_from(end) is some(surname) {
+      names.extend(surname.names)
+      (core, end) = (surname.span, surname.end)
+      break
+    }
+
+    if not @could_extend_name(end) and @past_particles(end) is none { break }
     other = @exact_at(end) else {
       end += 1
       if @past_particles(end - 1) is none { break }
@@ -187,7 +195,7 @@ fn Spotter.spot_short_name(edit self, at: Size, name: Exact) -> Size {
 
     likeliest_first =
       names.sorted_by(each => (not @seen.has(each.student), each.form is not :surname))
-    @add_query(span, :stranger, in_full(likeliest_first), core: name.span)
+    @add_query(span, :stranger, in_full(likeliest_first), core)
   }
 
   end

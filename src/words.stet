@@ -41,7 +41,7 @@ const long_titles = word_set("miss coach principal professor superintendent nurs
 const particles =
   word_set("al bin da das de del della den der di dos du el ibn la las le los van von")
 
-const suffixes = word_set("jr sr ii iii iv")
+const suffixes = word_set("jr jnr sr snr ii iii iv")
 
 fn word_set(text: Str) -> Set<Text> { Set.of(text.words().map(word => "{word}")) }
 
@@ -57,6 +57,8 @@ pub fn is_ordinary_name(name: Str) -> Bool { ordinary_names.has(name.lower_ascii
 pub fn Word.is_title(self) -> Bool {
   not @has_ending and (short_titles.has(@key) or long_titles.has(@key))
 }
+
+pub fn Word.is_suffix(self) -> Bool { @is_capitalized and suffixes.has(@key) }
 
 pub fn Word.is_particle(self) -> Bool { not @has_ending and particles.has(@key) }
 
