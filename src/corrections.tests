@@ -195,6 +195,12 @@ test "a name that loses its last punctuation doesn't run into the word after it"
   expect shown(yearbook) == "[Andre King=1].won. [Andre=1]'s turn"
 }
 
+test "a name that loses its first punctuation doesn't run into the word before it" {
+  var yearbook = samples.book_with([student(".Bo", "Li")], ".Bo Li ran.Bo won.")
+  yearbook.correct_student(Id(1), student("Bo", "Li"))
+  expect shown(yearbook) == "[Bo Li=1] ran.[Bo=1] won."
+}
+
 test "a removed student's mention is queried even after a title" {
   var yearbook =
     Book(samples.roster_of([student("Maya", ""), student("Maya", "Chen")]), [Draft("Coach Maya")])

@@ -34,3 +34,8 @@ test "Tab says if nobody fits" {
 test "Tab inside a name doesn't write the rest of it twice" {
   expect Driver(["Ma Chen ran"]).book_after("{left.repeat(9)}y\t") == "[Maya Chen=1] ran"
 }
+
+test "Tab after a finished name keeps the space or the quotation mark after it" {
+  expect Driver([""]).book_after("We saw Maya Chen \twin.") == "We saw [Maya Chen=1] win."
+  expect Driver([""]).book_after("We cheered 'Maya Chen'\t!") == "We cheered '[Maya Chen=1]'!"
+}
