@@ -201,6 +201,23 @@ test "a name that loses its first punctuation doesn't run into the word before i
   expect shown(yearbook) == "[Bo Li=1] ran.[Bo=1] won."
 }
 
+test "punctuation that alone parts a name from a word stays, through a correction or an answer" {
+  mark = each(".", "...", "!", "(", "/", "…", "¡")
+  (name, text, expected) = each(
+    ("{mark}Bo", "ran{mark}Bo won", "ran{mark}[Al=1] won"),
+    ("Bo{mark}", "so Bo{mark}won", "so [Al=1]{mark}won"),
+    ("{mark}Bo{mark}", "ran{mark}Bo{mark}won", "ran{mark}[Al=1]{mark}won"),
+    ("{mark}Bo{mark}", "ran {mark}Bo{mark} won", "ran [Al=1] won"),
+  )
+  var yearbook = samples.book_with([student(name, "Li")], "{name} Li, {text}, {name} Li")
+  yearbook.correct_student(Id(1), student("Al", "Li"))
+  expect shown(yearbook) == "[Al Li=1], {expected}, [Al Li=1]"
+
+  yearbook = samples.book_with([student(name, "Li", preferred: "Al")], text)
+  samples.choose(edit yearbook, Id(1))
+  expect shown(yearbook) == expected.replace("Al", "Al Li")
+}
+
 test "a removed student's mention is queried even after a title" {
   var yearbook =
     Book(samples.roster_of([student("Maya", ""), student("Maya", "Chen")]), [Draft("Coach Maya")])

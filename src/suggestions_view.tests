@@ -1,5 +1,7 @@
 import extra/term_ui as ui
 import ./driver { Driver, down, escape, left, up }
+import ./roster { Form }
+import ./samples { book_with, student }
 
 test "names are offered as they're typed, with how often each is mentioned" {
   var writer = Driver(["Dana Kim and "])
@@ -38,4 +40,42 @@ test "Tab inside a name doesn't write the rest of it twice" {
 test "Tab after a finished name keeps the space or the quotation mark after it" {
   expect Driver([""]).book_after("We saw Maya Chen \twin.") == "We saw [Maya Chen=1] win."
   expect Driver([""]).book_after("We cheered 'Maya Chen'\t!") == "We cheered '[Maya Chen=1]'!"
+}
+
+test "Tab keeps whatever was typed after a whole name, and the cursor stays after it" {
+  member = each(
+    student("Maya", "Chen"),
+    student("Lee", "Lee"),
+    student("Robert", "Diaz", preferred: "Bobby"),
+    student("Zoë", "O'Brien-Kowalski"),
+    student("Marcus", "King Jr."),
+    student("Sukarno", ""),
+  )
+  name = member.spelled(each(Form.full, Form.curly, Form.surname))
+  mark = each(" ", "'", "’", "\"", "”", "-", ",", ")", "' ")
+  var writer = Driver.of(book_with([member], ""))
+  _ = writer.press("by {name}{mark}\t|")
+
+  // Only a surname may have grown, into the full name.
+  expect writer.state.text() == "by {name}{mark}|"
+    or name == member.details.last and writer.state.text() == "by {member.full_name}{mark}|"
+}
+
+test "Tab keeps a space, a hyphen or an apostrophe, unless the name goes on with it" {
+  (typed, expected) = each(
+    ("Maya ", "Maya Chen"),
+    ("Maya Ch ", "Maya Chen "),
+    ("'Maya'", "'Maya Chen'"),
+    ("Robert ", "Bobby Diaz"),
+    ("Ana de la ", "Ana de la Cruz"),
+    ("Zoë O'Brien-", "Zoë O'Brien-Kowalski"),
+    ("Zoë O'", "Zoë O'Brien-Kowalski"),
+    ("Luca Calo'", "Luca Calo'"),
+    ("Luca Cal'", "Luca Calo'"),
+    ("Will Young ran. Young ", "Will Young ran. Young "),
+  )
+  members = samples.students() + [student("Luca", "Calo'"), student("Will", "Young")]
+  var writer = Driver.of(book_with(members, ""))
+  _ = writer.press("{typed}\t|")
+  expect writer.state.text() == "{expected}|" and writer.state.book.query_count() == 0
 }
