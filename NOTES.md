@@ -2,7 +2,6 @@
 
 ## Open questions
 - **Should `Robert "Tank" Diaz` be queried whole, if the roster doesn't have "Tank"?** It's two bare names, so it counts twice below his full name. If it were queried whole, choosing him would drop the nickname.
-- **May a name begin with punctuation other than an apostrophe?** It may. If it's typed with no space before it, correcting ".Bo" to "Bo" turns "ran.Bo" into "ranBo". The roster could refuse such names.
 
 ## Rules that must always hold
 1. A mention counts for exactly one student, and no words are in two mentions. One that's ambiguous counts for nobody until it's settled.
@@ -34,6 +33,7 @@
 - A misspelled surname's query takes in the capitalized word before it, as in "Katie van der Burg". Saying that only part of it is the name leaves just the misspelling queried.
 - A comma before Jr., Jnr., Sr., Snr., II, III or IV doesn't end a name. So "Marcus King, Jr." is a near miss of Marcus King Jr., and "Chen, Jr." is queried.
 - An answer or a completion also replaces the start or the end of that name if it's already there, as "Minh" is before "Nguyen" for Minh Anh Nguyễn. A name that has a suffix replaces any suffix that was typed.
+- Tab keeps a space, a hyphen or an apostrophe that was typed last, unless the name goes on with it, as after "Maya " or "O'".
 - An answer writes a short name only where that would be linked to the student who was chosen. Elsewhere it writes the name in full.
 - An answer is about one mention, and is dropped if that mention's words are edited.
 
@@ -45,7 +45,7 @@
 - A change never settles an ambiguous mention by leaving one candidate. It stays queried, and so do a removed student's mentions.
 - A change closes a query only if its words now spell a student's name. So one about the old spelling stays open after a correction.
 - A change never passes a link to another student, or drops it without a query. If its words have become part of another student's name, that name is queried.
-- A name shares its final period with its sentence, as "King Jr." does. When a correction drops the "Jr.", the period stays if a capital or the end of the line comes next, past any quotation marks. A final period or apostrophe that touches the next word stays, so correcting Andre' to Andre leaves "Andre's".
+- A name shares its final period with its sentence, as "King Jr." does. When a correction drops the "Jr.", the period stays if a capital or the end of the line comes next, past any quotation marks. Punctuation at either end of a name stays if it touches a word, so correcting Andre' to Andre leaves "Andre's", and .Bo to Bo leaves "ran.Bo".
 - Gaining a namesake makes a student's mentions queries again, except those that the writer chose. A corrected student keeps theirs.
 - A name that was marked as not a student is queried again if it becomes a student's full name.
 

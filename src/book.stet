@@ -329,25 +329,27 @@ fn cuts(text: Str, span: Span, word: Word) -> Bool {
 // Returns the words that a completion replaces, and the name that it puts there. That's the usual
 // full name, unless the words are a name in another form that has to stay.
 pub fn Book.completed(self, page: Size, typed: Span, id: Id) -> (Span, Name) {
+  text = @pages[page].draft.text
+  student = @roster.student(id)
+  bare = completion.without_trailer(text, typed)
+  span = if completion.goes_on_with(student, text[typed.start..typed.end]) { typed } else { bare }
   for mention in @pages[page].mentions {
-    if not mention.span.overlaps(typed) { continue }
+    if not mention.span.overlaps(span) { continue }
     name = mention.name_for(id) else continue
-    if name.form.is_quoted() { return (mention.span.joined_to(typed), name) }
+    if name.form.is_quoted() { return (mention.span.joined_to(span), name) }
     is_word = mention.status is :queried(query) and query.reason is :everyday
-    if is_word and mention.span == typed { return (typed, name) }
+    if is_word and mention.span == bare { return (bare, name) }
   }
 
   // The surname of a quoted name may be all that's unfinished.
-  student = @roster.student(id)
-  before = @pages[page].draft.text[..typed.start]
   for form in [Form.straight, Form.curly] {
     opening = student.spelled(form).trim_suffix(student.details.last)
-    if student.form_of(student.spelled(form)) == form and before.ends_with(opening) {
-      return (Span { ..typed, start: typed.start - opening.size }, Name { student: id, form })
+    if student.form_of(student.spelled(form)) == form and text[..span.start].ends_with(opening) {
+      return (Span { ..span, start: span.start - opening.size }, Name { student: id, form })
     }
   }
 
-  (typed, Name { student: id, form: :full })
+  (span, Name { student: id, form: :full })
 }
 
 // What the writer can say about a mention.

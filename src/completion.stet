@@ -1,6 +1,7 @@
 // Finds the students whose names begin with what's been typed.
+import unicode
 import ./draft { Span }
-import ./roster { Id, Roster }
+import ./roster { Id, Roster, Student }
 import ./words
 
 // `parts` are the keys of the preferred name's words, the first name's and the surname's.
@@ -66,4 +67,25 @@ pub fn Directory.complete(self, text: Str, cursor: Size) -> Completion? {
   }
 
   none
+}
+
+// Returns a completion's span without the space, hyphen or apostrophe that may end it.
+pub fn without_trailer(text: Str, typed: Span) -> Span {
+  Span { ..typed, end: typed.end - words.trailing_punctuation(text[typed.start..typed.end]).size }
+}
+
+// Whether the student's name goes on with the space, hyphen or apostrophe that was typed last.
+pub fn goes_on_with(student: Student, typed: Str) -> Bool {
+  key = keys_in(typed).last()
+  if key == keys_in(student.full_name).last() { return false }
+
+  trailer = words.trailing_punctuation(typed)
+  for spelled in [student.full_name, student.formal_name] {
+    name = spelled.replace("’", "'")
+    for (at, _) in unicode.char_indices(name) {
+      if name[at..].starts_with(trailer) and keys_in(name[..at]).last() == key { return true }
+    }
+  }
+
+  false
 }

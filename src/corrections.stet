@@ -79,8 +79,9 @@ pub fn reopenings(before: [Mention], changes: [Respelling], after: [Mention]) ->
   for mention in before {
     start = mention.span.start + growth
     var span = Span { start, end: start + mention.text.size }
-    if changes.get(done) is some(each) and each.change.span.start == mention.span.start {
-      span.end = start + each.name.size
+    if changes.get(done) is some(each) and each.change.span.start < mention.span.end {
+      span.start = each.change.span.start + growth
+      span.end = span.start + each.name.size
       growth += each.change.growth()
       done += 1
     }

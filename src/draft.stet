@@ -84,45 +84,50 @@ pub data Change { span: Span, text: Text }
 
 pub fn Change.growth(self) -> Int { @text.size - (@span.end - @span.start) }
 
-// Whether the old name ended with this mark, which the new one lacks and the change puts after it.
-spec fn keeps_ending(was: [u8], name: [u8], ending: [u8], change: Change) -> Bool {
-  was.ends_with(ending) and not name.ends_with(ending) and change.text.bytes == name + ending
+// Whether the old name ended with this, which the new one lacks and the change puts after it.
+spec fn keeps_ending(was: Str, name: Str, ending: Str, change: Change) -> Bool {
+  was.ends_with(ending)
+    and not name.ends_with(ending)
+    and change.text.bytes == name.bytes + ending.bytes
 }
 
-// The change writes this name in place of the span, and nothing else but a period, an apostrophe or
-// a quotation mark that a name shares with the words after it.
-pub spec fn writes_name(text: [u8], span: Span, name: [u8], change: Change) -> Bool {
-  if not span.start <= span.end <= text.size or change.span.start != span.start { return false }
-  was = text[span.start..span.end]
+// The change writes this name in place of the span, and nothing else but punctuation that a name
+// shares with the words beside it.
+pub spec fn writes_name(text: Str, span: Span, name: Str, change: Change) -> Bool {
+  was = text.slice(span.start, span.end) else return false
+  kept = change.span.start - span.start
+  if not (kept == 0 or kept == words.leading_punctuation(was).size) or kept > was.size {
+    return false
+  }
+
   if change.span.end == span.end {
-    change.text.bytes == name
-      or keeps_ending(was, name, ".".bytes, change)
-      or keeps_ending(was, name, "'".bytes, change)
-      or keeps_ending(was, name, "’".bytes, change)
-      or keeps_ending(was, name, "\"".bytes, change)
-      or keeps_ending(was, name, "”".bytes, change)
+    change.text == name
+      or keeps_ending(was, name, ".", change)
+      or keeps_ending(was, name, words.trailing_punctuation(was), change)
   } else {
     change.span.end == span.end + 1
       and text.get(span.end) == '.'
       and name.ends_with(".")
       and not was.ends_with(".")
-      and change.text.bytes == name
+      and change.text == name
   }
 }
 
 // Returns the change that replaces a span with a name. It leaves the text from `limit` on alone.
 pub fn name_change(text: Str, span: Span, name: Str, limit: Size) -> Change {
-  claim writes_name(text.bytes, span, name.bytes, result)
+  claim writes_name(text, span, name, result)
   claim result.span.end <= max(span.end, limit)
 
-  // The name in "Andre's" may be "Andre'", and without that apostrophe it would become "Andres".
+  // The name in "ran.Bo" may be ".Bo", and without that period it would become "ranBo".
   was = text[span.start..span.end]
-  if words.has_word_char_at(text, span.end) {
-    for ending in [".", "'", "’", "\"", "”"] {
-      if was.ends_with(ending) and not name.ends_with(ending) {
-        return Change { span, text: "{name}{ending}" }
-      }
-    }
+  lead = words.leading_punctuation(was)
+  keeps_lead = words.ends_with_word_char(text[..span.start]) and not name.starts_with(lead)
+  replaced = if keeps_lead { Span { ..span, start: span.start + lead.size } } else { span }
+
+  // Likewise the name in "Andre's" may be "Andre'".
+  ending = words.trailing_punctuation(was)
+  if words.has_word_char_at(text, span.end) and not name.ends_with(ending) {
+    return Change { span: replaced, text: "{name}{ending}" }
   }
 
   // One period ends both "King Jr." and its sentence.
@@ -130,11 +135,11 @@ pub fn name_change(text: Str, span: Span, name: Str, limit: Size) -> Change {
   match (was.ends_with("."), name.ends_with(".")) {
     (false, true)
       if span.end < limit and rest.starts_with(".") and not rest.starts_with("..") => Change {
-        span: Span { ..span, end: span.end + 1 },
+        span: Span { ..replaced, end: span.end + 1 },
         text: name,
       }
-    (true, false) if follows_sentence(rest) => Change { span, text: "{name}." }
-    else => Change { span, text: name }
+    (true, false) if follows_sentence(rest) => Change { span: replaced, text: "{name}." }
+    else => Change { span: replaced, text: name }
   }
 }
 
@@ -144,7 +149,7 @@ pub fn Draft.put_name(edit self, span: Span, name: Str) -> Span {
 
   change = name_change(@text, span, name, @text.size)
   @replace(change.span, change.text)
-  Span { start: span.start, end: span.start + name.size }
+  Span { start: change.span.start, end: change.span.start + name.size }
 }
 
 // A quotation may close, and another open, before the next sentence's capital.

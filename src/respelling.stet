@@ -15,7 +15,7 @@ pub spec fn respells(
       or name.form is :surname
         and not student.details.last.is_empty()
         and respelling.name == student.capital_surname)
-    and writes_name(text.bytes, mention.span, respelling.name.bytes, respelling.change)
+    and writes_name(text, mention.span, respelling.name, respelling.change)
 }
 
 spec fn are_in_order(size: Int, respellings: [Respelling]) -> Bool {

@@ -49,7 +49,7 @@ fn follow_mentions(before: Page, text: Str, corrected: (Id, Details)?) -> List<S
       }
 
       // Punctuation that keeps a name apart from the next word stays.
-      last = "{mention.text.char_list().last() else panic("a mention isn't empty")}"
+      (_, last) = unicode.split_suffix_where(mention.text, c => not unicode.is_letter(c))
       is_touching =
         before.draft.text.decode_char(mention.span.end) is some((c, _)) and unicode.is_letter(c)
       if is_touching and not name.ends_with(last) { gained = last.size }

@@ -34,7 +34,11 @@ pub fn App.complete(edit self) {
 fn App.accept(edit self, typed: Span, student: Id) {
   page = @page
   (span, name) = @book.completed(page, typed, student)
-  @move_to(@change((edit yearbook) => yearbook.write_name(page, span, name)).end)
+  size_before = @text().size
+  written = @change((edit yearbook) => yearbook.write_name(page, span, name))
+
+  // The cursor stays after anything that was typed beyond the name.
+  @move_to(max(typed.end + @text().size - size_before, written.end))
 }
 
 pub fn App.move_suggestion(edit self, step: Int) {

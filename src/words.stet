@@ -88,6 +88,20 @@ pub fn has_word_char_at(text: Str, at: Int) -> Bool {
   text.decode_char(at) is some((c, _)) and is_word_char(c)
 }
 
+pub fn ends_with_word_char(text: Str) -> Bool {
+  not text.is_empty() and trailing_punctuation(text).is_empty()
+}
+
+// What comes before the first word.
+pub fn leading_punctuation(text: Str) -> Str {
+  unicode.split_prefix_where(text, c => not is_word_char(c)).0
+}
+
+// What comes after the last word.
+pub fn trailing_punctuation(text: Str) -> Str {
+  unicode.split_suffix_where(text, c => not is_word_char(c)).1
+}
+
 // A hyphen or an apostrophe inside a word is part of it, except in the 's of a possessive.
 fn word_end(text: Str, start: Size) -> Size {
   var at = start
