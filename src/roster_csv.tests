@@ -1,3 +1,6 @@
+import ./driver { Driver, ctrl }
+import ./samples
+
 fn labels(text: Str) -> List<Text> { read(text).map(student => student.label()) }
 
 test "columns are found by their headings, in any order" {
@@ -22,4 +25,13 @@ test "a roster that can't be trusted is refused whole" {
 
 test "any bytes give students or a problem" (bytes: List<u8>) {
   _ = read(concat(["first,last\n", bytes])) catch _ { return }
+}
+
+test "a zero-width space doesn't spoil a name, and namesakes keep their notes and homerooms" {
+  file =
+    "first,last,grade,notes,homeroom\nAlex,Kim,9,,B4\nAlex,Kim,9,band,C2\nMaya\u{200b},Chen,11,,\n"
+  var writer = Driver.of(samples.book_with(read(file), "Maya Chen met Alex Kim."))
+  asked = writer.press(ctrl('n'))
+  expect samples.shown(writer.state.book) == "[Maya Chen=3] met [Alex Kim?]."
+  expect asked.contains("Alex Kim (grade 9, B4)") and asked.contains("Alex Kim (grade 9, band, C2)")
 }
