@@ -1,5 +1,5 @@
 import ./draft { Span }
-import ./roster { Name }
+import ./roster { Name, Student }
 import ./samples { book_of, maya, shown, younger_alex }
 
 fn sample() -> Book {
@@ -30,4 +30,20 @@ test "a damaged file doesn't cause a panic" (position: u16, byte: u8) {
   var bytes = encode(sample()).into_bytes()
   bytes[Int(position) % bytes.size] = byte
   _ = decode(bytes) catch _ { return }
+}
+
+test "a book that was saved with an invisible character in a name keeps its text and answers" {
+  saved = """
+    \{"minimum": 3, "next_id": 2,
+     "students": [\{"id": 1, "details": \{"first": "Maya\u{200b}", "last": "Chen"}}],
+     "pages": [\{"text": "Maya\u{200b} Chen won", "marks": [
+       \{"span": \{"start": 0, "end": 12}, "decision": \{"student": 1}}
+     ]}]}
+    """
+  var yearbook = decode(saved)
+  expect shown(yearbook) == "[Maya\u{200b} Chen=1] won"
+
+  // Entering the same details again takes it out of the roster and the copy.
+  yearbook.correct_student(maya, Student(yearbook.roster.student(maya).details))
+  expect shown(yearbook) == "[Maya Chen=1] won"
 }

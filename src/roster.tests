@@ -45,3 +45,22 @@ test "a removed student's number isn't used again" {
   roster.remove(first)
   expect roster.add(Student(Details { first: "Bo" })) != first
 }
+
+test "an invisible character makes no difference to a name, wherever it's put" {
+  // A zero-width space, a soft hyphen, a byte order mark, a word joiner and every direction mark.
+  invisible = each(
+    "\u{200b}\u{ad}\u{feff}\u{2060}\u{61c}\u{200e}\u{200f}".char_list()
+      + "\u{202a}\u{202b}\u{202c}\u{202d}\u{202e}\u{2066}\u{2067}\u{2068}\u{2069}".char_list()
+  )
+  var letters = "Zoe\u{308}  Ann ".char_list()
+  letters.insert(each(0..=letters.size), invisible)
+  typed = letters.map(c => "{c}").join("")
+  expect Student(Details { first: typed, last: typed, preferred: typed })
+    == Student(Details { first: "Zoë Ann", last: "Zoë Ann", preferred: "Zoë Ann" })
+  expect Student(Details { first: "Al", last: "{invisible}" }).full_name == "Al"
+}
+
+test "the joiners that some scripts need stay in a name" {
+  name = each("علی\u{200c}رضا", "ශ්\u{200d}රී")
+  expect Student(Details { first: name }).full_name == name
+}

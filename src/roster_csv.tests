@@ -35,3 +35,12 @@ test "a zero-width space doesn't spoil a name, and namesakes keep their notes an
   expect samples.shown(writer.state.book) == "[Maya Chen=3] met [Alex Kim?]."
   expect asked.contains("Alex Kim (grade 9, B4)") and asked.contains("Alex Kim (grade 9, band, C2)")
 }
+
+test "every note and homeroom is kept, in column order and without the blanks" {
+  headings = each("notes,homeroom,note", "Homeroom,Note,Notes")
+  cells = [each("", " ", "band "), each("", "B4"), each("", "\"twin, older\"")]
+  [student] = read("first,last,{headings}\nAl,Kim,{cells.join(",")}\n") else panic("there's one")
+  kept =
+    cells.map(text => "{text.trim_chars(ascii_set(" \""))}").filter(text => not text.is_empty())
+  expect student.details.note == kept.join(", ")
+}
