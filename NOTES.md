@@ -39,6 +39,7 @@
 
 ### Changing the roster
 - `--roster` is refused once the book has students, since a second import couldn't tell a corrected name from a new student. One bad row refuses the whole file. Two identical rows are two students.
+- Zero-width spaces, word joiners, soft hyphens, byte order marks and direction marks are dropped from a name that's imported or entered. Zero-width joiners and non-joiners stay. A name that was saved with one of those marks keeps it, as its mentions do, until that student's form is saved again.
 - A student needs a first name. The surname may be blank.
 - A correction keeps each mention's form, and adds no capital to a surname that was written in lower case. Giving a student a preferred name for the first time puts it in place of their first name.
 - A mention that's corrected to a listed word, such as "Long", stays linked.

@@ -36,7 +36,7 @@ pub fn decode(bytes: [u8]) -> Book {
   saved = json.decode_saved<SavedBook>(bytes) catch e { fail Damage.not_json(e) }
   var school = Roster.new(saved.next_id)
   for entry in saved.students {
-    student = Student(entry.details) catch _ { fail Damage.bad_student(entry.id) }
+    student = Student.restored(entry.details) catch _ { fail Damage.bad_student(entry.id) }
     if not school.restore(entry.id, student) { fail Damage.bad_student(entry.id) }
   }
 

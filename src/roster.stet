@@ -69,6 +69,16 @@ spec fn with_quotes(details: Details, open: Str, close: Str) -> [u8] {
 }
 
 pub fn Student.new(typed: Details) -> Student {
+  Student.restored(Details {
+    ..typed,
+    first: visible(typed.first),
+    last: visible(typed.last),
+    preferred: visible(typed.preferred),
+  })
+}
+
+// A saved name keeps any invisible characters, since its mentions in the copy have them too.
+pub fn Student.restored(typed: Details) -> Student {
   details = Details {
     first: tidy(typed.first),
     last: tidy(typed.last),
@@ -103,6 +113,16 @@ pub fn Student.new(typed: Details) -> Student {
     sort_key: text_search.fold("{details.last}\t{given_name}".trim_start()),
   }
 }
+
+// Direction marks, soft hyphens, zero-width spaces and byte order marks. The zero-width joiner and
+// non-joiner aren't among them, since some scripts need those.
+fn is_invisible(c: Char) -> Bool {
+  is_direction_mark =
+    c is '\u{61c}' | '\u{200e}' | '\u{200f}' | '\u{202a}'..='\u{202e}' | '\u{2066}'..='\u{2069}'
+  is_direction_mark or c is '\u{ad}' | '\u{200b}' | '\u{2060}' | '\u{feff}'
+}
+
+fn visible(name: Str) -> Text { unicode.split_where(name, c => is_invisible(c)).join("") }
 
 // Spreadsheets leave stray spaces, and an accent can be one character or two.
 fn tidy(text: Str) -> Text {

@@ -1,5 +1,6 @@
 // Reads a roster from a spreadsheet's export.
 import csv
+import unicode
 import ./roster { Details, Student }
 import ./words
 
@@ -34,14 +35,8 @@ table Column | headings: Str {
 pub fn read(bytes: [u8]) -> List<Student> {
   text = bytes.utf8() else fail Problem.not_utf8
   var rows = csv.named_reader(text, csv.guess_separator(text)) catch e { fail Problem.not_csv(e) }
-  places = Map.of(
-    Column.all,
-    column => (
-      column,
-      rows.names.find_where(name => column.headings.words().has(words.key_of(name))),
-    ),
-  )
-  if places[:first] is none or places[:last] is none { fail Problem.no_name_columns }
+  places = Map.of(Column.all, column => (column, places_of(column, rows.names)))
+  if places[:first].is_empty() or places[:last].is_empty() { fail Problem.no_name_columns }
 
   var students = List<Student>()
   while (rows.next() catch e { fail Problem.not_csv(e) }) {
@@ -51,7 +46,10 @@ pub fn read(bytes: [u8]) -> List<Student> {
       last: cell(rows.row, places[:last]),
       preferred: cell(rows.row, places[:preferred]),
       grade: cell(rows.row, places[:grade]),
-      note: cell(rows.row, places[:note]),
+      note: places[:note]
+        .map(at => unicode.trim(rows.row[at]))
+        .filter(note => not note.is_empty())
+        .join(", "),
     }
 
     students.push(Student(details) catch e { fail Problem.bad_name(rows.line, e) })
@@ -61,6 +59,15 @@ pub fn read(bytes: [u8]) -> List<Student> {
   students
 }
 
-fn cell(row: [Text], place: Size?) -> Text {
-  if place is some(at) { row[at] } else { "" }
+fn places_of(column: Column, headings: [Text]) -> List<Size> {
+  var places = List<Size>()
+  for at, heading in headings {
+    if column.headings.words().has(words.key_of(heading)) { places.push(at) }
+  }
+
+  places
+}
+
+fn cell(row: [Text], places: [Size]) -> Text {
+  if places.first() is some(at) { row[at] } else { "" }
 }
