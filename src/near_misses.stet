@@ -20,22 +20,23 @@ table short_name_limit(letters: Size, is_on_page: Bool) -> Size {
 // `end` is the word after its last, and `core` is an exact name inside it.
 data NearMiss { span: Span, end: Size, names: List<Name>, is_full: Bool, core: Span? }
 
+fn NearMiss.is_surname(self) -> Bool { @names.any(name => name.form is :surname) }
+
 // Queries a near miss that begins at this word, and returns the word after it.
 fn Spotter.spot_near_miss(edit self, at: Size, exact: Exact?) -> Size? {
-  own = @near_miss_at(at, exact)
+  found = try @near_miss_at(at, exact)
 
   // "Katie" is in the query on "van der Burg", or its answer would leave her behind.
-  is_lone_word = if own is some(found) { found.end == at + 1 } else { true }
-  if exact is none
-      and is_lone_word
+  first = @start_of_name(at)
+  if first < at and found.is_surname() { return @query_with_surname(first, found, []) }
+
+  // That goes too if "Katie" is a near miss herself.
+  if found.end == at + 1
       and @could_extend_name(at)
       and @misspelled_surname_from(at + 1) is some(surname) {
-    span = @words[at].span.joined_to(surname.span)
-    @add_query(span, :near_miss, in_full(surname.names + (own?.names else [])), core: surname.span)
-    return surname.end
+    return @query_with_surname(at, surname, found.names)
   }
 
-  found = try own
   if found.is_full { @seen.extend(found.names.map(name => name.student)) }
 
   // A student who isn't on the page yet has to be named in full.
@@ -49,13 +50,23 @@ fn Spotter.spot_near_miss(edit self, at: Size, exact: Exact?) -> Size? {
   found.end
 }
 
+fn Spotter.query_with_surname(edit self, first: Size, surname: NearMiss, others: [Name]) -> Size {
+  proved require first < @words.size
+    and @is_unclaimed(@words[first].span)
+    and @is_unclaimed(surname.span)
+
+  span = @words[first].span.joined_to(surname.span)
+  @add_query(span, :near_miss, in_full(surname.names) + in_full(others), core: surname.span)
+  surname.end
+}
+
 // Returns a misspelled surname that's joined to the word before this one, directly or by particles.
 fn Spotter.misspelled_surname_from(self, at: Size) -> NearMiss? {
   var start = at
   while @words.get(start) is some(word) and word.is_joined {
     exact = @exact_at(start)
     if @near_miss_at(start, exact) is some(found) {
-      return if found.names.any(name => name.form is :surname) { found } else { none }
+      return if found.is_surname() { found } else { none }
     }
 
     if exact is not none or not @is_particle(start) { break }

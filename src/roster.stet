@@ -159,7 +159,10 @@ pub fn Student.has_full_name(self, text: Str) -> Bool {
       or text.bytes == with_quotes(@details, "\"", "\"")
       or text.bytes == with_quotes(@details, "“", "”"))
 
-  text == @full_name or text == @formal_name or text == @straight_name or text == @curly_name
+  // Every name on a page is tried against every student, and most have no preferred name.
+  text == @formal_name
+    or not @details.preferred.is_empty()
+      and (text == @full_name or text == @straight_name or text == @curly_name)
 }
 
 pub fn Student.has_short_name(self, text: Str) -> Bool {

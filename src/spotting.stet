@@ -164,7 +164,7 @@ fn Spotter.spot_short_name(edit self, at: Size, name: Exact) -> Size {
   // "Pat Kim" and "Ana del Rio" aren't the Kim and the Ana who were named above.
   first = @start_of_name(at)
   var end = name.end, names = name.names, core = name.span
-  while @runs_on_to(end) {
+  while @runs_on_to(end) and (@could_extend_name(end) or @is_particle(end)) {
     if @misspelled_surname_from(end) is some(surname) {
       names.extend(surname.names)
       (core, end) = (surname.span, surname.end)
