@@ -4,12 +4,13 @@
 - **Should `Robert "Tank" Diaz` be queried whole, if the roster doesn't have "Tank"?** It's two bare names, so it counts twice below his full name. If it were queried whole, choosing him would drop the nickname.
 
 ## Rules that must always hold
-1. A mention counts for exactly one student, and no words are in two mentions. One that's ambiguous counts for nobody until it's settled.
+1. A mention counts for exactly one student, and no words are in two mentions. One that's queried counts for nobody until it's settled.
 2. A bare surname is linked only when one student named earlier on that page has it.
 3. A name is linked only if it's spelled as the roster has it, and a student's first linked mention on each page is in full.
 4. Correcting the roster updates every linked mention, and changes no other words.
-5. Nobody who's mentioned too rarely is left off the list.
-6. What I've written isn't lost: not when I quit, not to a second copy of the editor, and not to a crash, apart from its last second.
+5. An answer or a completion changes only the name.
+6. Nobody who's mentioned too rarely is left off the list.
+7. What I've written isn't lost: not when I quit, not to a second copy of the editor, and not to a crash, apart from its last second.
 
 ## Other rules
 

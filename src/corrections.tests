@@ -303,6 +303,8 @@ table First | text: Str {
   alex      | "Alex"
   lee       | "Lee"
   initials  | "J.R."
+  word      | "Will"
+  hyphened  | "Lee-jun"
 }
 
 table Last | text: Str {
@@ -325,6 +327,7 @@ table Gap    | text: Str {
   title      | ", Mr. "
   space      | " "
   ending     | "-led "
+  particle   | " van "
 }
 
 data Person { first: First, last: Last, preferred: First? }

@@ -98,6 +98,12 @@ test "a full name keeps its ending beside a longer one, unless that's one slip a
   expect writer.book_after("Al Kim\t-led") == "[Maria Garcia=1]-led, [Al Kim-led?], [Al Kim=4]-led"
 }
 
+test "a name that's corrected to a slip away from a longer one, with its ending, is queried" {
+  var yearbook = book_with([student("Al", "Ng"), student("Jo", "Kim Lee")], "an Al Ng-led day")
+  yearbook.correct_student(Id(1), student("Al", "Kim"))
+  expect shown(yearbook) == "an [Al Kim-led?] day"
+}
+
 test "a first name takes no ending, and a stranger's hyphenated name is still a stranger's" {
   expect shown(book_of(["Dana Kim, a Dana-led day, Ji-won Kim, First-year Kim, anti-Kim, Kim-2"]))
     == "[Dana Kim=6], a Dana-led day, [Ji-won Kim?], [First-year Kim?], anti-Kim, [Kim-2?]"

@@ -4,6 +4,8 @@ import ./book { Book, Page }
 import ./draft { Span }
 import ./linking { Mention }
 import ./roster { Details, Form, Id }
+import ./typos
+import ./words
 
 // The ways in which this form of a name may be written.
 fn spellings(details: Details, form: Form) -> List<Text> {
@@ -70,7 +72,7 @@ fn is_ambiguous(mention: Mention) -> Bool {
 
 fn runs_on(text: Str, place: Span, span: Span) -> Bool {
   span.start < place.start and text[place.start - 1] == ' '
-    or span.end > place.end and text[place.end] is ' ' | '-'
+    or span.end > place.end and text[place.end] == ' '
 }
 
 // In "Mr. Kim Lee Park", the surname "Kim Lee" is read before the full name "Lee Park" can be.
@@ -78,6 +80,17 @@ fn follows_a_name(yearbook: Book, before: Str) -> Bool {
   yearbook.roster.students.any(
     (_, student) => "{student.given_name} {student.formal_name}".words()
       .any(word => before.ends_with("{word} "))
+  )
+}
+
+// "Kim-led" is read whole if it's a slip away from a name such as "Kim Lee".
+fn is_read_whole(yearbook: Book, text: Str, place: Span) -> Bool {
+  word = words.split(text).first_where(each => each.span.start < place.end < each.span.end)
+    else return false
+  yearbook.roster.students.any(
+    (_, student) => [student.details.first, student.details.preferred, student.details.last].any(
+      name => typos.distance(word.key.char_list(), words.key_of(name).char_list()) <= 1
+    )
   )
 }
 
@@ -115,7 +128,8 @@ pub fn expect_no_harm(before: Book, after: Book, corrected: Id?) {
       if link.student == corrected
           and link.form.is_full
           and not now.any(each => runs_on(text, place, each.span))
-          and not follows_a_name(after, text[..place.start]) {
+          and not follows_a_name(after, text[..place.start])
+          and not is_read_whole(after, text, place) {
         expect counted == [link.student]
       }
     }

@@ -16,6 +16,8 @@ pub table Step    | keys: Text {
   quoted_name     | "Robert “Bobby” Diaz"
   near_miss       | "Maya Chne "
   stranger        | "Pat "
+  ending          | "-led "
+  particle        | " del "
   accent          | "e\u{308}"
   space           | " "
   enter           | "\r"
