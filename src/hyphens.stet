@@ -24,8 +24,11 @@ fn answer_up_to(marks: [Mark], word: Word) -> Decision? {
 // Whether this word is in a name or a near miss, by itself or with the words around it, and is
 // closer to that name than its stem would be. A name that the writer chose is no near miss.
 fn Spotter.needs_ending(self, at: Size, stem: Word, is_chosen: Bool) -> Bool {
+  if @index.hyphenated_words.has(@text[@words[at].span.start..@words[at].span.end]) { return true }
+
   for start in max(at + 1 - @index.max_parts, 0)..=at {
     for end in at + 1..=min(start + @index.max_parts, @words.size) {
+      if not @words[start + 1..end].all(word => word.is_joined) { break }
       without = "{@key_of(start, at)}{stem.key}{@key_of(at + 1, end)}"
 
       // "Maria Garcia-led" is hardly a try at Maria Garcia Lopez.
@@ -45,10 +48,7 @@ fn Spotter.needs_ending(self, at: Size, stem: Word, is_chosen: Bool) -> Bool {
 fn Spotter.names_like(self, at: Size, end: Size) -> List<Match> {
   key = @key_of(at, end)
   same = @index.full_names.near(key, 0) + @index.short_names.near(key, 0)
-  if not @words[at + 1..end].all(word => word.is_joined)
-      or not @words[at..end].any(word => word.is_capitalized) {
-    return same
-  }
+  if not @words[at..end].any(word => word.is_capitalized) { return same }
 
   letters = key.char_count()
   compounds = @index.compound_names.near(key, short_name_limit(letters + 1, true)).filter(

@@ -15,6 +15,8 @@ pub type NameIndex {
   pub readonly compound_names: Lexicon = Lexicon.new(),
   // The full names that have a preferred name in quotation marks, which aren't in `full_names`.
   pub readonly quoted_names: Lexicon = Lexicon.new(),
+  // The words of names that have a hyphen in them, as they're spelled.
+  pub readonly hyphenated_words: Set<Text> = Set(),
   // The most parts that any of `full_names` has.
   pub readonly max_parts: Size = 0,
 }
@@ -38,7 +40,13 @@ pub fn NameIndex.new(school: Roster) -> NameIndex {
 }
 
 fn NameIndex.add(edit self, text: Str, name: Name) {
-  first = words.split(text).first() else panic("every name has a letter")
+  name_words = words.split(text)
+  for word in name_words {
+    spelled = text[word.span.start..word.span.end]
+    if spelled.has('-') { @hyphenated_words.add(spelled) }
+  }
+
+  first = name_words.first() else panic("every name has a letter")
   edit spellings = @by_first_word.get_or_insert(text[first.span.start..first.span.end], [])
   if not spellings.any(spelling => spelling.text == text) {
     spellings.push(Spelling { text, lead: first.span.start })

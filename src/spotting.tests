@@ -76,6 +76,11 @@ test "any student's full name is found" (details: Details) {
   expect shown_in(roster_of([member]), Draft(name)) == "{name}{query}"
 }
 
+test "a name of hundreds of hyphenated words is found without a search of every run of them" {
+  member = student("Li-z-@".repeat(400), "Ng")
+  expect shown_in(roster_of([member]), Draft(member.full_name)) == member.full_name
+}
+
 test "a misspelled full name is queried as a whole" {
   typed = each(
     "Maya Chne",
