@@ -76,6 +76,14 @@ test "Tab in a quoted name, or in its unfinished surname, repeats none of it" {
   expect writer.book_after("{left.repeat(rest.char_count() + 5)}\t") == "by [{name}=1], who"
 }
 
+test "a correction that makes a quoted name of an open query and a link settles neither" {
+  members = [student("Maya", "Kim"), student("Maya", "Kim"), student("Alex", "")]
+  var yearbook = book_with(members, "Maya Kim, Maya “Alex” ran")
+  expect shown(yearbook) == "[Maya Kim?], [Maya?] “[Alex=3]” ran"
+  yearbook.correct_student(Id(3), student("Maya", "", preferred: "Lee"))
+  expect shown(yearbook) == "[Maya Kim?], [Maya “Lee”?] ran"
+}
+
 test "other quotations beside a name aren't part of it" {
   expect shown(book_of(["Robert Diaz: Robert “Bobby” said, and Diaz “Great game” too"]))
     == "[Robert Diaz=2]: [Robert=2] “[Bobby=2]” said, and [Diaz=2] “Great game” too"
