@@ -1,7 +1,9 @@
 # Notes
 
 ## Open questions
-- **Should `Robert "Tank" Diaz` be queried whole, if the roster doesn't have "Tank"?** It's two bare names, so it counts twice below his full name. If it were queried whole, choosing him would drop the nickname.
+- **Should a blank cell count when namesakes are matched by preferred name, grade and note?** For now it does, so a row with no note fits the namesake who has none, and the same file matches twice. A column that's absent, or blank in every row, isn't compared.
+- **Does a student whose grade or note is corrected keep their mentions, if the same update adds a namesake?** For now they're queried, as they would be if I made the two changes by hand in either order. A student whose name is corrected keeps theirs.
+- **What should a file with only a homeroom do to an older book's "band, C2"?** Nothing says which part was the homeroom, so it proposes to replace the whole note, and I can decline that.
 
 ## Rules that must always hold
 1. A mention counts for exactly one student, and no words are in two mentions. One that's queried counts for nobody until it's settled.
@@ -11,6 +13,9 @@
 5. An answer or a completion changes only the name.
 6. Nobody who's mentioned too rarely is left off the list.
 7. What I've written isn't lost: not when I quit, not to a second copy of the editor, and not to a crash, apart from its last second.
+8. An update respells every linked mention of each corrected student, changes no other words, and never passes a mention to another student.
+9. A file that repeats the office's remembered spelling never undoes my fix.
+10. No two students share an ID.
 
 ## Other rules
 
@@ -19,6 +24,7 @@
 - A surname such as "de la Cruz" is also accepted with a capital, and gets one when the editor writes it at the start of a sentence.
 - A full name has the first name or the preferred one. The editor itself writes the preferred one.
 - `Robert "Bobby" Diaz` is one full name too, with straight or curly double quotes. A near miss of it is queried whole. An answer, a completion and a correction all keep its form, but the quoted part goes if the preferred name is removed.
+- A full name, or a near miss of one, around a quoted nickname that the roster lacks is queried whole. Choosing the student writes the roster's name, with their preferred name in the same quotation marks if they have one. A nickname has no punctuation but hyphens, apostrophes and an abbreviation's periods.
 - A bare first name follows the rule for a bare surname. Settling one that two students on the page share writes it out in full.
 - The longest name wins, and a name never runs across a line break.
 - A surname or a full name before a hyphen and a lower-case word, as in "Chen-led", is a mention, and its ending always stays. A first name there isn't one. The word is read whole if that makes it a roster name or a near miss of one, as "Min-jun" and "Min-jum" are, or if a capital follows the hyphen.
@@ -39,7 +45,9 @@
 - An answer is about one mention, and is dropped if that mention's words are edited.
 
 ### Changing the roster
-- `--roster` is refused once the book has students, since a second import couldn't tell a corrected name from a new student. One bad row refuses the whole file. Two identical rows are two students.
+- One bad row refuses the whole file, and so does an ID that's on two rows. Two identical rows without IDs are two students.
+- An ID is optional text, trimmed and compared exactly. It's never exported or completed. A form that gives a student another's ID is refused. If a file has several ID columns, the first is used.
+- A search finds an ID by its start, and lists a student who has exactly that ID first.
 - Zero-width spaces, word joiners, soft hyphens, byte order marks and direction marks are dropped from a name that's imported or entered. Zero-width joiners and non-joiners stay. A name that was saved with one of those marks keeps it, as its mentions do, until that student's form is saved again.
 - A student needs a first name. The surname may be blank.
 - A correction keeps each mention's form, and adds no capital to a surname that was written in lower case. Giving a student a preferred name for the first time puts it in place of their first name.
@@ -50,6 +58,19 @@
 - A name shares its final period with its sentence, as "King Jr." does. When a correction drops the "Jr.", the period stays if a capital or the end of the line comes next, past any quotation marks. Punctuation at either end of a name stays if it touches a word, so correcting Andre' to Andre leaves "Andre's", and .Bo to Bo leaves "ran.Bo".
 - Gaining a namesake makes a student's mentions queries again, except those that the writer chose. A corrected student keeps theirs.
 - A name that was marked as not a student is queried again if it becomes a student's full name.
+
+### Taking in a newer roster
+- A book with no students takes the whole file without a review.
+- A row matches the student who has its ID. Among the rest, a row fits a student who has exactly its first name and surname, both now or both as last imported, unless they have two different IDs. They match if each fits only the other.
+- Those left are tried once more, comparing preferred name, grade and note too, each now or as last imported.
+- An unmatched student is missing. An unmatched row is undecided while it fits a missing student by name, until I call it new. Any other is new. So pairing or splitting can change which rows are undecided.
+- A field is proposed only if the file differs both from what the office last said and from ours. Where nothing is remembered, any difference is.
+- A blank cell or an absent column erases nothing, in the student or in what's remembered. Notes and homerooms are remembered apart, so a new homeroom alone turns "band, C2" into "band, D1". A row still needs a first name.
+- Every matched student takes their row's ID, if it has one, and has the row remembered, even if I declined the correction. A new ID alone isn't a correction. A declined addition isn't remembered, so it's proposed again.
+- A pair that I make stays on the list even if nothing differs, so that I can split it, and counts as unchanged. Pairing or splitting takes back a decline or a mark for removal. The totals include what's declined.
+- A missing student stays unless I mark them, but is always something to review.
+- The rules for correcting, adding and removing all apply, but the changes happen together, as one step to undo. The order of the rows never affects the copy or the counts.
+- Nothing else can change the book during a review. Cancelling or quitting leaves it as it was.
 
 ### The tally
 - Too rare is fewer than 3 mentions, until someone changes that on the tally screen. Every linked mention counts, even two on one page.
