@@ -22,6 +22,9 @@ data NearMiss { span: Span, end: Size, names: List<Name>, is_full: Bool, core: S
 
 fn NearMiss.is_surname(self) -> Bool { @names.any(name => name.form is :surname) }
 
+// Some quoted words inside a name, which its key leaves out. `end` is the word after their last.
+data Nickname { first: Size, end: Size }
+
 // Queries a near miss that begins at this word, and returns the word after it.
 fn Spotter.spot_near_miss(edit self, at: Size, exact: Exact?) -> Size? {
   found = try @near_miss_at(at, exact)
@@ -84,9 +87,11 @@ fn Spotter.near_miss_at(self, at: Size, exact: Exact?) -> NearMiss? {
   if is_settled or @is_left_alone(at) or not @is_unclaimed(@words[at].span) { return none }
 
   farthest = @end_of_run(at)
-  for end in reverse (exact?.end else at) + 1..(@end_of_quoted(farthest) else farthest) + 1 {
+  nickname = @nickname_at(farthest)
+  last_end = nickname.map(each => @end_of_run(each.end)) else @end_of_quoted(farthest) else farthest
+  for end in reverse (exact?.end else at) + 1..last_end + 1 {
     var choices = if end > farthest {
-      @near_quoted_names(at, end)
+      @near_quoted_names(at, end, nickname)
     } else {
       @near_full_names(at, end)
     }
@@ -128,12 +133,24 @@ fn Spotter.is_past_quote(self, at: Size) -> Bool {
   @words.get(at) is some(word) and word.is_joined_by_quote and not @is_left_alone(at)
 }
 
-fn Spotter.near_quoted_names(self, at: Size, end: Size) -> List<Name> {
-  if @words[at + 1..end].count(word => word.is_joined_by_quote) != 2 { return [] }
+fn Spotter.nickname_at(self, first: Size) -> Nickname? {
+  end = try words.past_nickname(@text, @words, first)
+  if @is_left_alone(end) { none } else { Nickname { first, end } }
+}
+
+fn Spotter.near_quoted_names(self, at: Size, end: Size, nickname: Nickname?) -> List<Name> {
+  var matches = List<Match>()
+  if @words[at + 1..end].count(word => word.is_joined_by_quote) == 2 {
+    matches.append(@near_among(@index.quoted_names, at, end))
+  }
+
+  // `Robert "Tank" Diaz` is a near miss of any Robert Diaz, whatever he prefers.
+  if nickname is some(quoted) and end > quoted.end {
+    matches.append(@near_among(@index.full_names, at, end, nickname))
+  }
 
   is_straight = @text[@words[at].span.end..@words[end - 1].span.start].has('"')
-  @near_among(@index.quoted_names, at, end)
-    .map(found => Name { ..found.name, form: if is_straight { :straight } else { :curly } })
+  matches.map(found => Name { ..found.name, form: if is_straight { :straight } else { :curly } })
 }
 
 fn Spotter.near_full_names(self, at: Size, end: Size) -> List<Name> {
@@ -141,10 +158,16 @@ fn Spotter.near_full_names(self, at: Size, end: Size) -> List<Name> {
   @near_among(@index.full_names, at, end).map(found => found.name)
 }
 
-fn Spotter.near_among(self, full_names: Lexicon, at: Size, end: Size) -> List<Match> {
-  key = @key_of(at, end)
+fn Spotter.near_among(
+  self,
+  full_names: Lexicon,
+  at: Size,
+  end: Size,
+  nickname: Nickname? = none,
+) -> List<Match> {
+  key = @key_of(at, end, nickname)
   full_names.near(key, @slips_allowed(at, end, key))
-    .filter(found => @needs_every_word(at, end, found))
+    .filter(found => @needs_every_word(at, end, found, nickname))
 }
 
 // "Maya then" is one slip from Maya Chen, so the less words look like a name, the closer they must
@@ -200,11 +223,19 @@ fn Spotter.near_short_names(self, at: Size, end: Size) -> List<Name> {
 }
 
 // "A Maya Chen" is one slip from Maya Chen, but correcting it would delete a word.
-fn Spotter.needs_every_word(self, at: Size, end: Size, found: Match) -> Bool {
+fn Spotter.needs_every_word(
+  self,
+  at: Size,
+  end: Size,
+  found: Match,
+  nickname: Nickname? = none,
+) -> Bool {
   if end == at + 1 { return true }
-  if typos.distance(@key_of(at, end - 1).char_list(), found.key) <= found.distance { return false }
+  if typos.distance(@key_of(at, end - 1, nickname).char_list(), found.key) <= found.distance {
+    return false
+  }
 
-  without_first = typos.distance(@key_of(at + 1, end).char_list(), found.key)
+  without_first = typos.distance(@key_of(at + 1, end, nickname).char_list(), found.key)
 
   // A wrong first initial, as in "A.J." for "T.J.", is part of the name too.
   gap = @text[@words[at].span.end..@words[at + 1].span.start]
@@ -233,9 +264,13 @@ fn Spotter.core_of(self, at: Size, end: Size, span: Span) -> Span? {
   inside.max_by(each => each.end - each.start)
 }
 
-fn Spotter.key_of(self, at: Size, end: Size) -> Text {
+fn Spotter.key_of(self, at: Size, end: Size, nickname: Nickname? = none) -> Text {
   var key = ""
-  for word in @words[at..end] { key.add(word.key) }
+  for inner in at..end {
+    if nickname is some(quoted) and quoted.first <= inner < quoted.end { continue }
+    key.add(@words[inner].key)
+  }
+
   key
 }
 

@@ -2,7 +2,7 @@
 import unicode
 import ./driver { Driver, left }
 import ./roster { Details, Id, Student }
-import ./samples { bobby, book_of, book_with, choose, shown, student }
+import ./samples { answer, bobby, book_of, book_with, choose, maya, shown, student }
 import ./words
 
 test "a quoted preferred name is part of one full name, through its corrections" {
@@ -87,4 +87,46 @@ test "a correction that makes a quoted name of an open query and a link settles 
 test "other quotations beside a name aren't part of it" {
   expect shown(book_of(["Robert Diaz: Robert “Bobby” said, and Diaz “Great game” too"]))
     == "[Robert Diaz=2]: [Robert=2] “[Bobby=2]” said, and [Diaz=2] “Great game” too"
+}
+
+test "a nickname that the roster lacks is one query, and choosing writes the roster's name" {
+  var yearbook = book_of([`Bobby Diaz ran. Robert "Tank" Diaz won.`])
+  expect shown(yearbook) == `[Bobby Diaz=2] ran. [Robert "Tank" Diaz?] won.`
+  choose(edit yearbook, bobby)
+  expect shown(yearbook) == `[Bobby Diaz=2] ran. [Robert "Bobby" Diaz=2] won.`
+}
+
+test "a nickname goes if its student has no preferred name, or can be left as typed" {
+  var yearbook = book_of(["Maya “Ace” Chen won."])
+  expect shown(yearbook) == "[Maya “Ace” Chen?] won."
+
+  var untouched = copy yearbook
+  answer(edit untouched, each => each is :not_a_student)
+  expect shown(untouched) == "(Maya “Ace” Chen) won."
+
+  choose(edit yearbook, maya)
+  expect shown(yearbook) == "[Maya Chen=1] won."
+}
+
+test "any nickname in any name is one query, whose answer changes only the name" {
+  (member, marks) = (each(people() + [student("J.R.", "Li")]), each(quotes))
+  nickname = each("Tank", "tank", "Z", "Q.B.", "Smokin'", "Lil’ Tank-man", "Lord of the Big Dance")
+  typed = "{each(member.details.first, member.given_name)} {marks.0}{nickname}{marks.1} {member.details.last}"
+  var yearbook = book_with([member], "{member.full_name} gave a {typed} a hat")
+  expect yearbook.pages[0].mentions.size == 2 and yearbook.query_count() == 1
+  choose(edit yearbook, Id(1))
+  expect shown(yearbook) == "[{member.full_name}=1] gave a [{quoted(member, marks)}=1] a hat"
+}
+
+test "a nickname's query takes in a misspelled name, keeps an ending and offers each namesake" {
+  yearbook = book_of([`Alex "Ace" Kim, Robert "Tank" Dias, a Maya "Dana" Chen-led team`])
+  expect shown(yearbook)
+    == `[Alex "Ace" Kim?], [Robert "Tank" Dias?], a [Maya "Dana" Chen?]-led team`
+  expect yearbook.pages[0].mentions[0].candidates() == [Id(4), Id(5)]
+}
+
+test "a quoted sentence isn't a nickname, and nor are the words between two quotations" {
+  middle = each(` "Well done." `, " “Go!” ", `" and "`, "” and “", " “Ace”\n", " “Big\nAce” ")
+  expect shown(book_of(["Maya Chen, Maya{middle}Chen"]))
+    == "[Maya Chen=1], [Maya=1]{middle}[Chen=1]"
 }

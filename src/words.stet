@@ -140,6 +140,34 @@ fn joins_by_quote(previous: Word, gap: Str, key: Str) -> Bool {
   rest.decode_char(0) is some((_, size)) and joins(previous, "{before}{rest[size..]}", key)
 }
 
+// If a nickname in double quotation marks begins at this word, and a name could run on across it,
+// returns the word after it.
+pub fn past_nickname(text: Str, page_words: [Word], first: Size) -> Size? {
+  for at in first..page_words.size {
+    previous = page_words[at - 1]
+    word = page_words[at]
+    if word.is_joined {
+      if at == first { break }
+      continue
+    }
+
+    gap = text[word_end(text, previous.span.start)..word.span.start]
+      .replace("'", "")
+      .replace("’", "")
+    has_quote = joins_by_quote(previous, gap, word.key)
+    if at == first {
+      // In `"Go Maya" and "Chen rules"`, the mark after "Maya" closes a quotation.
+      if not has_quote or gap.ends_with(" ") and not gap.starts_with(" ") { break }
+    } else if has_quote {
+      return at
+    } else if not joins(previous, gap, word.key) {
+      break
+    }
+  }
+
+  none
+}
+
 pub fn split(text: Str) -> List<Word> {
   var found = List<Word>(), at = 0
   while text.decode_char(at) is some((c, size)) {
