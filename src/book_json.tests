@@ -47,3 +47,9 @@ test "a book that was saved with an invisible character in a name keeps its text
   yearbook.correct_student(maya, Student(yearbook.roster.student(maya).details))
   expect shown(yearbook) == "[Maya Chen=1] won"
 }
+
+test "school IDs read back, unless two are the same" {
+  yearbook = samples.imported(samples.office_file)
+  expect decode(encode(yearbook)).roster == yearbook.roster
+  expect decode(encode(yearbook).replace(`"102"`, `"101"`)) fails Damage.bad_student(_)
+}

@@ -5,7 +5,7 @@ import ./roster { Id, Roster, Student }
 import ./words
 
 // `parts` are the keys of the preferred name's words, the first name's and the surname's.
-type Entry { student: Id, parts: List<Text> }
+type Entry { student: Id, parts: List<Text>, school_id: Text }
 
 // The students, in order of surname.
 pub type Directory { entries: List<Entry>, max_parts: Size }
@@ -14,7 +14,11 @@ pub fn Directory.new(school: Roster) -> Directory {
   ids = school.students.keys().sorted_by(id => (school.student(id).sort_key[..], id))
   entries = ids.map(id => {
     details = school.student(id).details
-    Entry { student: id, parts: keys_in("{details.preferred} {details.first} {details.last}") }
+    Entry {
+      student: id,
+      parts: keys_in("{details.preferred} {details.first} {details.last}"),
+      school_id: details.school_id,
+    }
   })
 
   Directory { max_parts: entries.map(entry => entry.parts.size).max() else 0, entries }
@@ -27,6 +31,22 @@ fn keys_in(text: Str) -> List<Text> { words.parts_of(text).map(word => word.key)
 pub fn Directory.search(self, typed: Str) -> List<Id> {
   keys = keys_in(typed)
   @entries.filter_map(entry => if fits(keys, entry.parts) { entry.student } else { none })
+}
+
+// Like `search`, but also finds a school ID by its start. Whoever has exactly that ID comes first.
+pub fn Directory.look_up(self, typed: Str) -> List<Id> {
+  keys = keys_in(typed)
+  school_id = unicode.trim(typed)
+  var found = List<Id>()
+  for entry in @entries {
+    if entry.school_id == school_id and not school_id.is_empty() {
+      found.insert(0, entry.student)
+    } else if entry.school_id.starts_with(school_id) or fits(keys, entry.parts) {
+      found.push(entry.student)
+    }
+  }
+
+  found
 }
 
 fn fits(typed: [Text], parts: [Text]) -> Bool {

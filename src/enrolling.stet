@@ -13,11 +13,16 @@ pub fn App.open_form(edit self, id: Id?) {
   @form = StudentForm { id, details }
 }
 
-// The form stays open if its names can't be used.
+// The form stays open if its names or its ID can't be used.
 pub fn App.submit_form(edit self) {
   edit form = @form else panic("a form is open")
   student = Student(form.details) catch problem {
     form.problem = "Not saved: {problem.message}."
+    return
+  }
+
+  if @book.roster.clash(student, except: form.id) is some(holder) {
+    form.problem = "Not saved: that ID belongs to {@book.roster.student(holder).full_name}."
     return
   }
 

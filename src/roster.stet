@@ -15,6 +15,8 @@ pub data Details {
   grade: Text = "",
   // Anything that tells namesakes apart, such as a homeroom.
   note: Text = "",
+  // The office's ID, which has nothing to do with the book's own `Id`.
+  school_id: Text = "",
 }
 
 pub table Form | is_full: Bool {
@@ -85,6 +87,7 @@ pub fn Student.restored(typed: Details) -> Student {
     preferred: tidy(typed.preferred),
     grade: tidy(typed.grade),
     note: tidy(typed.note),
+    school_id: unicode.trim(typed.school_id),
   }
 
   if details.first.is_empty() { fail NameProblem.no_first_name }
@@ -198,8 +201,26 @@ pub fn Student.label(self) -> Text {
   if facts.is_empty() { @full_name } else { "{@full_name} ({facts.join(", ")})" }
 }
 
-pub type Roster { pub readonly students: Map<Id, Student> = Map(), pub readonly next_id: Int }
+pub type Roster {
+  pub readonly students: Map<Id, Student> = Map(),
+  pub readonly next_id: Int,
+  pub readonly by_school_id: Map<Text, Id> = Map(),
+}
   claim every id, _ in @students { Int(id) < @next_id }
+  claim every id, student in @students {
+    student.details.school_id.is_empty() or @by_school_id.get(student.details.school_id) == id
+  }
+  claim every school_id, id in @by_school_id {
+    not school_id.is_empty() and @students.get(id)?.details.school_id == school_id
+  }
+  // No two students share an ID.
+  claim every id, student in @students {
+    every other_id, other in @students {
+      id == other_id
+        or student.details.school_id.is_empty()
+        or student.details.school_id != other.details.school_id
+    }
+  }
 
 pub fn Roster.new(next_id: Int = 1) -> Roster { Roster { next_id } }
 
@@ -207,7 +228,15 @@ pub fn Roster.student(self, id: Id) -> read Student {
   @students.get(id) else panic("the id is that of a student on this roster")
 }
 
+// Returns whoever has this student's school ID, unless that's `except`.
+pub fn Roster.clash(self, student: Student, except: Id? = none) -> Id? {
+  holder = try @by_school_id.get(student.details.school_id)
+  if holder == except { none } else { holder }
+}
+
 pub fn Roster.add(edit self, take student: Student) -> Id {
+  require @clash(student) is none
+
   // A new student never takes another's place.
   claim not (old @students).has(result) and @students.get(result) == old student
   claim every other: Id {
@@ -216,26 +245,37 @@ pub fn Roster.add(edit self, take student: Student) -> Id {
 
   id = Id(@next_id)
   @next_id += 1
-  @students[id] = student
+  @put(id, student)
   id
 }
 
-// Puts back a saved student. Returns false if the id is in use, or was never given out.
+// Puts back a saved student. Returns false if either id is in use, or this one was never given out.
 pub fn Roster.restore(edit self, id: Id, take student: Student) -> Bool {
-  if Int(id) >= @next_id or @students.has(id) { return false }
-  @students[id] = student
+  if Int(id) >= @next_id or @students.has(id) or @clash(student) is not none { return false }
+  @put(id, student)
   true
 }
 
 pub fn Roster.correct(edit self, id: Id, take student: Student) {
-  require @students.has(id)
+  require @students.has(id) and @clash(student, except: id) is none
 
   claim @students.get(id) == old student
   claim every other: Id {
     other == id or @students.get(other) == (old @students).get(other)
   }
 
+  @put(id, student)
+}
+
+fn Roster.put(edit self, id: Id, take student: Student) {
+  proved require Int(id) < @next_id and @clash(student, except: id) is none
+
+  if @students.get(id) is some(before) { _ = @by_school_id.swap_remove(before.details.school_id) }
+  if not student.details.school_id.is_empty() { @by_school_id[student.details.school_id] = id }
   @students[id] = student
 }
 
-pub fn Roster.remove(edit self, id: Id) { _ = @students.swap_remove(id) }
+pub fn Roster.remove(edit self, id: Id) {
+  student = @students.swap_remove(id) else return
+  _ = @by_school_id.swap_remove(student.details.school_id)
+}

@@ -10,6 +10,7 @@ pub type Problem =
   | no_name_columns
   | no_students
   | bad_name(line: Int, roster.NameProblem)
+  | repeated_id(line: Int, earlier_line: Int)
 
 pub Problem is Shown {
   fn text(self) -> LogLine {
@@ -19,6 +20,7 @@ pub Problem is Shown {
       :no_name_columns => "its first row needs the headings first and last"
       :no_students => "it has no students"
       :bad_name(line, problem) => "line {line}: {problem.message}"
+      :repeated_id(line, earlier) => "line {line}: that ID is on line {earlier} too"
     }
   }
 }
@@ -30,6 +32,7 @@ table Column | headings: Str {
   preferred  | "preferred preferredname preferredfirstname nickname"
   grade      | "grade gradelevel year"
   note       | "note notes homeroom"
+  school_id  | "id studentid studentnumber"
 }
 
 pub fn read(bytes: [u8]) -> List<Student> {
@@ -38,7 +41,7 @@ pub fn read(bytes: [u8]) -> List<Student> {
   places = Map.of(Column.all, column => (column, places_of(column, rows.names)))
   if places[:first].is_empty() or places[:last].is_empty() { fail Problem.no_name_columns }
 
-  var students = List<Student>()
+  var students = List<Student>(), id_lines = Map<Text, Int>()
   while (rows.next() catch e { fail Problem.not_csv(e) }) {
     if rows.row.all(each => each.is_blank()) { continue }
     details = Details {
@@ -50,9 +53,14 @@ pub fn read(bytes: [u8]) -> List<Student> {
         .map(at => unicode.trim(rows.row[at]))
         .filter(note => not note.is_empty())
         .join(", "),
+      school_id: cell(rows.row, places[:school_id]),
     }
 
-    students.push(Student(details) catch e { fail Problem.bad_name(rows.line, e) })
+    student = Student(details) catch e { fail Problem.bad_name(rows.line, e) }
+    school_id = student.details.school_id
+    if id_lines.get(school_id) is some(earlier) { fail Problem.repeated_id(rows.line, earlier) }
+    if not school_id.is_empty() { id_lines[school_id] = rows.line }
+    students.push(student)
   }
 
   if students.is_empty() { fail Problem.no_students }

@@ -44,3 +44,9 @@ test "every note and homeroom is kept, in column order and without the blanks" {
     cells.map(text => "{text.trim_chars(ascii_set(" \""))}").filter(text => not text.is_empty())
   expect student.details.note == kept.join(", ")
 }
+
+test "an ID is optional, trimmed and compared exactly" {
+  file = "{each("id", "Student ID", "student number")},first,last\n a1 ,Al,\nA1,Bo,\n,Cy,\n ,Di,\n"
+  expect read(file).map(student => student.details.school_id) == ["a1", "A1", "", ""]
+  expect read("{file}a1\u{a0},Ed,\n") fails Problem.repeated_id(6, 2)
+}

@@ -11,6 +11,7 @@ const columns = [
   ui.TableColumn { title: "Preferred", width: :weighted(2) },
   ui.TableColumn { title: "Grade", width: :fixed(5) },
   ui.TableColumn { title: "Note", width: :weighted(2) },
+  ui.TableColumn { title: "ID", width: :at_most(16) },
   ui.TableColumn { title: "Mentions", width: :fixed(8), align: :right },
 ]
 
@@ -35,7 +36,7 @@ pub fn show(edit state: App) {
     is_entered = ui.text_input("search", edit state.search, placeholder: "Type to search")
     if ui.has_changed("searched", state.search) { state.selected = 0 }
 
-    ids = state.book.directory.search(state.search)
+    ids = state.book.directory.look_up(state.search)
     counts = tally.counts(state.book)
     state.selected = ui.table_list(
       "students",
@@ -52,6 +53,7 @@ pub fn show(edit state: App) {
           3 => ui.label(details.preferred)
           4 => ui.label(details.grade)
           5 => ui.label(details.note)
+          6 => ui.label(details.school_id)
           else => ui.label("{counts.get(ids[row]) else 0}", align: :right)
         }
       },
@@ -73,6 +75,7 @@ fn student_form(edit state: App) {
       field("Surname", edit form.details.last),
       field("Grade", edit form.details.grade),
       field("Note", edit form.details.note),
+      field("School ID", edit form.details.school_id),
     ].has(true)
     ui.label(form.problem, style: Style { color: :red })
     is_removed = form.id is not none and ui.button("remove", "Remove from the roster")

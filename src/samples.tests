@@ -3,6 +3,7 @@ import ./book { Answer, Book }
 import ./draft { Draft }
 import ./linking { Mention }
 import ./roster { Details, Id, Roster, Student }
+import ./roster_csv
 
 pub const maya = Id(1)
 pub const bobby = Id(2)
@@ -39,6 +40,19 @@ pub fn school() -> Roster { roster_of(students()) }
 pub fn book_of(texts: [Str]) -> Book { Book(school(), texts.map(text => Draft(text))) }
 
 pub fn book_with(members: [Student], text: Str) -> Book { Book(roster_of(members), [Draft(text)]) }
+
+// A roster as the office sends it. Its students get the numbers 1 to 5.
+pub const office_file = """
+  id,first,preferred,last,grade
+  101,Maya,,Chen,11
+  102,Robert,Bobby,Diaz,12
+  103,Alex,,Kim,12
+  104,Alex,,Kim,9
+  105,Zoe,,Novak,10
+
+  """
+
+pub fn imported(file: Str, text: Str = "") -> Book { book_with(roster_csv.read(file), text) }
 
 fn first_query(yearbook: Book) -> Mention {
   yearbook.pages[0].mentions.first_where(each => each.status is :queried(_))

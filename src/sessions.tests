@@ -44,7 +44,9 @@ pub table Step    | keys: Text {
   drop_surname    | "{ctrl('r')}kim\r\t\t{backspace.repeat(8)}\r{escape}"
   add_junior      | "{ctrl('r')}chen\r\t\t Jr.\r{escape}"
   make_namesake   | "{ctrl('r')}+Dana\t\tKim\r{escape}"
-  remove_student  | "{ctrl('r')}kim\r\t\t\t\t\t\r{escape}"
+  remove_student  | "{ctrl('r')}kim\r\t\t\t\t\t\t\r{escape}"
+  give_id         | "{ctrl('r')}kim\r\t\t\t\t\t7\r{escape}"
+  give_same_id    | "{ctrl('r')}chen\r\t\t\t\t\t7\r{escape}"
   lower_minimum   | "{ctrl('t')}-{escape}"
   raise_minimum   | "{ctrl('t')}+{escape}"
   move_page       | "{ctrl('p')}[{escape}"
@@ -57,6 +59,11 @@ pub type Steps = List<Step> where it.size <= 30
 
 // This works from the roster's details and the page's text, and shares no code with the linker.
 pub fn expect_rules_hold(yearbook: Book) {
+  school_ids = yearbook.roster.students
+    .map((_, student) => student.details.school_id)
+    .filter(each => not each.is_empty())
+  expect Set.of(school_ids).size == school_ids.size
+
   for page in yearbook.pages {
     var named = List<Id>(), end = 0
     for mention in page.mentions {
