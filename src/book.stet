@@ -95,14 +95,7 @@ pub fn Book.add_students(edit self, students: [Student]) -> List<Id> {
 
   var school = copy @roster.value
   ids = students.map(student => school.add(student))
-  @change_roster(school, (edit page, _) => {
-    for at, id in ids {
-      corrections.reconsider(edit page, id, text => students[at].has_full_name(text))
-    }
-
-    []
-  })
-
+  @change_roster(school)
   ids
 }
 
@@ -115,37 +108,19 @@ pub fn Book.correct_student(edit self, id: Id, student: Student) {
     other == id or @roster.students.get(other) == (old @roster).students.get(other)
   }
 
-  // Every page has its old text with these respellings in it, and no other change.
   claim @pages.size == (old @pages).size
   claim every at, page in old @pages {
-    @pages[at].draft.text.bytes == corrections.respelled(
-      page.draft.text.bytes,
-      corrections.respellings(page.draft, page.mentions, @roster, id, (old @roster).students[id]),
+    is_respelled(
+      page,
+      @pages[at],
+      @roster,
+      corrections.respellings(page.draft, page.mentions, old @roster, @roster),
     )
   }
 
-  // A respelled mention doesn't come to count for someone else.
-  claim every at, page in old @pages {
-    corrections.are_still_theirs(
-      @pages[at].mentions,
-      corrections.respellings(page.draft, page.mentions, @roster, id, (old @roster).students[id]),
-      student,
-      id,
-    )
-  }
-
-  before = copy @roster.student(id)
   var school = copy @roster.value
   school.correct(id, student)
-  @change_roster(school, (edit page, mentions) => {
-    changes = corrections.correct(edit page, mentions, school, id, before)
-    corrections.reconsider(
-      edit page,
-      id,
-      text => student.has_full_name(text) and not before.has_full_name(text),
-    )
-    changes
-  })
+  @change_roster(school)
 }
 
 pub fn Book.remove_student(edit self, id: Id) {
@@ -157,24 +132,35 @@ pub fn Book.remove_student(edit self, id: Id) {
 
   var school = copy @roster.value
   school.remove(id)
-  @change_roster(school, (edit page, mentions) => {
-    corrections.forget(edit page, mentions, id)
-    []
-  })
+  @change_roster(school)
 }
 
-// `update` gets each page with the mentions that it had under the old roster, and returns the
-// respellings that it made there.
-fn Book.change_roster(
-  edit self,
-  school: Roster,
-  update: fn(edit Draft, [Mention]) -> List<Respelling>,
-) {
+// The page has its old text with these respellings in it and no other change, and none of them has
+// come to count for someone else.
+spec fn is_respelled(before: Page, after: Page, school: Roster, changes: [Respelling]) -> Bool {
+  after.draft.text.bytes == corrections.respelled(before.draft.text.bytes, changes)
+    and corrections.are_still_theirs(after.mentions, changes, school)
+}
+
+// Takes a later version of this book's roster. Its corrections, additions and removals all happen
+// together, so students who swap names keep their own mentions.
+pub fn Book.change_roster(edit self, school: Roster) {
+  claim identical(@roster.value, school)
+  claim @pages.size == (old @pages).size
+  claim every at, page in old @pages {
+    is_respelled(
+      page,
+      @pages[at],
+      school,
+      corrections.respellings(page.draft, page.mentions, old @roster, school),
+    )
+  }
+
   index = NameIndex(school)
   var pages = List<Frozen<Page>>()
   for page in @pages {
     var changed = page.draft
-    changes = update(edit changed, page.mentions)
+    changes = corrections.update(edit changed, page.mentions, @roster, school)
     pages.push(rechecked(school, index, changed, page.mentions, changes))
   }
 
@@ -198,11 +184,8 @@ fn rechecked(
 ) -> Frozen<Page> {
   claim result.draft.text == (old page).text
   claim result.mentions == mentions_in(school, index, result.draft)
-  claim every id, student in school.students {
-    if corrections.are_written(old page, changes, id)
-        and every each in changes { student.form_of(each.name) is not none } {
-      corrections.are_still_theirs(result.mentions, changes, student, id)
-    }
+  claim if corrections.are_written(old page, changes) and corrections.are_names(school, changes) {
+    corrections.are_still_theirs(result.mentions, changes, school)
   }
 
   // Reopening one mention can change how the next is read, so each may need a round of its own.

@@ -18,33 +18,24 @@ pub fn spelling_at(text: Str, at: Size, student: Student, form: Form) -> Text {
   }
 }
 
-// `mentions` and `before` are from before the correction, and `school` is the roster after it.
-// Returns the respellings that it made.
-pub fn correct(
+// Takes a page from one roster to the next, and returns the respellings that it made. `mentions`
+// are those that it had under `before`.
+pub fn update(
   edit page: Draft,
   mentions: [Mention],
-  school: Roster,
-  id: Id,
-  before: Student,
+  before: Roster,
+  after: Roster,
 ) -> List<Respelling> {
   proved require linking.are_found_in(page.text, mentions)
-  require school.students.has(id)
 
-  claim result == respellings(old page, mentions, school, id, before)
+  claim result == respellings(old page, mentions, before, after)
   claim page.text.bytes == respelled((old page).text.bytes, result)
-  claim are_written(page, result, id)
+  claim are_written(page, result)
 
-  student = school.student(id)
-  changes = respellings(page, mentions, school, id, before)
-
-  // Losing a candidate mustn't hand an unsettled name to the one who's left.
-  for mention in mentions {
-    has_lost_name = student.form_of(mention.text) is none
-      or before.has_full_name(mention.text) and not student.has_full_name(mention.text)
-    if is_contested(mention, id) and has_lost_name { page.mark(mention.span, :maybe(id)) }
-  }
-
-  respell(edit page, changes, id)
+  changes = respellings(page, mentions, before, after)
+  query_lost_names(edit page, mentions, before, after)
+  respell(edit page, changes)
+  reconsider(edit page, before, after)
   changes
 }
 
@@ -52,21 +43,34 @@ fn is_ambiguous(mention: Mention) -> Bool {
   mention.status is :queried(query) and query.reason is :namesakes | :shared
 }
 
-fn is_contested(mention: Mention, id: Id) -> Bool {
-  is_ambiguous(mention) and mention.candidates().has(id)
-}
-
 fn is_shared(school: Roster, id: Id, text: Str) -> Bool {
   school.students.any((other, student) => other != id and student.form_of(text) is not none)
 }
 
-// Whatever may have meant a student who has been removed is queried.
-pub fn forget(edit page: Draft, mentions: [Mention], id: Id) {
+// A removed student's mentions are queried. And losing a candidate mustn't hand an unsettled name
+// to the one who's left.
+fn query_lost_names(edit page: Draft, mentions: [Mention], before: Roster, after: Roster) {
   claim page.text == (old page).text
 
   for mention in mentions {
-    if mention.student() == id or is_contested(mention, id) { page.mark(mention.span, :maybe(id)) }
+    if loser_of(mention, before, after) is some(id) { page.mark(mention.span, :maybe(id)) }
   }
+}
+
+// A corrected student comes before a removed one, since the query can still offer them.
+fn loser_of(mention: Mention, before: Roster, after: Roster) -> Id? {
+  if mention.student() is some(id) and not after.students.has(id) { return id }
+  if not is_ambiguous(mention) { return none }
+
+  candidates = mention.candidates()
+  for id in candidates {
+    student = after.students.get(id) else continue
+    has_lost_name = student.form_of(mention.text) is none
+      or before.student(id).has_full_name(mention.text) and not student.has_full_name(mention.text)
+    if has_lost_name and is_corrected(before, after, id) { return id }
+  }
+
+  candidates.first_where(id => not after.students.has(id))
 }
 
 // A change also reaches a mention through the words around it, as when a near miss above it is no
@@ -135,12 +139,23 @@ fn stands_in(mention: Mention, span: Span) -> Bool {
 }
 
 // A name that was left alone because it wasn't on the roster is queried again now that it is.
-pub fn reconsider(edit page: Draft, id: Id, is_new_name: fn(Str) -> Bool) {
+fn reconsider(edit page: Draft, before: Roster, after: Roster) {
   claim page.text == (old page).text
   claim has_no_new_choice(page, old page)
 
   for mark in copy page.marks {
+    if mark.decision is not :not_a_student { continue }
     text = page.text.slice(mark.span.start, mark.span.end) else continue
-    if mark.decision is :not_a_student and is_new_name(text) { page.mark(mark.span, :maybe(id)) }
+    if newly_named(text, before, after) is some(id) { page.mark(mark.span, :maybe(id)) }
   }
+}
+
+fn newly_named(text: Str, before: Roster, after: Roster) -> Id? {
+  for id, student in after.students {
+    if student.has_full_name(text) and before.students.get(id)?.has_full_name(text) != true {
+      return id
+    }
+  }
+
+  none
 }

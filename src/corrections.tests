@@ -369,10 +369,10 @@ test "no change to a roster of similar names does harm" (
   var yearbook = book_about(people, story)
   for change in changes {
     before = yearbook
-    var corrected: Id? = none
+    var corrected = List<Id>()
     match change {
       :correct(seat, person) => if yearbook.roster.students.has(Id(seat + 1)) {
-        corrected = Id(seat + 1)
+        corrected.push(Id(seat + 1))
         yearbook.correct_student(Id(seat + 1), person.student())
       }
       :remove(seat) => yearbook.remove_student(Id(seat + 1))
@@ -397,4 +397,52 @@ test "a correction that changes no name changes no words and no links" (
   details = Details { ..people[seat].student().details, grade: "12" }
   yearbook.correct_student(Id(seat + 1), Student(details))
   expect shown(yearbook) == before
+}
+
+test "students who swap their whole names keep their own mentions" {
+  var yearbook = book_of(["Maya Chen met Dana Kim. Chen thanked Dana."])
+  var school = copy yearbook.roster.value
+  school.correct(maya, student("Dana", "Kim"))
+  school.correct(dana, student("Maya", "Chen"))
+  yearbook.change_roster(school)
+  expect shown(yearbook) == "[Dana Kim=1] met [Maya Chen=6]. [Kim=1] thanked [Maya=6]."
+}
+
+test "a corrected name keeps its mentions from a new namesake, but a corrected grade doesn't" {
+  (last, expected) = each(("Cheng", "[Maya Cheng=1]"), ("Chen", "[Maya Chen?]"))
+  var yearbook = book_of(["Maya Chen"])
+  var school = copy yearbook.roster.value
+  school.correct(maya, student("Maya", last, grade: "12"))
+  _ = school.add(student("Maya", last, grade: "9"))
+  yearbook.change_roster(school)
+  expect shown(yearbook) == expected
+}
+
+type Fate = stays | becomes(Person) | leaves
+
+test "no changes that are made together do harm" (
+  people: [Person; 3],
+  story: Story,
+  fates: [Fate; 3],
+  newcomer: Person?,
+) {
+  before = book_about(people, story)
+  var school = copy before.roster.value, corrected = List<Id>()
+  for seat, fate in fates {
+    id = Id(seat + 1)
+    match fate {
+      :stays => {}
+      :becomes(person) => if person != people[seat] {
+        school.correct(id, person.student())
+        corrected.push(id)
+      }
+      :leaves => school.remove(id)
+    }
+  }
+
+  if newcomer is some(person) { _ = school.add(person.student()) }
+
+  var after = copy before
+  after.change_roster(school)
+  roster_changes.expect_no_harm(before, after, corrected)
 }

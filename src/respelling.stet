@@ -1,16 +1,13 @@
 part of corrections
 
 // `change` writes `name`. With `is_marked`, the name is recorded as this student's.
-pub data Respelling { name: Text, change: Change, is_marked: Bool }
+pub data Respelling { student: Id, name: Text, change: Change, is_marked: Bool }
 
-// This gives the mention the student's name, in the form that it had.
-pub spec fn respells(
-  text: Str,
-  mention: Mention,
-  student: Student,
-  respelling: Respelling,
-) -> Bool {
+// This gives the mention its student's name, in the form that it had.
+pub spec fn respells(text: Str, mention: Mention, school: Roster, respelling: Respelling) -> Bool {
   mention.status is :linked(name)
+    and respelling.student == name.student
+    and school.students.get(name.student) is some(student)
     and (respelling.name == student.spelled(name.form)
       or name.form is :surname
         and not student.details.last.is_empty()
@@ -25,50 +22,73 @@ spec fn are_in_order(size: Int, respellings: [Respelling]) -> Bool {
   }
 }
 
-// Returns what each of the student's linked mentions has to say now.
+pub spec fn are_names(school: Roster, changes: [Respelling]) -> Bool {
+  every each in changes {
+    school.students.get(each.student) is some(student) and student.form_of(each.name) is not none
+  }
+}
+
+fn is_corrected(before: Roster, after: Roster, id: Id) -> Bool {
+  claim result
+    == (before.students.has(id)
+      and after.students.has(id)
+      and before.students.get(id) != after.students.get(id))
+
+  before.students.get(id) is some(was) and after.students.get(id) is some(now) and was != now
+}
+
+spec fn needs_respelling(mention: Mention, before: Roster, after: Roster) -> Bool {
+  mention.student() is some(id) and is_corrected(before, after, id)
+}
+
+// Returns what each linked mention of a corrected student has to say now.
 pub fn respellings(
   page: Draft,
   mentions: [Mention],
-  school: Roster,
-  id: Id,
-  before: Student,
+  before: Roster,
+  after: Roster,
 ) -> List<Respelling> {
   proved require linking.are_found_in(page.text, mentions)
-  require school.students.has(id)
 
-  // There's one for each linked mention, and no other.
-  spec linked = mentions.filter(mention => mention.student() == id)
+  // There's one for each such mention, and no other.
+  spec linked = mentions.filter(mention => needs_respelling(mention, before, after))
   claim result.size == linked.size
-  claim every at in 0..result.size {
-    respells(page.text, linked[at], school.students[id], result[at])
-  }
-
-  claim every each in result { school.students[id].form_of(each.name) is not none }
+  claim every at in 0..result.size { respells(page.text, linked[at], after, result[at]) }
+  claim are_names(after, result)
 
   // No two touch the same words.
   claim are_in_order(page.text.size, result)
 
-  student = school.student(id)
   var found = List<Respelling>()
   for at, mention in mentions {
-    spec done = mentions[..at].filter(each => each.student() == id)
+    spec done = mentions[..at].filter(each => needs_respelling(each, before, after))
 
     invariant found.size == done.size
-    invariant every i in 0..found.size { respells(page.text, done[i], student, found[i]) }
+    invariant every i in 0..found.size { respells(page.text, done[i], after, found[i]) }
     invariant are_in_order(mentions.get(at)?.span.start else page.text.size, found)
 
     :linked(name) = mention.status else continue
-    if name.student != id { continue }
+    id = name.student
+    if not is_corrected(before, after, id) { continue }
 
-    spelled = new_spelling(page.text, mention, name.form, before, student)
+    student = after.student(id)
+    spelled = new_spelling(page.text, mention, name.form, before.student(id), student)
     limit = mentions.get(at + 1)?.span.start else page.text.size
+
+    // A new grade or ID doesn't keep a mention from a namesake who arrives along with it.
+    is_kept = if student.details.has_names_of(before.student(id).details) {
+      page.marks.has(Mark { span: mention.span, decision: :student(id) })
+    } else {
+      page.marks.any(mark => mark.span == mention.span)
+        or is_shared(after, id, spelled)
+        or spelled != mention.text and student.details.last.is_empty()
+    }
+
     found.push(Respelling {
+      student: id,
       name: spelled,
       change: draft.name_change(page.text, mention.span, spelled, limit),
-      is_marked: name.form.is_full
-        and (page.marks.any(mark => mark.span == mention.span)
-          or is_shared(school, id, spelled)
-          or spelled != mention.text and student.details.last.is_empty()),
+      is_marked: name.form.is_full and is_kept,
     })
   }
 
@@ -130,27 +150,23 @@ spec fn is_written(page: Draft, start: Int, name: Str, id: Id) -> Bool {
     }
 }
 
-pub spec fn are_written(page: Draft, changes: [Respelling], id: Id) -> Bool {
+pub spec fn are_written(page: Draft, changes: [Respelling]) -> Bool {
   every at, each in changes {
-    is_written(page, each.change.span.start + shift(changes[..at]), each.name, id)
+    is_written(page, each.change.span.start + shift(changes[..at]), each.name, each.student)
   }
 }
 
-// A respelled full name counts for this student or for nobody, and so does a short one below a
+// A respelled full name counts for its student or for nobody, and so does a short one below a
 // mention that's linked to them.
-pub spec fn are_still_theirs(
-  after: [Mention],
-  changes: [Respelling],
-  student: Student,
-  id: Id,
-) -> Bool {
+pub spec fn are_still_theirs(after: [Mention], changes: [Respelling], school: Roster) -> Bool {
   every position, mention in after {
     every at, each in changes {
       if mention.span.start == each.change.span.start + shift(changes[..at])
           and mention.span.end == mention.span.start + each.name.size
-          and (student.has_full_name(each.name) or linking.is_named(after, position, id))
+          and school.students.get(each.student) is some(student)
+          and (student.has_full_name(each.name) or linking.is_named(after, position, each.student))
           and mention.student() is some(counted) {
-        counted == id
+        counted == each.student
       }
     }
   }
@@ -160,7 +176,7 @@ pub spec fn has_no_new_choice(page: Draft, before: Draft) -> Bool {
   every mark in page.marks { mark.decision is not :student(_) or before.marks.has(mark) }
 }
 
-fn write(edit page: Draft, span: Span, respelling: Respelling, id: Id) {
+fn write(edit page: Draft, span: Span, respelling: Respelling) {
   require span.start <= span.end <= page.text.size
   proved require not respelling.name.is_empty()
     and respelling.name.bytes.is_prefix_of(respelling.change.text.bytes)
@@ -169,7 +185,7 @@ fn write(edit page: Draft, span: Span, respelling: Respelling, id: Id) {
     == (old page).text.bytes[..span.start]
       + respelling.change.text.bytes
       + (old page).text.bytes[span.end..]
-  claim is_written(page, span.start, respelling.name, id)
+  claim is_written(page, span.start, respelling.name, respelling.student)
   claim every mark in page.marks { mark.span.start >= span.start or (old page).marks.has(mark) }
 
   // Rewriting words that are right already would drop any answer that overlaps them.
@@ -179,20 +195,20 @@ fn write(edit page: Draft, span: Span, respelling: Respelling, id: Id) {
 
   written = Span { ..span, end: span.start + respelling.name.size }
   if respelling.is_marked {
-    page.mark(written, :student(id))
+    page.mark(written, :student(respelling.student))
   } else if is_different and words.is_ordinary_name(respelling.name) {
     page.mark(written, :a_name)
   }
 }
 
-fn respell(edit page: Draft, changes: [Respelling], id: Id) {
+fn respell(edit page: Draft, changes: [Respelling]) {
   proved require are_in_order(page.text.size, changes)
   proved require every each in changes {
     not each.name.is_empty() and each.name.bytes.is_prefix_of(each.change.text.bytes)
   }
 
   claim page.text.bytes == respelled((old page).text.bytes, changes)
-  claim are_written(page, changes, id)
+  claim are_written(page, changes)
 
   var growth = 0
   for done, each in changes {
@@ -206,14 +222,18 @@ fn respell(edit page: Draft, changes: [Respelling], id: Id) {
     }
 
     invariant every at in 0..done {
-      is_written(page, changes[at].change.span.start + shift(changes[..at]), changes[at].name, id)
+      is_written(
+        page,
+        changes[at].change.span.start + shift(changes[..at]),
+        changes[at].name,
+        changes[at].student,
+      )
     }
 
     write(
       edit page,
       Span { start: each.change.span.start + growth, end: each.change.span.end + growth },
       each,
-      id,
     )
     growth += each.change.growth()
   }

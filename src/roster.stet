@@ -19,6 +19,10 @@ pub data Details {
   school_id: Text = "",
 }
 
+pub fn Details.has_names_of(self, other: Details) -> Bool {
+  @first == other.first and @last == other.last and @preferred == other.preferred
+}
+
 pub table Form | is_full: Bool {
   full         | true   // Bobby Diaz, with the preferred name if there is one
   formal       | true   // Robert Diaz

@@ -25,9 +25,9 @@ fn spellings(details: Details, form: Form) -> List<Text> {
   }
 }
 
-// Expects the page to have the words that it had, apart from the corrected student's linked
+// Expects the page to have the words that it had, apart from the corrected students' linked
 // mentions, and returns where each of its old mentions is now.
-fn follow_mentions(before: Page, text: Str, corrected: (Id, Details)?) -> List<Span> {
+fn follow_mentions(before: Page, text: Str, corrected: Map<Id, Details>) -> List<Span> {
   var places = List<Span>(), done = 0, at = 0
   for mention in before.mentions {
     between = before.draft.text[done..mention.span.start]
@@ -36,7 +36,7 @@ fn follow_mentions(before: Page, text: Str, corrected: (Id, Details)?) -> List<S
     done = mention.span.end
 
     var name = mention.text, gained = 0
-    if corrected is some((id, details)) and mention.status is :linked(link) and link.student == id {
+    if mention.status is :linked(link) and corrected.get(link.student) is some(details) {
       found = spellings(details, link.form).filter(each => text[at..].starts_with(each))
       expect not found.is_empty()
       name = found[0]
@@ -94,10 +94,10 @@ fn is_read_whole(yearbook: Book, text: Str, place: Span) -> Bool {
   )
 }
 
-// `after` is the book once the student `corrected` has been, or once one has been added or removed.
-pub fn expect_no_harm(before: Book, after: Book, corrected: Id?) {
+// `after` is the book once the students in `corrected` have been, and any others added or removed.
+pub fn expect_no_harm(before: Book, after: Book, corrected: [Id]) {
   expect after.pages.size == before.pages.size and after.minimum == before.minimum
-  correction = corrected.map(id => (id, after.roster.student(id).details))
+  correction = Map.of(corrected, id => (id, after.roster.student(id).details))
   for at, page in before.pages {
     text = after.pages[at].draft.text
     places = follow_mentions(page, text, correction)
@@ -125,7 +125,7 @@ pub fn expect_no_harm(before: Book, after: Book, corrected: Id?) {
       expect now.any(each => each.status is not :left_alone)
 
       // A corrected full name stays linked, unless the words beside it make another name of it.
-      if link.student == corrected
+      if corrected.has(link.student)
           and link.form.is_full
           and not now.any(each => runs_on(text, place, each.span))
           and not follows_a_name(after, text[..place.start])

@@ -18,7 +18,7 @@ test "no keys break a rule, and all that they do can be saved and undone" (steps
     expect screen.contains(" {sessions.unmentioned_count(yearbook)} unmentioned")
 
     if yearbook.roster != before.book.roster and step is not :undo | :redo {
-      corrected = before.book.roster.students.keys().first_where(
+      corrected = before.book.roster.students.keys().filter(
         id => yearbook.roster.students.get(id) is some(student)
           and student != before.book.roster.student(id)
       )
