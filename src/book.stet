@@ -4,7 +4,7 @@ import ./corrections { Respelling }
 import ./draft { Draft, Mark, Span }
 import ./linking { Mention }
 import ./name_index { NameIndex }
-import ./roster { Form, Id, Name, Roster, Student }
+import ./roster { Form, Id, Name, Roster, Row, Student }
 import ./spotting
 import ./typos
 import ./words { Word }
@@ -97,6 +97,16 @@ pub fn Book.add_students(edit self, students: [Student]) -> List<Id> {
   ids = students.map(student => school.add(student))
   @change_roster(school)
   ids
+}
+
+// Adds a student for each row of the office's file.
+pub fn Book.enroll(edit self, rows: [Row]) {
+  claim have_same_text(@pages, old @pages)
+  claim every id, student in (old @roster).students { @roster.students.get(id) == student }
+
+  var school = copy @roster.value
+  for row in rows { school.enroll(row) }
+  @change_roster(school)
 }
 
 // Corrects a student's details, and respells each mention that's linked to them.

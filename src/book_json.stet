@@ -2,9 +2,9 @@
 import json { Json }
 import ./book { Book, Minimum }
 import ./draft { Draft }
-import ./roster { Details, Id, Roster, Student }
+import ./roster { Details, Id, Record, Roster, Student }
 
-data SavedStudent { id: Id, details: Details }
+data SavedStudent { id: Id, details: Details, imported: Record? = none }
 data SavedBook { minimum: Minimum, next_id: Size, students: List<SavedStudent>, pages: List<Draft> }
 SavedBook is Json { is_saved = true }
 
@@ -27,6 +27,7 @@ pub fn encode(yearbook: Book) -> Text {
     students: yearbook.roster.students.map((id, student) => SavedStudent {
       id,
       details: student.details,
+      imported: yearbook.roster.records.get(id),
     }),
     pages: yearbook.pages.map(page => page.draft),
   }))
@@ -38,6 +39,7 @@ pub fn decode(bytes: [u8]) -> Book {
   for entry in saved.students {
     student = Student.restored(entry.details) catch _ { fail Damage.bad_student(entry.id) }
     if not school.restore(entry.id, student) { fail Damage.bad_student(entry.id) }
+    if entry.imported is some(record) { school.remember(entry.id, record) }
   }
 
   for at, page in saved.pages {

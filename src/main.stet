@@ -10,7 +10,7 @@ import ./app { App }
 import ./book { Book }
 import ./book_json
 import ./reports
-import ./roster { Roster, Student }
+import ./roster { Roster, Row }
 import ./roster_csv
 import ./view
 
@@ -33,7 +33,7 @@ type State { app: App, saved_revision: Int? }
 
 fn State.is_saved(self) -> Bool { @saved_revision == @app.revision }
 
-fn read_roster(path: Path) -> List<Student> {
+fn read_roster(path: Path) -> List<Row> {
   roster_csv.read(io.read(path)) catch e { fail Failure { message: "can't use the roster: {e}" } }
 }
 
@@ -60,9 +60,9 @@ fn load(folder: Path) -> Book {
   book_json.decode(bytes) catch e { fail Failure { message: "book.json is damaged: {e}" } }
 }
 
-fn open(folder: Path, students: [Student]) -> State {
+fn open(folder: Path, rows: [Row]) -> State {
   var yearbook = load(folder)
-  if students.is_empty() { return State { app: App(yearbook), saved_revision: 0 } }
+  if rows.is_empty() { return State { app: App(yearbook), saved_revision: 0 } }
 
   // A second import couldn't tell a corrected name from a new student.
   if not yearbook.roster.students.is_empty() {
@@ -71,7 +71,7 @@ fn open(folder: Path, students: [Student]) -> State {
     }
   }
 
-  _ = yearbook.add_students(students)
+  yearbook.enroll(rows)
   State { app: App(yearbook), saved_revision: none }
 }
 
@@ -122,9 +122,9 @@ fn run_on_screen(folder: Path, edit state: State) -> ui.Ending {
 
 fn run(options: Options) -> ui.Ending {
   folder = options.folder.path()
-  students = if options.roster is some(file) { read_roster(file.path()) } else { [] }
+  rows = if options.roster is some(file) { read_roster(file.path()) } else { [] }
   _lock = lock(folder)
-  var state = open(folder, students)
+  var state = open(folder, rows)
   ending = run_on_screen(folder, edit state)
   save(folder, edit state) catch e {
     Console.print(book_json.encode(state.app.book))

@@ -1,4 +1,6 @@
 // The school's students, and the ways to spell each one's name.
+part office
+
 import json { Json }
 import text_search
 import unicode
@@ -100,6 +102,13 @@ pub fn Student.restored(typed: Details) -> Student {
       fail NameProblem.no_letters
     }
   }
+
+  Student.of(details)
+}
+
+// These details have already been tidied and checked.
+fn Student.of(take details: Details) -> Student {
+  proved require not details.first.is_empty()
 
   given_name = if details.preferred.is_empty() { details.first } else { details.preferred }
   ending: Text = if details.last.is_empty() { "" } else { " {details.last}" }
@@ -209,6 +218,8 @@ pub type Roster {
   pub readonly students: Map<Id, Student> = Map(),
   pub readonly next_id: Int,
   pub readonly by_school_id: Map<Text, Id> = Map(),
+  // A student who has never been imported, or only by an older editor, has no record.
+  pub readonly records: Map<Id, Record> = Map(),
 }
   claim every id, _ in @students { Int(id) < @next_id }
   claim every id, student in @students {
@@ -282,4 +293,5 @@ fn Roster.put(edit self, id: Id, take student: Student) {
 pub fn Roster.remove(edit self, id: Id) {
   student = @students.swap_remove(id) else return
   _ = @by_school_id.swap_remove(student.details.school_id)
+  _ = @records.swap_remove(id)
 }

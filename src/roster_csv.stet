@@ -1,7 +1,6 @@
 // Reads a roster from a spreadsheet's export.
 import csv
-import unicode
-import ./roster { Details, Student }
+import ./roster { Details, NoteCell, Row }
 import ./words
 
 pub type Problem =
@@ -35,13 +34,13 @@ table Column | headings: Str {
   school_id  | "id studentid studentnumber"
 }
 
-pub fn read(bytes: [u8]) -> List<Student> {
+pub fn read(bytes: [u8]) -> List<Row> {
   text = bytes.utf8() else fail Problem.not_utf8
   var rows = csv.named_reader(text, csv.guess_separator(text)) catch e { fail Problem.not_csv(e) }
   places = Map.of(Column.all, column => (column, places_of(column, rows.names)))
   if places[:first].is_empty() or places[:last].is_empty() { fail Problem.no_name_columns }
 
-  var students = List<Student>(), id_lines = Map<Text, Int>()
+  var students = List<Row>(), id_lines = Map<Text, Int>()
   while (rows.next() catch e { fail Problem.not_csv(e) }) {
     if rows.row.all(each => each.is_blank()) { continue }
     details = Details {
@@ -49,18 +48,15 @@ pub fn read(bytes: [u8]) -> List<Student> {
       last: cell(rows.row, places[:last]),
       preferred: cell(rows.row, places[:preferred]),
       grade: cell(rows.row, places[:grade]),
-      note: places[:note]
-        .map(at => unicode.trim(rows.row[at]))
-        .filter(note => not note.is_empty())
-        .join(", "),
       school_id: cell(rows.row, places[:school_id]),
     }
 
-    student = Student(details) catch e { fail Problem.bad_name(rows.line, e) }
-    school_id = student.details.school_id
+    notes = note_cells(rows.names, rows.row, places[:note])
+    row = Row(details, notes) catch e { fail Problem.bad_name(rows.line, e) }
+    school_id = row.student.details.school_id
     if id_lines.get(school_id) is some(earlier) { fail Problem.repeated_id(rows.line, earlier) }
     if not school_id.is_empty() { id_lines[school_id] = rows.line }
-    students.push(student)
+    students.push(row)
   }
 
   if students.is_empty() { fail Problem.no_students }
@@ -78,4 +74,14 @@ fn places_of(column: Column, headings: [Text]) -> List<Size> {
 
 fn cell(row: [Text], places: [Size]) -> Text {
   if places.first() is some(at) { row[at] } else { "" }
+}
+
+// A column is known by its kind and its place among those of that kind, as in "note 2".
+fn note_cells(headings: [Text], row: [Text], places: [Size]) -> List<NoteCell> {
+  var counts = Map<Text, Int>()
+  places.map(at => {
+    kind = if words.key_of(headings[at]) == "homeroom" { "homeroom" } else { "note" }
+    counts.increment(kind)
+    NoteCell { column: "{kind} {counts[kind]}", text: row[at] }
+  })
 }

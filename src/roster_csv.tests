@@ -1,7 +1,7 @@
 import ./driver { Driver, ctrl }
 import ./samples
 
-fn labels(text: Str) -> List<Text> { read(text).map(student => student.label()) }
+fn labels(text: Str) -> List<Text> { read(text).map(row => row.student.label()) }
 
 test "columns are found by their headings, in any order" {
   expect labels(
@@ -30,7 +30,7 @@ test "any bytes give students or a problem" (bytes: List<u8>) {
 test "a zero-width space doesn't spoil a name, and namesakes keep their notes and homerooms" {
   file =
     "first,last,grade,notes,homeroom\nAlex,Kim,9,,B4\nAlex,Kim,9,band,C2\nMaya\u{200b},Chen,11,,\n"
-  var writer = Driver.of(samples.book_with(read(file), "Maya Chen met Alex Kim."))
+  var writer = Driver.of(samples.imported(file, "Maya Chen met Alex Kim."))
   asked = writer.press(ctrl('n'))
   expect samples.shown(writer.state.book) == "[Maya Chen=3] met [Alex Kim?]."
   expect asked.contains("Alex Kim (grade 9, B4)") and asked.contains("Alex Kim (grade 9, band, C2)")
@@ -39,14 +39,14 @@ test "a zero-width space doesn't spoil a name, and namesakes keep their notes an
 test "every note and homeroom is kept, in column order and without the blanks" {
   headings = each("notes,homeroom,note", "Homeroom,Note,Notes")
   cells = [each("", " ", "band "), each("", "B4"), each("", "\"twin, older\"")]
-  [student] = read("first,last,{headings}\nAl,Kim,{cells.join(",")}\n") else panic("there's one")
+  [row] = read("first,last,{headings}\nAl,Kim,{cells.join(",")}\n") else panic("there's one")
   kept =
     cells.map(text => "{text.trim_chars(ascii_set(" \""))}").filter(text => not text.is_empty())
-  expect student.details.note == kept.join(", ")
+  expect row.student.details.note == kept.join(", ")
 }
 
 test "an ID is optional, trimmed and compared exactly" {
   file = "{each("id", "Student ID", "student number")},first,last\n a1 ,Al,\nA1,Bo,\n,Cy,\n ,Di,\n"
-  expect read(file).map(student => student.details.school_id) == ["a1", "A1", "", ""]
+  expect read(file).map(row => row.student.details.school_id) == ["a1", "A1", "", ""]
   expect read("{file}a1\u{a0},Ed,\n") fails Problem.repeated_id(6, 2)
 }

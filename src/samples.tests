@@ -52,7 +52,11 @@ pub const office_file = """
 
   """
 
-pub fn imported(file: Str, text: Str = "") -> Book { book_with(roster_csv.read(file), text) }
+pub fn imported(file: Str, text: Str = "") -> Book {
+  var yearbook = book_with([], text)
+  yearbook.enroll(roster_csv.read(file))
+  yearbook
+}
 
 fn first_query(yearbook: Book) -> Mention {
   yearbook.pages[0].mentions.first_where(each => each.status is :queried(_))
