@@ -138,7 +138,7 @@ fn is_invisible(c: Char) -> Bool {
   is_direction_mark or c is '\u{ad}' | '\u{200b}' | '\u{2060}' | '\u{feff}'
 }
 
-fn visible(name: Str) -> Text { unicode.split_where(name, c => is_invisible(c)).join("") }
+pub fn visible(name: Str) -> Text { unicode.split_where(name, c => is_invisible(c)).join("") }
 
 // Spreadsheets leave stray spaces, and an accent can be one character or two.
 fn tidy(text: Str) -> Text {
