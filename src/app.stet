@@ -1,5 +1,5 @@
 // The state of the editor, and what the writer can do to it. Nothing here uses the screen or files.
-part typing, asking, suggesting, enrolling, history
+part typing, asking, suggesting, enrolling, updating, history
 
 import unicode
 import ./book { Answer, Book, Minimum, Page }
@@ -8,7 +8,8 @@ import ./draft { Span }
 import ./layout { Layout }
 import ./linking { Mention }
 import ./reports
-import ./roster { Details, Id, Student }
+import ./review { Review }
+import ./roster { Details, Id, Row, Student }
 import ./words
 
 pub table Screen | title: Str | key: Str {
@@ -40,6 +41,8 @@ pub type App {
   // A row of the screen's list of students.
   pub selected: Size = 0,
   pub form: StudentForm? = none,
+  // While this is open, it takes the place of the screen.
+  pub readonly review: Review? = none,
   // This is shown until the next key.
   pub notice: Text = "",
   // The writer has asked for the copy and the list, which main then writes.

@@ -17,7 +17,7 @@ import ./view
 // Edits the yearbook in FOLDER, and checks its names against the school's roster.
 data Options {
   folder: cli.File,
-  roster: cli.File?,  // start the book's roster from this CSV file
+  roster: cli.File?,  // start or update the book's roster from this CSV file
 }
 
 Options is cli.Cli { folder as "FOLDER", roster as "--roster FILE" }
@@ -64,11 +64,10 @@ fn open(folder: Path, rows: [Row]) -> State {
   var yearbook = load(folder)
   if rows.is_empty() { return State { app: App(yearbook), saved_revision: 0 } }
 
-  // A second import couldn't tell a corrected name from a new student.
   if not yearbook.roster.students.is_empty() {
-    fail Failure {
-      message: "that book already has a roster. Leave out --roster, and correct it in the editor",
-    }
+    var editor = App(yearbook)
+    editor.take_in(rows)
+    return State { app: editor, saved_revision: 0 }
   }
 
   yearbook.enroll(rows)

@@ -119,17 +119,54 @@ test "a damaged book is left as it is" with scenarios {
   })
 }
 
-test "a roster is refused if it's missing, bad or the book's second" with scenarios {
+test "a roster is refused if it's missing or bad" with scenarios {
   with_machine(() => {
     write_file("bad.csv", "first,last\n,Kim\n")
     expect refusal("book --roster none.csv").contains("no such file")
     expect refusal("book --roster bad.csv")
       == "yearbook: can't use the roster: line 2: a student needs a first name\n"
+  })
+}
 
-    editor = start()
-    editor.type_text(quit)
-    expect editor.wait_for_exit(1s) == 0
-    expect refusal("book --roster roster.csv").contains("already has a roster")
+test "a newer roster that repeats an ID is refused, and the book is untouched" with scenarios {
+  saved = book_json.encode(samples.imported(samples.office_file, "Maya Chen ran."))
+  with_machine(() => {
+    write_file("book/book.json", saved)
+    write_file("newer.csv", "{samples.office_file}101,Priya,,Shah,9\n")
+    expect refusal("book --roster newer.csv")
+      == "yearbook: can't use the roster: line 7: that ID is on line 2 too\n"
+    expect read_file("book/book.json") == saved
+  })
+}
+
+test "a newer roster is saved only if it's applied" with scenarios {
+  with_machine(() => {
+    first = start()
+    first.type_text("Maya Chen ran.{quit}")
+    expect first.wait_for_exit(1s) == 0
+    saved = read_file("book/book.json")
+
+    write_file("newer.csv", "first,preferred,last\nMaya,May,Chen\n")
+    second = start_command("book --roster newer.csv", has_terminal: true)
+    press(second, "", "1 corrected")
+    (keys, shown) = each(("", "Review"), (escape, "cancelled"), ("a", "updated"))
+    press(second, keys, shown)
+    second.type_text(quit)
+    expect second.wait_for_exit(1s) == 0
+    if keys == "a" {
+      expect saved_book() == "[May Chen=1] ran."
+    } else {
+      expect read_file("book/book.json") == saved
+    }
+  })
+}
+
+test "a roster with nothing to review is saved without a key being pressed" with scenarios {
+  with_machine(() => {
+    write_file("book/book.json", book_json.encode(samples.imported("first,last\nAl,Li")))
+    write_file("newer.csv", "id,first,last\nS77,Al,Li\n")
+    expect screen(start("book --roster newer.csv")).contains("nothing to review")
+    expect becomes_true(1s, () => read_file("book/book.json")?.contains("S77") == true)
   })
 }
 

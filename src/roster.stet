@@ -207,11 +207,11 @@ pub fn Student.form_of(self, text: Str) -> Form? {
 }
 
 // The full name, with whatever tells this student from a namesake.
-pub fn Student.label(self) -> Text {
+pub fn Student.label(self, form: Form = :full) -> Text {
   var facts = List<Text>()
   if not @details.grade.is_empty() { facts.push("grade {@details.grade}") }
   if not @details.note.is_empty() { facts.push(@details.note) }
-  if facts.is_empty() { @full_name } else { "{@full_name} ({facts.join(", ")})" }
+  if facts.is_empty() { @spelled(form) } else { "{@spelled(form)} ({facts.join(", ")})" }
 }
 
 pub type Roster {

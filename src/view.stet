@@ -4,6 +4,7 @@ import extra/tui { Run, Style }
 import ./app { App, Screen }
 import ./pages_view
 import ./reports
+import ./review_view
 import ./roster_view
 import ./tally
 import ./tally_view
@@ -12,14 +13,12 @@ import ./write_view
 pub fn show(edit state: App) {
   ui.intercept_keys(event => handle(edit state, event))
   title_bar(state)
-  match state.screen {
-    :write => write_view.show(edit state)
-    :pages => pages_view.show(edit state)
-    :roster => roster_view.show(edit state)
-    :tally => tally_view.show(edit state)
+  if copy state.review is some(update) {
+    review_view.show(edit state, update)
+  } else {
+    show_screen(edit state)
   }
 
-  if state.screen is not :write and ui.is_pressed(:escape) { state.go_to(:write) }
   if state.save_problem is some(problem) {
     ui.label("Not saved: {problem}", style: Style { color: :red, bold: true })
   }
@@ -31,10 +30,21 @@ pub fn show(edit state: App) {
   }
 }
 
+fn show_screen(edit state: App) {
+  match state.screen {
+    :write => write_view.show(edit state)
+    :pages => pages_view.show(edit state)
+    :roster => roster_view.show(edit state)
+    :tally => tally_view.show(edit state)
+  }
+
+  if state.screen is not :write and ui.is_pressed(:escape) { state.go_to(:write) }
+}
+
 fn title_bar(state: App) {
   ui.row(gap: 1, () => {
     for screen in Screen.all {
-      is_shown = screen == state.screen
+      is_shown = screen == state.screen and state.review is none
       ui.label(" {screen.key} {screen.title}", style: Style {
         bold: is_shown,
         underline: is_shown,
@@ -57,8 +67,10 @@ fn handle(edit state: App, event: tui.Event) -> Bool {
   state.notice.clear()
   match event {
     :key(:char('q'), :ctrl) => ui.quit()
-    // Behind a form, the book and the screen stay as they are. Ctrl-Z would otherwise suspend.
-    _ if state.form is not none => return event is :key(:char('z'), :ctrl)
+    // Behind a form or a review, the book and the screen stay as they are. Ctrl-Z would otherwise
+    // suspend.
+    _ if state.form is not none or state.review is not none =>
+      return event is :key(:char('z'), :ctrl)
     :key(:char('n'), :ctrl) => state.ask_next_query()
     :key(:char('p'), :ctrl) => state.go_to(:pages)
     :key(:char('r'), :ctrl) => state.go_to(:roster)
@@ -73,6 +85,8 @@ fn handle(edit state: App, event: tui.Event) -> Bool {
 }
 
 fn keys_now(state: App) -> List<(Str, Str)> {
+  if state.review is not none { return review_view.keys() }
+
   match state.screen {
     :write => write_view.keys(state)
     :pages => pages_view.keys
