@@ -8,7 +8,7 @@ import ./draft { Span }
 import ./layout { Layout }
 import ./linking { Mention }
 import ./reports
-import ./review { Review }
+import ./review { Action, Review }
 import ./roster { Details, Id, Row, Student }
 import ./words
 
@@ -43,6 +43,7 @@ pub type App {
   pub form: StudentForm? = none,
   // While this is open, it takes the place of the screen.
   pub readonly review: Review? = none,
+  pub pairing: Pairing? = none,
   // This is shown until the next key.
   pub notice: Text = "",
   // The writer has asked for the copy and the list, which main then writes.

@@ -2,11 +2,35 @@
 import extra/term_ui as ui
 import extra/tui { Style }
 import ./app { App }
-import ./review { Entry, Review }
+import ./review { Action, Entry, Review }
 import ./roster { Details, Id, Student }
 import ./tally
 
-pub fn keys() -> List<(Str, Str)> { [("↑↓", "choose"), ("a", "apply all"), ("Esc", "cancel")] }
+table help(action: Action, is_taking_back: Bool) -> (Str, Str) {
+  :pair     | _     => ("p", "pair with a missing student")
+  :call_new | _     => ("n", "new")
+  :split    | _     => ("s", "split")
+  :decline  | false => ("d", "decline")
+  :decline  | true  => ("d", "accept")
+  :remove   | false => ("r", "remove")
+  :remove   | true  => ("r", "keep")
+}
+
+fn shortcut(action: Action) -> Char { Char(help(action, false).0[0]) }
+
+pub fn keys(state: App, update: Review) -> List<(Str, Str)> {
+  if state.pairing is not none {
+    return [("↑↓", "choose"), ("Enter", "pair"), ("Esc", "go back")]
+  }
+
+  entry = update.entries[state.selected]
+  var listed: List<(Str, Str)> = [("↑↓", "choose")]
+  for action in Action.all {
+    if update.allows(action, entry) { listed.push(help(action, is_marked(update, entry))) }
+  }
+
+  listed + [("a", "apply all"), ("Esc", "cancel")]
+}
 
 pub fn show(edit state: App, update: Review) {
   counts = tally.counts(state.book)
@@ -20,9 +44,49 @@ pub fn show(edit state: App, update: Review) {
       at => show_entry(update, update.entries[at], counts),
     )
 
+    entry = update.entries[state.selected]
+    for action in Action.all {
+      if update.allows(action, entry) and ui.is_pressed(:char(shortcut(action))) {
+        state.decide(action)
+      }
+    }
+
     if ui.is_pressed(:char('a')) { state.apply_review() }
     if ui.is_pressed(:escape) { state.cancel_review() }
   })
+
+  pairing_dialog(edit state, update, counts)
+}
+
+fn pairing_dialog(edit state: App, update: Review, counts: Map<Id, Int>) {
+  var pairing = state.pairing else return
+  var chosen: Id? = none, is_canceled = false
+  ui.dialog(
+    "pairing",
+    "Pair with a missing student",
+    width: :percent(90),
+    height: :percent(70),
+    () => {
+      ui.text(described(update.rows[pairing.row].student), style: Style { bold: true })
+      is_entered = ui.text_input("search", edit pairing.search, placeholder: "Type to search")
+      if ui.has_changed("searched", pairing.search) { pairing.selected = 0 }
+
+      ids = update.partners(pairing.row, state.book.directory.look_up(pairing.search))
+      if ids.is_empty() { ui.label("No missing student was found.") }
+      pairing.selected = ui.list(
+        "missing",
+        ids.size,
+        pairing.selected,
+        takes_focus: false,
+        at => ui.text(with_mentions(update, ids[at], counts)),
+      )
+      if is_entered { chosen = ids.get(pairing.selected) }
+      is_canceled = ui.is_pressed(:escape)
+    },
+  )
+
+  state.pairing = if is_canceled { none } else { pairing }
+  if chosen is some(id) { state.pair_with(id) }
 }
 
 fn summary(update: Review) -> Text {
@@ -40,7 +104,11 @@ fn show_entry(update: Review, entry: Entry, counts: Map<Id, Int>) {
   ui.row(gap: 1, () => {
     ui.label(heading(entry), style: Style { bold: true }, width: :fixed(9))
     ui.text(lines(update, entry, counts).join("\n  "), width: :fill)
-    ui.label(decision(update, entry), style: Style { color: :yellow }, width: :fixed(8))
+    ui.label(
+      decision(entry, is_marked(update, entry)),
+      style: Style { color: :yellow },
+      width: :fixed(8),
+    )
   })
 }
 
@@ -52,13 +120,21 @@ table heading(entry: Entry) -> Str {
   :missing(_)   => "Missing"
 }
 
-fn decision(update: Review, entry: Entry) -> Str {
+// Whether it has been declined, or marked for removal.
+fn is_marked(update: Review, entry: Entry) -> Bool {
   match entry {
-    :corrected(id) if update.declined.has(update.matches[id]) => "declined"
-    :added(row) if update.declined.has(row) => "declined"
-    :missing(id) => if update.removed.has(id) { "remove" } else { "stays" }
-    else => ""
+    :corrected(id) => update.declined.has(update.matches[id])
+    :added(row) => update.declined.has(row)
+    :missing(id) => update.removed.has(id)
+    :undecided(_) | :paired(_) => false
   }
+}
+
+table decision(entry: Entry, has_mark: Bool) -> Str {
+  :missing(_) | true  => "remove"
+  :missing(_) | false => "stays"
+  _           | true  => "declined"
+  _           | false => ""
 }
 
 fn lines(update: Review, entry: Entry, counts: Map<Id, Int>) -> List<Text> {

@@ -37,3 +37,30 @@ fn App.close_review(edit self) {
   @review = none
   @go_to(:write)
 }
+
+// A row for which a missing student is being chosen.
+pub data Pairing { row: Size, search: Text = "", selected: Size = 0 }
+
+// Acts on the review's selected entry.
+pub fn App.decide(edit self, action: Action) {
+  edit update = @review else panic("a review is open")
+  match (action, update.entries[@selected]) {
+    (:pair, :undecided(row) | :added(row)) => @pairing = Pairing { row }
+    (:call_new, :undecided(row)) => update.call_new(row)
+    (:split, :corrected(id) | :paired(id)) => {
+      row = update.split(id)
+      @selected = update.entries.find_where(each => each == :undecided(row) or each == :added(row))
+        else panic("every unmatched row is listed")
+    }
+    (:decline, :corrected(id)) => update.toggle_declined(update.matches[id])
+    (:decline, :added(row)) => update.toggle_declined(row)
+    (:remove, :missing(id)) => update.toggle_removed(id)
+    else => panic("only the actions that an entry allows are offered")
+  }
+}
+
+pub fn App.pair_with(edit self, id: Id) {
+  pairing = @pairing.take() else panic("a row is being paired")
+  edit update = @review else panic("a review is open")
+  update.pair(pairing.row, id)
+}

@@ -85,7 +85,7 @@ fn handle(edit state: App, event: tui.Event) -> Bool {
 }
 
 fn keys_now(state: App) -> List<(Str, Str)> {
-  if state.review is not none { return review_view.keys() }
+  if state.review is some(update) { return review_view.keys(state, update) }
 
   match state.screen {
     :write => write_view.keys(state)
