@@ -1,18 +1,20 @@
 #!/usr/bin/env python3
 """Runs $PROGRAM on a very large school's yearbook, checks what it exports, and prints its timings."""
 import collections
+import contextlib
 import fcntl
 import json
 import os
 import pty
 import random
+import re
 import select
 import struct
 import subprocess
 import termios
 import time
 
-STUDENTS, PAGES, NAMES_PER_PAGE = 5000, 400, 40
+STUDENTS, PAGES, NAMES_PER_PAGE, CORRECTED = 5000, 400, 40, 500
 PATIENCE = 60
 
 random.seed(1)
@@ -45,50 +47,78 @@ for _ in range(PAGES):
 os.mkdir("book")
 with open("book/book.json", "w") as file:
     json.dump({"minimum": 3, "next_id": 1, "students": [], "pages": pages}, file)
-with open("roster.csv", "w") as file:
-    file.write("first,last\n" + "".join(f"{first},{last}\n" for first, last in students))
-
-keyboard, terminal = pty.openpty()
-fcntl.ioctl(terminal, termios.TIOCSWINSZ, struct.pack("4H", 40, 120, 0, 0))
-program = subprocess.Popen(
-    [os.environ["PROGRAM"], "book", "--roster", "roster.csv"], stdin=terminal, stdout=terminal
-)
-os.close(terminal)
 
 
-def step(title, keys, awaited):
-    began = time.monotonic()
-    os.write(keyboard, keys.encode())
-    output = b""
-    while awaited.encode() not in output:
-        assert select.select([keyboard], [], [], PATIENCE)[0], f"{title}: no {awaited!r}"
-        output += os.read(keyboard, 65536)
-    print(f"{title}: {time.monotonic() - began:.2f} s")
+@contextlib.contextmanager
+def editor(roster):
+    """Opens the book with this roster, and gives a function that types keys and awaits a text."""
+    with open("roster.csv", "w") as file:
+        file.write("id,first,last\n")
+        file.writelines(f"{number},{first},{last}\n" for number, (first, last) in roster)
+
+    keyboard, terminal = pty.openpty()
+    fcntl.ioctl(terminal, termios.TIOCSWINSZ, struct.pack("4H", 40, 120, 0, 0))
+    program = subprocess.Popen(
+        [os.environ["PROGRAM"], "book", "--roster", "roster.csv"], stdin=terminal, stdout=terminal
+    )
+    os.close(terminal)
+
+    def step(title, keys, awaited):
+        began = time.monotonic()
+        os.write(keyboard, keys.encode())
+        output = b""
+        while awaited.encode() not in output:
+            assert select.select([keyboard], [], [], PATIENCE)[0], f"{title}: no {awaited!r}"
+            output += os.read(keyboard, 65536)
+        print(f"{title}: {time.monotonic() - began:.2f} s")
+
+    try:
+        yield step
+        step("exporting", "\x05", "Wrote")
+        os.write(keyboard, b"\x11")
+        try:
+            while os.read(keyboard, 65536):
+                pass
+        except OSError:
+            pass  # On Linux, this is how a read says that the program has closed the terminal.
+        assert program.wait(PATIENCE) == 0
+    finally:
+        program.kill()
 
 
-try:
+def exported():
+    """Returns the copy without its headings, and the count of each student who's listed."""
+    with open("book/copy.txt") as file:
+        copy = "".join(line for line in file if not line.startswith("==="))
+    with open("book/too-rare.txt") as file:
+        lines = file.read().split("\n\n")[1].splitlines()
+    return copy, {line[3:].split(",")[0]: int(line[0]) for line in lines}
+
+
+with editor(enumerate(students)) as step:
     step("opening", "", "unmentioned")
     step("typing 100 keys", " And Maya Aaberg bowed." + " So did we all." * 5 + " §", "§")
     expected["Maya Aaberg"] += 1
     step("the tally", "\x14", "Fewer")
     step("a correction", "\x12maya aaberg\r\t\th\r", f"{PAGES} pages")
-    step("exporting", "\x05", "too-rare.txt")
-    os.write(keyboard, b"\x11")
-    try:
-        while os.read(keyboard, 65536):
-            pass
-    except OSError:
-        pass  # On Linux, this is how a read says that the program has closed the terminal.
-    assert program.wait(PATIENCE) == 0
-finally:
-    program.kill()
 
-with open("book/copy.txt") as file:
-    copy = file.read()
+copy, listed = exported()
 assert copy.count("Aaberg") == copy.count("Aabergh") == expected["Maya Aaberg"]
-
-with open("book/too-rare.txt") as file:
-    lines = file.read().split("\n\n")[1].splitlines()
-listed = {line[3:].split(",")[0]: int(line[0]) for line in lines}
 names = [f"{first} {last}" for first, last in students]
 assert listed == {name: expected[name] for name in names if expected[name] < 3}
+
+# The office changes some surnames and shuffles its rows. It still has "Aaberg".
+changed = {last.split()[-1] for _, last in random.sample(students[1:], CORRECTED)}
+
+
+def respelled(text):
+    return re.sub(r"\w+", lambda word: word[0] + "x" * (word[0] in changed), text)
+
+
+newer = [(number, (first, respelled(last))) for number, (first, last) in enumerate(students)]
+random.shuffle(newer)
+with editor(newer) as step:
+    step("opening on a review", "", "unchanged")
+    step("applying it", "a", "Ctrl-Z")
+
+assert exported() == (respelled(copy), {respelled(name): count for name, count in listed.items()})
