@@ -94,7 +94,12 @@ pub fn Book.add_students(edit self, students: [Student]) -> List<Id> {
   claim every id, student in (old @roster).students { @roster.students.get(id) == student }
 
   var school = copy @roster.value
-  ids = students.map(student => school.add(student))
+  ids = students.map(student => {
+    invariant every id, known in @roster.students { school.students.get(id) == known }
+
+    school.add(student)
+  })
+
   @change_roster(school)
   ids
 }
@@ -156,6 +161,12 @@ spec fn is_respelled(before: Page, after: Page, school: Roster, changes: [Respel
 // together, so students who swap names keep their own mentions.
 pub fn Book.change_roster(edit self, school: Roster) {
   claim identical(@roster.value, school)
+  claim if every id, student in (old @roster).students {
+    not school.students.has(id) or school.students.get(id) == student
+  } {
+    have_same_text(@pages, old @pages)
+  }
+
   claim @pages.size == (old @pages).size
   claim every at, page in old @pages {
     is_respelled(

@@ -31,6 +31,11 @@ pub fn update(
   claim result == respellings(old page, mentions, before, after)
   claim page.text.bytes == respelled((old page).text.bytes, result)
   claim are_written(page, result)
+  claim if every id, student in before.students {
+    not after.students.has(id) or after.students.get(id) == student
+  } {
+    page.text == (old page).text
+  }
 
   changes = respellings(page, mentions, before, after)
   query_lost_names(edit page, mentions, before, after)

@@ -67,7 +67,7 @@ spec fn follows(field: Str, ours: Str, remembered: Str, said: Str) -> Bool {
   field == if said.is_empty() or said == remembered { ours } else { said }
 }
 
-pub spec fn follows_row(now: Details, ours: Details, remembered: Details, said: Details) -> Bool {
+spec fn follows_row(now: Details, ours: Details, remembered: Details, said: Details) -> Bool {
   follows(now.first, ours.first, remembered.first, said.first)
     and follows(now.last, ours.last, remembered.last, said.last)
     and follows(now.preferred, ours.preferred, remembered.preferred, said.preferred)
@@ -95,9 +95,40 @@ pub fn Roster.proposed(self, id: Id, row: Row) -> Details {
   }
 }
 
+// What becomes of a student who's matched with a row.
+pub spec fn has_taken(
+  now: Details,
+  ours: Details,
+  remembered: Details,
+  said: Details,
+  is_declined: Bool,
+) -> Bool {
+  now.school_id == (if said.school_id.is_empty() { ours.school_id } else { said.school_id })
+    and if is_declined {
+      now == Details { ..ours, school_id: now.school_id }
+    } else {
+      follows_row(now, ours, remembered, said)
+    }
+}
+
 // A student takes their row's ID and has the row remembered, even if its corrections are declined.
 pub fn Roster.take_row(edit self, id: Id, row: Row, is_declined: Bool = false) {
   require @students.has(id) and @clash(row.student, except: id) is none
+
+  claim @next_id == old @next_id
+  claim @students.get(id) is some(now)
+    and has_taken(
+      now.details,
+      (old @students)[id].details,
+      (old self).last_said(id).details,
+      row.student.details,
+      is_declined,
+    )
+  claim every other: Id {
+    other == id
+      or @students.get(other) == (old @students).get(other)
+        and @records.get(other) == (old @records).get(other)
+  }
 
   var details = if is_declined { copy @student(id).details } else { @proposed(id, row) }
   details.school_id = latest(details.school_id, row.student.details.school_id)
@@ -106,6 +137,11 @@ pub fn Roster.take_row(edit self, id: Id, row: Row, is_declined: Bool = false) {
 }
 
 pub fn Roster.enroll(edit self, row: Row) {
+  claim @next_id > old @next_id
+  claim every other: Id {
+    Int(other) >= old @next_id or @students.get(other) == (old @students).get(other)
+  }
+
   id = @add(row.student)
   @remember(id, Record {}.updated(row))
 }

@@ -1,6 +1,6 @@
 // A newer roster that's waiting to be applied, with what the writer has decided about it.
 import ./matching { Matches, Unmatched }
-import ./roster { Details, Id, Roster, Row }
+import ./roster { Details, Id, Roster, Row, Student }
 
 // Something to review. A row is known by its position in the file.
 pub type Entry =
@@ -130,14 +130,78 @@ pub fn Review.toggle_removed(edit self, id: Id) {
   if not @removed.add(id) { _ = @removed.swap_remove(id) }
 }
 
+spec fn Review.is_updated(self, id: Id, ours: Student, now: Student) -> Bool {
+  at = @matches.get(id) else return now == ours
+  @rows.get(at) is some(row)
+    and roster.has_taken(
+      now.details,
+      ours.details,
+      @school.last_said(id).details,
+      row.student.details,
+      @declined.has(at),
+    )
+}
+
 // Returns the roster as it is once the review has been applied.
 pub fn Review.updated_roster(self) -> Roster {
   require @totals().undecided == 0
 
+  // Nobody leaves unless they were marked, and a student changes only as their own row says.
+  claim every id, student in @school.students {
+    if result.students.get(id) is some(now) {
+      not @removed.has(id) and @is_updated(id, student, now)
+    } else {
+      @removed.has(id)
+    }
+  }
+
+  // A row that repeats the office's spelling never undoes a fix.
+  claim every id, at in @matches {
+    if @rows.get(at) is some(row)
+        and @school.records.get(id) is some(record)
+        and row.student.details.has_names_of(record.details)
+        and @school.students.get(id) is some(ours)
+        and result.students.get(id) is some(now) {
+      now.details.has_names_of(ours.details)
+    }
+  }
+
   var school = copy @school.value
-  for id, at in @matches { school.take_row(id, @rows[at], @declined.has(at)) }
-  for id in @removed { school.remove(id) }
+  for id, at in @matches {
+    invariant school.next_id == @school.next_id
+    invariant every known, student in @school.students {
+      if _rest.has(known) {
+        school.students.get(known) == student
+          and school.records.get(known) == @school.records.get(known)
+      } else {
+        school.students.get(known) is some(now) and @is_updated(known, student, now)
+      }
+    }
+
+    school.take_row(id, @rows[at], @declined.has(at))
+  }
+
+  spec corrected = school
+  for id in @removed {
+    invariant school.next_id == @school.next_id
+    invariant every known: Id {
+      if @removed.has(known) and not _rest.has(known) {
+        not school.students.has(known)
+      } else {
+        school.students.get(known) == corrected.students.get(known)
+      }
+    }
+
+    school.remove(id)
+  }
+
+  spec kept = school
   for at in @unmatched_rows() {
+    invariant school.next_id >= @school.next_id
+    invariant every known, _ in @school.students {
+      school.students.get(known) == kept.students.get(known)
+    }
+
     if not @declined.has(at) { school.enroll(@rows[at]) }
   }
 

@@ -62,5 +62,7 @@ pub fn App.decide(edit self, action: Action) {
 pub fn App.pair_with(edit self, id: Id) {
   pairing = @pairing.take() else panic("a row is being paired")
   edit update = @review else panic("a review is open")
+
+  // allow(slow-guard): it runs once for a key, and pairing lists every entry again anyway.
   update.pair(pairing.row, id)
 }
