@@ -24,7 +24,7 @@ fn latest(was: Str, said: Str) -> Text {
 
 fn Record.updated(self, row: Row) -> Record {
   said = row.student.details
-  notes = merged(@notes, row.notes)
+  notes = if said.note == @details.note { row.notes } else { merged(@notes, row.notes) }
   details = Details {
     first: said.first,
     last: latest(@details.last, said.last),
@@ -72,7 +72,7 @@ spec fn follows_row(now: Details, ours: Details, remembered: Details, said: Deta
     and follows(now.last, ours.last, remembered.last, said.last)
     and follows(now.preferred, ours.preferred, remembered.preferred, said.preferred)
     and follows(now.grade, ours.grade, remembered.grade, said.grade)
-    and (now.note == ours.note or not said.note.is_empty())
+    and (now.note == ours.note or not said.note.is_empty() and said.note != remembered.note)
 }
 
 // Returns a student's details with the corrections that this row proposes. An ID isn't one.

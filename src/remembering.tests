@@ -50,3 +50,9 @@ test "what's remembered is saved, and goes with a student who's removed" {
   expect yearbook.roster.records.keys() == [zoe]
   expect book_json.decode(book_json.encode(yearbook)).roster == yearbook.roster
 }
+
+test "a fixed note lasts even if the office repeats its own in other columns" {
+  var school = school_from("first,last,notes,homeroom\nZoe,Novak,band,C2")
+  school.correct(zoe, roster.Student(Details { first: "Zoe", last: "Novak", note: "twin" }))
+  expect school.proposed(zoe, row("first,last,note\nZoe,Novak,\"band, C2\"")).note == "twin"
+}
