@@ -7,7 +7,7 @@ import ./tally
 const columns = [
   ui.TableColumn { title: "No.", width: :fixed(5), align: :right },
   ui.TableColumn { title: "Surname", width: :weighted(3) },
-  ui.TableColumn { title: "First name", width: :weighted(2) },
+  ui.TableColumn { title: "First", width: :weighted(2) },
   ui.TableColumn { title: "Preferred", width: :weighted(2) },
   ui.TableColumn { title: "Grade", width: :fixed(5) },
   ui.TableColumn { title: "Note", width: :weighted(2) },
