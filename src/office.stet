@@ -24,13 +24,14 @@ fn latest(was: Str, said: Str) -> Text {
 
 fn Record.updated(self, row: Row) -> Record {
   said = row.student.details
-  notes = if said.note == @details.note { row.notes } else { merged(@notes, row.notes) }
+  is_repeated = said.note == @details.note
+  notes = if is_repeated { row.notes } else { merged(@notes, row.notes) }
   details = Details {
     first: said.first,
     last: latest(@details.last, said.last),
     preferred: latest(@details.preferred, said.preferred),
     grade: latest(@details.grade, said.grade),
-    note: if said.note.is_empty() { @details.note } else { joined(notes) },
+    note: if is_repeated or said.note.is_empty() { @details.note } else { joined(notes) },
     school_id: latest(@details.school_id, said.school_id),
   }
 
