@@ -1,9 +1,8 @@
 # Notes
 
 ## Open questions
-- **Should a blank cell count when namesakes are matched by preferred name, grade and note?** For now it does, so a row with no note fits the namesake who has none, and the same file matches twice. A column that's absent, or blank in every row, isn't compared.
-- **Does a student whose grade or note is corrected keep their mentions, if the same update adds a namesake?** For now they're queried, as they would be if I made the two changes by hand in either order. A student whose name is corrected keeps theirs.
-- **What should a file with only a homeroom do to an older book's "band, C2"?** Nothing says which part was the homeroom, so it proposes to replace the whole note, and I can decline that.
+- **Should a grade settle a bare name, as in `Kim (9)` below both Alex Kims?** For now it's queried, since rule 2 forbids that link. So is `Alex (9)`.
+- **If `Alex Kim (10)` is queried, and the roster then moves one of them to grade 10, should it be linked?** For now it stays queried until I answer or retype the grade, since a change to the roster settles nothing that's ambiguous.
 
 ## Rules that must always hold
 1. A mention counts for exactly one student, and no words are in two mentions. One that's queried counts for nobody until it's settled.
@@ -16,6 +15,8 @@
 8. An update respells every linked mention of each corrected student, changes no other words, and never passes a mention to another student.
 9. A file that repeats the office's remembered spelling never undoes my fix.
 10. No two students share an ID.
+11. A name that's linked by its grade counts for a student who has that name and is in that grade.
+12. A grade never overrules an answer of mine, and never changes the copy.
 
 ## Other rules
 
@@ -28,7 +29,9 @@
 - A bare first name follows the rule for a bare surname. Settling one that two students on the page share writes it out in full.
 - The longest name wins, and a name never runs across a line break.
 - A surname or a full name before a hyphen and a lower-case word, as in "Chen-led", is a mention, and its ending always stays. A first name there isn't one. The word is read whole if that makes it a roster name or a near miss of one, as "Min-jun" and "Min-jum" are, or if a capital follows the hyphen.
-- Each mention of namesakes is asked about separately. Choosing from the list of completions settles it.
+- Each mention of namesakes is asked about separately, unless its grade settles it. Choosing from the list of completions settles it too.
+- A grade settles a shared name if just one of the students whom it fits is in that grade, and it's that student's full name. The form is the name, one space, and the roster's grade in parentheses, with its case. `()` says nothing of a student who has no grade.
+- One of the roster's grades in that form isn't read as a name, so `Alex Kim (Junior)` doesn't mention a student called Junior.
 - A bare name stays queried while an open query above it might be another student who has that name.
 - A bare name after a title, as in "Mr. Kim" or "Coach Kim", is taken for an adult's and ignored, unless it was a student's mention until the roster changed.
 - A bare name beside another capitalized word, as in "Pat Kim", is queried, unless that's an everyday word such as "Then" or "Senior".
@@ -56,16 +59,18 @@
 - A change closes a query only if its words now spell a student's name. So one about the old spelling stays open after a correction.
 - A change never passes a link to another student, or drops it without a query. If its words have become part of another student's name, that name is queried.
 - A name shares its final period with its sentence, as "King Jr." does. When a correction drops the "Jr.", the period stays if a capital or the end of the line comes next, past any quotation marks. Punctuation at either end of a name stays if it touches a word, so correcting Andre' to Andre leaves "Andre's", and .Bo to Bo leaves "ran.Bo".
-- Gaining a namesake makes a student's mentions queries again, except those that the writer chose. A corrected student keeps theirs.
+- Gaining a namesake makes a student's mentions queries again, except those that the writer chose, or whose grade says that they're that student's. A student whose name is corrected keeps theirs. One who only has their grade or note corrected doesn't.
+- A link that a grade made still depends on that grade after a correction, for as long as the name is shared. So it's queried if its student leaves that grade, or a namesake joins it.
+- A name that a change has left queried isn't settled by the grade that's already after it. Typing or retyping the grade settles it.
 - A name that was marked as not a student is queried again if it becomes a student's full name.
 
 ### Taking in a newer roster
 - A book with no students takes the whole file without a review.
 - A row matches the student who has its ID. Among the rest, a row fits a student who has exactly its first name and surname, both now or both as last imported, unless they have two different IDs. They match if each fits only the other.
-- Those left are tried once more, comparing preferred name, grade and note too, each now or as last imported.
+- Those left are tried once more, comparing preferred name, grade and note too, each now or as last imported. A blank cell counts, so a row with no note fits the namesake who has none. A column that's absent, or blank in every row, isn't compared.
 - An unmatched student is missing. An unmatched row is undecided while it fits a missing student by name, until I call it new. Any other is new. So pairing or splitting can change which rows are undecided.
 - A field is proposed only if the file differs both from what the office last said and from ours. Where nothing is remembered, any difference is.
-- A blank cell or an absent column erases nothing, in the student or in what's remembered. Notes and homerooms are remembered apart, so a new homeroom alone turns "band, C2" into "band, D1". A row still needs a first name.
+- A blank cell or an absent column erases nothing, in the student or in what's remembered. Notes and homerooms are remembered apart, so a new homeroom alone turns "band, C2" into "band, D1". An older book doesn't know which part was the homeroom, so there it proposes replacing the whole note. A row still needs a first name.
 - Every matched student takes their row's ID, if it has one, and has the row remembered, even if I declined the correction. A new ID alone isn't a correction. A declined addition isn't remembered, so it's proposed again.
 - A pair that I make stays on the list even if nothing differs, so that I can split it, and counts as unchanged. Pairing or splitting takes back a decline or a mark for removal. The totals include what's declined.
 - A missing student stays unless I mark them, but is always something to review.
