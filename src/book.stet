@@ -32,9 +32,9 @@ pub type Book {
 
 fn mentions_in(school: Roster, index: NameIndex, page: Draft) -> List<Mention> {
   claim linking.are_found_in(page.text, result)
-  claim linking.are_fair(school, page.marks, result)
+  claim linking.are_fair(school, page, result)
 
-  linking.link(school, spotting.spot(index, page))
+  linking.link(school, page, spotting.spot(index, page))
 }
 
 fn checked(school: Roster, index: NameIndex, take page: Draft) -> Frozen<Page> {

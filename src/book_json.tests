@@ -53,3 +53,15 @@ test "school IDs read back, unless two are the same" {
   expect decode(encode(yearbook)).roster == yearbook.roster
   expect decode(encode(yearbook).replace(`"102"`, `"101"`)) fails Damage.bad_student(_)
 }
+
+test "a book that was saved before grades were read has its namesakes linked" {
+  saved = """
+    \{"minimum": 3, "next_id": 3,
+     "students": [
+       \{"id": 1, "details": \{"first": "Alex", "last": "Kim", "grade": "12", "school_id": "103"}},
+       \{"id": 2, "details": \{"first": "Alex", "last": "Kim", "grade": "9", "school_id": "104"}}
+     ],
+     "pages": [\{"text": "Alex Kim (12) passed to Alex Kim (9).", "marks": []}]}
+    """
+  expect shown(decode(saved)) == "[Alex Kim=1] (12) passed to [Alex Kim=2] (9)."
+}

@@ -177,4 +177,10 @@ pub fn Draft.mark(edit self, span: Span, decision: Decision) {
   })
 }
 
+// Whether the writer has answered for just these words, or a change to the roster is waiting for
+// them to. Saying only that they're a name doesn't count.
+pub fn Draft.is_up_to_writer(self, span: Span) -> Bool {
+  @marks.any(mark => mark.span == span and mark.decision is not :a_name)
+}
+
 pub fn Draft.unmark(edit self, span: Span) { @marks.retain(mark => not mark.span.overlaps(span)) }

@@ -1,12 +1,20 @@
 // Decides which student each name on a page counts for. The spotter only says where to look: every
 // link is checked here against the whole roster.
-import ./draft { Decision, Mark, Span, is_quoted }
+import ./draft { Decision, Draft, Mark, Span, is_quoted }
+import ./grades
 import ./roster { Id, Name, Roster, Student }
 import ./spotting { Query, Reason, Sighting }
 
 pub type Status = linked(Name) | queried(Query) | left_alone
 
-pub data Mention { span: Span, text: Text, status: Status, core: Span? = none }
+pub data Mention {
+  span: Span,
+  text: Text,
+  status: Status,
+  core: Span? = none,
+  // It's linked only because of the grade that follows it.
+  is_by_grade: Bool = false,
+}
 
 // The one student that this mention counts for, if it counts.
 pub fn Mention.student(self) -> Id? {
@@ -70,16 +78,37 @@ spec fn is_chosen(sighting: Sighting, id: Id) -> Bool {
   sighting.kind is :spelled(some(:student(chosen))) and chosen == id
 }
 
+pub spec fn is_in_grade(school: Roster, text: Str, span: Span, id: Id) -> Bool {
+  school.students.get(id) is some(student) and grades.is_given(text, span, student.details.grade)
+}
+
+// The grade after this span is one student's and not the other's, and no answer comes before it.
+spec fn is_told_apart(school: Roster, page: Draft, span: Span, id: Id, other: Id) -> Bool {
+  is_in_grade(school, page.text, span, id)
+    and not is_in_grade(school, page.text, span, other)
+    and not page.is_up_to_writer(span)
+}
+
 // The rules that the mention at `at` has to keep if it's linked.
-spec fn is_sound(school: Roster, sighting: Sighting, mentions: [Mention], at: Int) -> Bool {
+spec fn is_sound(
+  school: Roster,
+  page: Draft,
+  sighting: Sighting,
+  mentions: [Mention],
+  at: Int,
+) -> Bool {
   mention = mentions.get(at) else return false
   text = mention.text
   if text != sighting.text or mention.span != sighting.span { return false }
   id = mention.student() else return true
   if is_full_name(school, id, text) {
-    // A name that two students have counts only for the one whom the writer chose.
-    is_chosen(sighting, id)
-      or every other: Id { other == id or not is_full_name(school, other, text) }
+    // A name that two students have counts only for the one whom the writer chose, or whose
+    // grade follows it.
+    is_chosen(sighting, id) or every other: Id {
+      other == id
+        or not is_full_name(school, other, text)
+        or is_told_apart(school, page, mention.span, id, other)
+    }
   } else {
     // A bare name is that of this student, who is named earlier, and of nobody else who is.
     is_short_name(school, id, text) and is_named(mentions, at, id) and every other: Id {
@@ -88,15 +117,18 @@ spec fn is_sound(school: Roster, sighting: Sighting, mentions: [Mention], at: In
   }
 }
 
-// Words that could be one student's count for another only if the page has that answer on them.
-pub spec fn are_fair(school: Roster, marks: [Mark], mentions: [Mention]) -> Bool {
+// Words that could be one student's count for another only if the page has that answer on them,
+// or they're that other's full name and the grade after them tells the two apart.
+pub spec fn are_fair(school: Roster, page: Draft, mentions: [Mention]) -> Bool {
   every at, mention in mentions {
     if mention.student() is some(id)
-        and not marks.has(Mark { span: mention.span, decision: :student(id) }) {
+        and not page.marks.has(Mark { span: mention.span, decision: :student(id) }) {
       every other: Id {
         other == id
           or not (is_full_name(school, other, mention.text)
             or is_short_name(school, other, mention.text) and is_named(mentions, at, other))
+          or is_full_name(school, id, mention.text)
+            and is_told_apart(school, page, mention.span, id, other)
       }
     }
   }
@@ -127,10 +159,29 @@ spec fn is_clear(school: Roster, sighting: Sighting, mentions: [Mention], at: In
       and every other: Id { other == id or not fits(school, mentions, at, other) }
 }
 
-// Returns a mention for each sighting.
-pub fn link(school: Roster, sightings: [Sighting]) -> List<Mention> {
+// It's this student's full name and fits others too, but its grade tells them from all of those.
+spec fn is_clear_by_grade(
+  school: Roster,
+  page: Draft,
+  sighting: Sighting,
+  mentions: [Mention],
+  at: Int,
+  id: Id,
+) -> Bool {
+  sighting.kind is :spelled(none)
+    and is_full_name(school, id, sighting.text)
+    and not (every other: Id { other == id or not fits(school, mentions, at, other) })
+    and every other: Id {
+      other == id
+        or not fits(school, mentions, at, other)
+        or is_told_apart(school, page, sighting.span, id, other)
+    }
+}
+
+// Returns a mention for each of the page's sightings.
+pub fn link(school: Roster, page: Draft, sightings: [Sighting]) -> List<Mention> {
   claim result.size == sightings.size
-  claim every at in 0..result.size { is_sound(school, sightings[at], result, at) }
+  claim every at in 0..result.size { is_sound(school, page, sightings[at], result, at) }
 
   // A reader never meets a student by a bare name.
   claim every at in 0..result.size {
@@ -139,10 +190,18 @@ pub fn link(school: Roster, sightings: [Sighting]) -> List<Mention> {
     }
   }
 
-  // A name is linked exactly when it's clear.
+  // A name is linked exactly when it's clear, by itself or by its grade.
   claim every at in 0..result.size {
     every id: Id {
-      (result[at].student() == id) == is_clear(school, sightings[at], result, at, id)
+      (result[at].student() == id and not result[at].is_by_grade)
+        == is_clear(school, sightings[at], result, at, id)
+    }
+  }
+
+  claim every at in 0..result.size {
+    every id: Id {
+      (result[at].student() == id and result[at].is_by_grade)
+        == is_clear_by_grade(school, page, sightings[at], result, at, id)
     }
   }
 
@@ -196,7 +255,10 @@ pub fn link(school: Roster, sightings: [Sighting]) -> List<Mention> {
     invariant every id: Id { named.has(id) == is_named(mentions, done, id) }
     invariant every id: Id { pending.has(id) == is_pending(mentions, done, id) }
 
-    status = decide(school, named, pending, sighting)
+    var status = decide(school, named, pending, sighting)
+    graded = choose_by_grade(school, page, sighting, status)
+    if graded is some(name) { status = :linked(name) }
+
     match status {
       :linked(name) => named.add(name.student)
       :queried(query) => if query.reason is not :not_in_full {
@@ -205,10 +267,32 @@ pub fn link(school: Roster, sightings: [Sighting]) -> List<Mention> {
       :left_alone => {}
     }
 
-    mentions.push(Mention { span: sighting.span, text: sighting.text, status, core: sighting.core })
+    mentions.push(Mention {
+      span: sighting.span,
+      text: sighting.text,
+      status,
+      core: sighting.core,
+      is_by_grade: graded is not none,
+    })
   }
 
   mentions
+}
+
+// Answers a query about namesakes, if just one of them is in the grade that follows their name.
+fn choose_by_grade(school: Roster, page: Draft, sighting: Sighting, status: Status) -> Name? {
+  :queried(query) = status else return none
+  if query.reason is not :namesakes or sighting.kind is not :spelled(none) { return none }
+
+  in_grade = query.choices
+    .map(choice => choice.student)
+    .filter(id => grades.is_given(page.text, sighting.span, school.student(id).details.grade))
+  [id] = in_grade else return none
+  if page.is_up_to_writer(sighting.span) or not school.student(id).has_full_name(sighting.text) {
+    return none
+  }
+
+  name_of(school, id, sighting.text)
 }
 
 spec fn could_mean(school: Roster, named: Set<Id>, text: Str, id: Id) -> Bool {

@@ -5,7 +5,7 @@ import ./roster { Form }
 import ./samples { dana, older_alex, roster_of, school, student, younger_alex }
 
 fn mentions_in(students: Roster, page: Draft) -> List<Mention> {
-  link(students, spotting.spot(NameIndex(students), page))
+  link(students, page, spotting.spot(NameIndex(students), page))
 }
 
 // A link is shown as its student's number, and a query as its reason and its choices.

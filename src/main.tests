@@ -192,6 +192,24 @@ test "Ctrl-E writes the copy and the list" with scenarios {
   })
 }
 
+test "names that grades have linked are exported as typed, and count when the book opens again"
+    with scenarios {
+  text = "Alex Kim (12) passed to Alex Kim (9)."
+  with_machine(() => {
+    write_file("roster.csv", samples.namesakes_file)
+    for (arguments, keys) in [("book --roster roster.csv", text), ("book", "")] {
+      editor = start(arguments)
+      press(editor, "{keys}{ctrl('e')}", "Wrote copy.txt")
+      expect read_file("book/copy.txt") == "=== Page 1 ===\n{text}\n"
+      expect read_file("book/too-rare.txt")
+          ?.ends_with("1  Alex Kim (grade 12), on page 1\n1  Alex Kim (grade 9), on page 1\n")
+        == true
+      editor.type_text(quit)
+      expect editor.wait_for_exit(1s) == 0
+    }
+  })
+}
+
 test "after any keys, the saved book and both exported files have all that was done" (steps: Steps)
     with scenarios {
   var writer = Driver(sessions.first_pages)

@@ -52,6 +52,17 @@ pub const office_file = """
 
   """
 
+// Here there are two Bobby Diazes as well.
+pub const namesakes_file = """
+  id,first,preferred,last,grade
+  101,Maya,,Chen,11
+  102,Robert,Bobby,Diaz,12
+  103,Alex,,Kim,12
+  104,Alex,,Kim,9
+  106,Bobby,,Diaz,K
+
+  """
+
 pub fn imported(file: Str, text: Str = "") -> Book {
   var yearbook = book_with([], text)
   yearbook.enroll(roster_csv.read(file))
