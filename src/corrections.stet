@@ -2,6 +2,7 @@
 part respelling
 
 import ./draft { Change, Draft, Mark, Span, writes_name }
+import ./grades
 import ./linking { Mention }
 import ./roster { Form, Id, Roster, Student }
 import ./words
@@ -41,6 +42,7 @@ pub fn update(
   query_lost_names(edit page, mentions, before, after)
   respell(edit page, changes)
   reconsider(edit page, before, after)
+  query_others_grades(edit page, changes, after)
   changes
 }
 
@@ -53,12 +55,13 @@ fn is_shared(school: Roster, id: Id, text: Str) -> Bool {
 }
 
 // A removed student's mentions are queried. And losing a candidate mustn't hand an unsettled name
-// to the one who's left.
+// to the one who's left, nor a new grade to the one who's now in it.
 fn query_lost_names(edit page: Draft, mentions: [Mention], before: Roster, after: Roster) {
   claim page.text == (old page).text
 
   for mention in mentions {
-    if loser_of(mention, before, after) is some(id) { page.mark(mention.span, :maybe(id)) }
+    loser = loser_of(mention, before, after) else loser_by_grade(page, mention, before, after)
+    if loser is some(id) { page.mark(mention.span, :maybe(id)) }
   }
 }
 
@@ -76,6 +79,16 @@ fn loser_of(mention: Mention, before: Roster, after: Roster) -> Id? {
   }
 
   candidates.first_where(id => not after.students.has(id))
+}
+
+// Returns a student whom this mention could mean, if its grade has come to point to another.
+fn loser_by_grade(page: Draft, mention: Mention, before: Roster, after: Roster) -> Id? {
+  if mention.status is not :linked(_) and not is_ambiguous(mention) { return none }
+
+  winner = try grades.student_for(after, page.text, mention.span, mention.text)
+  loser = try mention.candidates().first_where(id => id != winner)
+  is_new = grades.student_for(before, page.text, mention.span, mention.text) != winner
+  if is_new and not page.is_up_to_writer(mention.span) { loser } else { none }
 }
 
 // A change also reaches a mention through the words around it, as when a near miss above it is no

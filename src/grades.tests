@@ -1,6 +1,6 @@
 import ./book { Book }
 import ./driver { Driver, backspace, ctrl, down, home }
-import ./roster { Id }
+import ./roster { Details, Id, Student }
 import ./samples { book_with, imported, namesakes_file, shown, student }
 import ./tally
 
@@ -91,4 +91,67 @@ test "a student's only name isn't settled by a grade that also fits a surname ab
   members = [student("Lee", "", grade: "9"), student("Jo", "Lee", grade: grade)]
   expect shown(book_with(members, "Jo Lee, Lee (9), Lee (10)"))
     == "[Jo Lee=2], {expected} (9), [Lee?] (10)"
+}
+
+// Gives both Alex Kims this surname and these grades, in one change to the roster.
+fn change_alexes(edit yearbook: Book, last: Str, older: Str, younger: Str) {
+  var school = copy yearbook.roster.value
+  for (id, grade) in [(Id(3), older), (Id(4), younger)] {
+    school.correct(id, Student(Details { ..school.student(id).details, last, grade }))
+  }
+
+  yearbook.change_roster(school)
+}
+
+test "a new grade on the roster never passes a mention on, and one answer settles those below" {
+  var yearbook = imported(namesakes_file, "Alex Kim (12) sang. Kim bowed.")
+  last = each("Kim", "Kimura")
+  (older, younger) = each(("9", "12"), ("11", "9"), ("12", "12"))
+  change_alexes(edit yearbook, last, older, younger)
+  expect shown(yearbook) == "[Alex {last}?] (12) sang. [{last}?] bowed."
+  samples.choose(edit yearbook, Id(3))
+  expect shown(yearbook) == "[Alex {last}=3] (12) sang. [{last}=3] bowed."
+}
+
+test "a new grade on the roster neither settles a query nor overrules an answer" {
+  var yearbook = imported(namesakes_file, "Alex Kim (10), Alex Kim (10)")
+  samples.choose(edit yearbook, Id(3))
+  last = each("Kim", "Kimura")
+  change_alexes(edit yearbook, last, "12", "10")
+  expect shown(yearbook) == "[Alex {last}=3] (10), [Alex Kim?] (10)"
+}
+
+test "a student who gains a namesake keeps just the mentions that have their grade" {
+  var yearbook = imported(namesakes_file, "Maya Chen (11), Maya Chen (9), Maya Chen")
+  _ = yearbook.add_students([student("Maya", "Chen", grade: "9")])
+  expect shown(yearbook) == "[Maya Chen=1] (11), [Maya Chen?] (9), [Maya Chen?]"
+}
+
+test "a removed namesake's mentions are queried, whatever their grade" {
+  var yearbook = typed("Alex Kim{ctrl('n')}1 (9), Alex Kim (12), Alex Kim (9)").state.book
+  if each(false, true) {
+    _ = yearbook.add_students([student("Alex", "Kim", grade: "K")])
+  }
+
+  yearbook.remove_student(Id(3))
+  expect shown(yearbook) == "[Alex Kim?] (9), [Alex Kim?] (12), [Alex Kim=4] (9)"
+}
+
+test "a respelled name still follows its grade" {
+  var yearbook = imported(namesakes_file, "Alex Kim (12)")
+  if each(false, true) {
+    yearbook.correct_student(Id(3), student("Alex", "Ng", grade: "12"))
+  }
+
+  change_alexes(edit yearbook, "Kimura", "12", "9")
+  expect shown(yearbook) == "[Alex Kimura=3] (12)"
+
+  var writer = Driver.of(yearbook)
+  expect writer.book_after("{backspace.repeat(3)}9)") == "[Alex Kimura=4] (9)"
+}
+
+test "a student who's corrected into a namesake keeps their mentions, whatever their grade" {
+  var yearbook = imported(namesakes_file, "Maya Chen (11), Maya Chen (9)")
+  yearbook.correct_student(Id(1), student("Alex", "Kim", grade: each("9", "11")))
+  expect shown(yearbook) == "[Alex Kim=1] (11), [Alex Kim=1] (9)"
 }

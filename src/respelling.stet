@@ -78,9 +78,13 @@ pub fn respellings(
     // A new grade or ID doesn't keep a mention from a namesake who arrives along with it.
     is_kept = if student.details.has_names_of(before.student(id).details) {
       page.marks.has(Mark { span: mention.span, decision: :student(id) })
+    } else if mention.is_by_grade and is_shared(after, id, spelled) {
+      // A mark would pass for the writer's answer, and the link would stop following its grade.
+      false
     } else {
       page.marks.any(mark => mark.span == mention.span)
         or is_shared(after, id, spelled)
+          and not is_kept_by_grade(after, id, spelled, page.text, mention.span)
         or spelled != mention.text and student.details.last.is_empty()
     }
 
@@ -93,6 +97,17 @@ pub fn respellings(
   }
 
   found
+}
+
+// Whether the student's grade follows this span, and nobody else in that grade has the name.
+fn is_kept_by_grade(school: Roster, id: Id, name: Str, text: Str, span: Span) -> Bool {
+  grade = school.student(id).details.grade
+  grades.is_given(text, span, grade)
+    and school.students.all(
+      (other, student) => other == id
+        or student.details.grade != grade
+        or student.form_of(name) is none
+    )
 }
 
 // The writer's "de la Cruz" stays in lower case, since only they know where a sentence begins.
@@ -235,6 +250,22 @@ fn respell(edit page: Draft, changes: [Respelling]) {
       Span { start: each.change.span.start + growth, end: each.change.span.end + growth },
       each,
     )
+    growth += each.change.growth()
+  }
+}
+
+// Queries each respelled name that the grade after it would give to another student.
+fn query_others_grades(edit page: Draft, changes: [Respelling], school: Roster) {
+  var growth = 0
+  for each in changes {
+    start = each.change.span.start + growth
+    span = Span { start, end: start + each.name.size }
+    if grades.student_for(school, page.text, span, each.name) is some(id)
+        and id != each.student
+        and not page.is_up_to_writer(span) {
+      page.mark(span, :maybe(each.student))
+    }
+
     growth += each.change.growth()
   }
 }
