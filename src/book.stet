@@ -70,6 +70,20 @@ pub fn Book.edit_page(edit self, at: Size, change: fn(edit Draft)) {
   @pages[at] = checked(@roster, @index, changed)
 }
 
+// Puts what the writer has typed or pasted in place of a span.
+pub fn Book.type_over(edit self, page: Size, span: Span, typed: Str) {
+  require span.start <= span.end <= @pages[page].draft.text.size
+
+  claim differ_only_at(@pages, old @pages, page)
+  spec was = (old @pages)[page].draft.text.bytes
+  claim @pages[page].draft.text.bytes == was[..span.start] + typed.bytes + was[span.end..]
+
+  var changed = @pages[page].draft
+  changed.replace(span, typed)
+  corrections.follow_typed_grade(edit changed, span.start, @roster)
+  @pages[page] = checked(@roster, @index, changed)
+}
+
 pub fn Book.insert_page(edit self, at: Size) {
   @pages.insert(at, checked(@roster, @index, Draft()))
 }

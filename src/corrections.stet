@@ -177,3 +177,19 @@ fn newly_named(text: Str, before: Roster, after: Roster) -> Id? {
 
   none
 }
+
+// A query that a change has left open gives way to a grade that the writer types after it. `at` is
+// where they've just typed or deleted.
+pub fn follow_typed_grade(edit page: Draft, at: Size, school: Roster) {
+  claim page.text == (old page).text
+
+  // No answer of the writer's is lost.
+  claim every mark in (old page).marks { mark.decision is :maybe(_) or page.marks.has(mark) }
+
+  for mark in page.marks.filter(each => each.decision is :maybe(_) and each.span.end <= at) {
+    name = page.text.slice(mark.span.start, mark.span.end) else continue
+    id = grades.student_for(school, page.text, mark.span, name) else continue
+    is_in_grade = at < grades.end_of(mark.span, school.student(id).details.grade)
+    if is_in_grade and is_shared(school, id, name) { page.remove_mark(mark) }
+  }
+}

@@ -184,3 +184,5 @@ pub fn Draft.is_up_to_writer(self, span: Span) -> Bool {
 }
 
 pub fn Draft.unmark(edit self, span: Span) { @marks.retain(mark => not mark.span.overlaps(span)) }
+
+pub fn Draft.remove_mark(edit self, mark: Mark) { @marks.retain(each => each != mark) }

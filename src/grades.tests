@@ -155,3 +155,20 @@ test "a student who's corrected into a namesake keeps their mentions, whatever t
   yearbook.correct_student(Id(1), student("Alex", "Kim", grade: each("9", "11")))
   expect shown(yearbook) == "[Alex Kim=1] (11), [Alex Kim=1] (9)"
 }
+
+test "retyping the grade settles a name that a change left open, but typing beside it doesn't" {
+  var yearbook = imported(namesakes_file, "Alex Kim (12), Alex Kim (12)")
+  change_alexes(edit yearbook, "Kim", "9", "12")
+  var writer = Driver.of(yearbook)
+  expect writer.book_after("{home}So {driver.end}.{backspace}")
+    == "So [Alex Kim?] (12), [Alex Kim?] (12)"
+  expect writer.book_after("{driver.left}{backspace}{backspace}9")
+    == "So [Alex Kim?] (12), [Alex Kim=3] (9)"
+}
+
+test "no grade gives a removed student's mention to the only one who still has the name" {
+  var yearbook = imported(namesakes_file, "Alex Kim (12)")
+  yearbook.remove_student(Id(3))
+  var writer = Driver.of(yearbook)
+  expect writer.book_after("{backspace.repeat(3)}9)") == "[Alex Kim?] (9)"
+}

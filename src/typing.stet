@@ -57,7 +57,7 @@ fn App.replace(edit self, span: Span, replacement: Str) {
   extends_step = @is_typing_word and is_one_character and replacement is not " " | "\n"
   @change(
     extends_step: extends_step,
-    (edit yearbook) => yearbook.edit_page(page, (edit typed) => typed.replace(span, replacement)),
+    (edit yearbook) => yearbook.type_over(page, span, replacement),
   )
   @move_to(span.start + replacement.size)
   @is_typing_word = is_one_character
