@@ -172,3 +172,20 @@ test "no grade gives a removed student's mention to the only one who still has t
   var writer = Driver.of(yearbook)
   expect writer.book_after("{backspace.repeat(3)}9)") == "[Alex Kim?] (9)"
 }
+
+test "a grade that's spelled like a name isn't counted, queried or corrected" {
+  members = [
+    student("Junior", "Santos"),
+    student("Al", "Li", grade: "Junior"),
+    student("Al", "Li", grade: "Senior"),
+  ]
+  var yearbook = book_with(members, "Al Li (Junior), Junior Santos, Al Li (Junior), Junior")
+  expect shown(yearbook) == "[Al Li=2] (Junior), [Junior Santos=1], [Al Li=2] (Junior), [Junior=1]"
+  yearbook.correct_student(Id(1), student("Júnior", "Santos"))
+  expect shown(yearbook) == "[Al Li=2] (Junior), [Júnior Santos=1], [Al Li=2] (Junior), [Júnior=1]"
+}
+
+test "a name in parentheses that's nobody's grade is still a mention" {
+  expect after_typing("Robert Diaz (Bobby), Alex Kim (Maya Chen)")
+    == "[Robert Diaz=2] ([Bobby=2]), [Alex Kim?] ([Maya Chen=1])"
+}

@@ -17,6 +17,8 @@ pub type NameIndex {
   pub readonly quoted_names: Lexicon = Lexicon.new(),
   // The words of names that have a hyphen in them, as they're spelled.
   pub readonly hyphenated_words: Set<Text> = Set(),
+  // The grades that students are in.
+  pub readonly grades: Set<Text> = Set(),
   // The most parts that any of `full_names` has.
   pub readonly max_parts: Size = 0,
 }
@@ -34,6 +36,7 @@ pub fn NameIndex.new(school: Roster) -> NameIndex {
     }
 
     index.add_keys(id, student)
+    index.grades.add(student.details.grade)
   }
 
   index

@@ -3,6 +3,7 @@ part near_misses, hyphens
 
 import unicode
 import ./draft { Decision, Draft, Mark, Span, is_quoted }
+import ./grades
 import ./name_index { Exact, NameIndex }
 import ./roster { Id, Name }
 import ./typos { Lexicon, Match }
@@ -81,7 +82,7 @@ pub fn spot(index: NameIndex, page: Draft) -> List<Sighting> {
   spotter.marks = marks_by_word(page, spotter.words)
 
   var at = 0
-  while at < spotter.words.size { at = spotter.spot_at(at) }
+  while at < spotter.words.size { at = spotter.past_grade(spotter.spot_at(at)) }
   take spotter.sightings
 }
 
@@ -134,6 +135,22 @@ fn Spotter.spot_at(edit self, at: Size) -> Size {
   if is_short(at, name) { return @spot_short_name(at, name) }
   @add(name.span, :spelled(@decision_on(at, name.span)))
   name.end
+}
+
+// If a name's grade begins at this word, returns the word after it. Otherwise correcting a student
+// called Junior would rewrite "Alex Kim (Junior)". Words that have a mark are still read.
+fn Spotter.past_grade(self, at: Size) -> Size {
+  name = @sightings.last()?.span else return at
+  if @words.get(at)?.span.start != name.end + " (".size { return at }
+
+  var next = at
+  for grade in @index.grades {
+    if not grades.is_given(@text, name, grade) { continue }
+    end = @words.partition_point(word => word.span.start < grades.end_of(name, grade))
+    while next < end and @marks[next] is none { next += 1 }
+  }
+
+  next
 }
 
 // A student's only name counts as short, since it may just as well be part of someone else's.
