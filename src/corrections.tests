@@ -328,12 +328,20 @@ table Gap    | text: Str {
   space      | " "
   ending     | "-led "
   particle   | " van "
+  ninth      | " (9) "
+  tenth      | " (10), "
 }
 
-data Person { first: First, last: Last, preferred: First? }
+table Grade | text: Str {
+  ninth     | "9"
+  tenth     | "10"
+  blank     | ""
+}
+
+data Person { first: First, last: Last, preferred: First?, grade: Grade }
 
 fn Person.student(self) -> Student {
-  student(@first.text, @last.text, preferred: @preferred?.text else "")
+  student(@first.text, @last.text, preferred: @preferred?.text else "", grade: @grade.text)
 }
 
 type Seat = Int where 0 <= it < 3
@@ -394,7 +402,10 @@ test "a correction that changes no name changes no words and no links" (
   opening = Written { seat, form: :full, slip: :chosen, gap }
   var yearbook = book_about(people, [opening, Written { ..opening, form }] + story)
   before = shown(yearbook)
-  details = Details { ..people[seat].student().details, grade: "12" }
+  var details = Details { ..people[seat].student().details, note: "band" }
+
+  // A link may depend on a grade that's in the copy.
+  if not before.contains("({details.grade})") { details.grade = "12" }
   yearbook.correct_student(Id(seat + 1), Student(details))
   expect shown(yearbook) == before
 }
@@ -434,7 +445,10 @@ test "no changes that are made together do harm" (
       :stays => {}
       :becomes(person) => if person != people[seat] {
         school.correct(id, person.student())
-        corrected.push(id)
+
+        // A new grade alone doesn't keep a mention from a namesake who arrives with it.
+        regraded = Person { ..people[seat], grade: person.grade }
+        if person != regraded { corrected.push(id) }
       }
       :leaves => school.remove(id)
     }

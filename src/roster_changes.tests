@@ -94,6 +94,19 @@ fn is_read_whole(yearbook: Book, text: Str, place: Span) -> Bool {
   )
 }
 
+// Others have this name too, and the grade after it isn't this student's alone.
+fn is_grade_unclear(yearbook: Book, text: Str, place: Span, id: Id) -> Bool {
+  students = yearbook.roster.students
+  sharing = students.keys().filter(
+    each => Form.all.any(
+      form => spellings(students[each].details, form).has(text[place.start..place.end])
+    )
+  )
+  sharing.size > 1
+    and sharing.filter(each => text[place.end..].starts_with(" ({students[each].details.grade})"))
+      != [id]
+}
+
 // `after` is the book once the students in `corrected` have been, and any others added or removed.
 pub fn expect_no_harm(before: Book, after: Book, corrected: [Id]) {
   expect after.pages.size == before.pages.size and after.minimum == before.minimum
@@ -124,9 +137,11 @@ pub fn expect_no_harm(before: Book, after: Book, corrected: [Id]) {
       expect counted.all(id => id == link.student)
       expect now.any(each => each.status is not :left_alone)
 
-      // A corrected full name stays linked, unless the words beside it make another name of it.
+      // A corrected full name stays linked, unless the words beside it make another name of it,
+      // or it was linked by a grade that no longer says who's meant.
       if corrected.has(link.student)
           and link.form.is_full
+          and not (mention.is_by_grade and is_grade_unclear(after, text, place, link.student))
           and not now.any(each => runs_on(text, place, each.span))
           and not follows_a_name(after, text[..place.start])
           and not is_read_whole(after, text, place) {

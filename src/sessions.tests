@@ -1,7 +1,8 @@
 // What a writer may do at the keyboard, and plain models of what has to hold afterward.
-import ./book { Book }
+import ./book { Book, Page }
 import ./driver { backspace, ctrl, delete, down, escape, home, left, up }
-import ./roster { Id }
+import ./linking { Mention }
+import ./roster { Details, Id }
 
 pub const first_pages: List<Str> = [
   "Dana Kim met Alex Kim. Kim",
@@ -10,6 +11,8 @@ pub const first_pages: List<Str> = [
 
 pub table Step    | keys: Text {
   namesake        | "Alex Kim, "
+  graded_namesake | "Alex Kim (9)"
+  grade           | " (12)"
   sibling         | "Dana Kim"
   surname         | "Kim"
   long_name       | "Ana de la Cruz. "
@@ -42,6 +45,7 @@ pub table Step    | keys: Text {
   correct_first   | "{ctrl('r')}kim\rs\r{escape}"
   prefer_name     | "{ctrl('r')}kim\r\tMaya\r{escape}"
   drop_surname    | "{ctrl('r')}kim\r\t\t{backspace.repeat(8)}\r{escape}"
+  correct_grade   | "{ctrl('r')}kim\r\t\t\t{backspace.repeat(2)}9\r{escape}"
   add_junior      | "{ctrl('r')}chen\r\t\t Jr.\r{escape}"
   make_namesake   | "{ctrl('r')}+Dana\t\tKim\r{escape}"
   remove_student  | "{ctrl('r')}kim\r\t\t\t\t\t\t\r{escape}"
@@ -57,6 +61,43 @@ pub table Step    | keys: Text {
 
 pub type Steps = List<Step> where it.size <= 30
 
+fn is_full_name(details: Details, text: Str) -> Bool {
+  beginnings = [
+    details.first,
+    details.preferred,
+    "{details.first} \"{details.preferred}\"",
+    "{details.first} “{details.preferred}”",
+  ]
+  beginnings.any(given => not given.is_empty() and text == "{given} {details.last}".trim())
+}
+
+// An answer comes first. Without one, a shared full name goes to the one student in its grade.
+fn expect_right_namesake(yearbook: Book, page: Page, mention: Mention) {
+  mark = page.draft.marks.first_where(each => each.span == mention.span)
+  if mark?.decision is some(decision) and decision is not :a_name {
+    if mention.student() is some(id) { expect decision == :student(id) }
+    return
+  }
+
+  students = yearbook.roster.students
+  namesakes = students.keys().filter(id => is_full_name(students[id].details, mention.text))
+  in_grade = students.keys().filter(id => {
+    grade = students[id].details.grade
+    grade != "" and page.draft.text[mention.span.end..].starts_with(" ({grade})")
+  })
+
+  match mention.status {
+    :linked(name) if namesakes.size > 1 =>
+      expect in_grade.filter(id => namesakes.has(id)) == [name.student]
+    :queried(query) if query.reason is :namesakes => if in_grade.filter(
+      id => mention.candidates().has(id)
+    ) is [only] {
+      expect not namesakes.has(only)
+    }
+    else => {}
+  }
+}
+
 // This works from the roster's details and the page's text, and shares no code with the linker.
 pub fn expect_rules_hold(yearbook: Book) {
   school_ids = yearbook.roster.students
@@ -70,16 +111,10 @@ pub fn expect_rules_hold(yearbook: Book) {
       text = page.draft.text[mention.span.start..mention.span.end]
       expect mention.span.start >= end and mention.text == text
       end = mention.span.end
+      expect_right_namesake(yearbook, page, mention)
 
       :linked(name) = mention.status else continue
-      details = yearbook.roster.student(name.student).details
-      beginnings = [
-        details.first,
-        details.preferred,
-        "{details.first} \"{details.preferred}\"",
-        "{details.first} “{details.preferred}”",
-      ]
-      if beginnings.any(given => text == "{given} {details.last}".trim()) {
+      if is_full_name(yearbook.roster.student(name.student).details, text) {
         named.push_unique(name.student)
       } else {
         expect named.filter(id => {

@@ -1,6 +1,7 @@
 // Generated books, fixes, newer rosters and reviews, checked against the rules that must hold.
 import ./book { Book }
 import ./book_json
+import ./draft { Span }
 import ./driver { Driver, ctrl, down, escape, up }
 import ./roster { Details, Id, Student }
 import ./roster_changes
@@ -31,7 +32,8 @@ fn written(lines: [Line]) -> List<Text> {
 
 fn file_of(rows: [Text]) -> Text { "id,first,last,preferred,grade\n{rows.join("\n")}" }
 
-// Each student is named in full and by each bare name, and the first few queries are answered.
+// Each student is named in full and by each bare name, and the first few queries are answered. A
+// second page names them with their grades.
 fn book_about(lines: [Line], answers: Pick) -> Book {
   file = file_of(written(lines))
   sentences = roster_csv.read(file).map(row => {
@@ -40,8 +42,15 @@ fn book_about(lines: [Line], answers: Pick) -> Book {
   })
 
   var yearbook = samples.imported(file, sentences.join(" "))
+  captions = roster_csv.read(file).map(row => {
+    student = row.student
+    "{student.full_name} ({student.details.grade}) saw {student.spelled(:surname)}."
+  })
+
+  yearbook.insert_page(1)
+  yearbook.type_over(1, Span { start: 0, end: 0 }, captions.join(" "))
   for _ in 0..answers {
-    if yearbook.query_count() > 0 { samples.answer(edit yearbook, _ => true) }
+    if yearbook.pages[0].query_count() > 0 { samples.answer(edit yearbook, _ => true) }
   }
 
   yearbook
@@ -109,7 +118,7 @@ fn outcome(yearbook: Book) -> (Text, Int, List<Text>) {
   counts = tally.counts(yearbook)
   listed =
     yearbook.roster.students.map((id, student) => "{student.details} {counts.get(id) else 0}")
-  (yearbook.pages[0].draft.text, yearbook.query_count(), listed.sorted())
+  (yearbook.pages.map(page => page.draft.text).join("\n"), yearbook.query_count(), listed.sorted())
 }
 
 test "the order of the rows never affects the copy or the counts" (
