@@ -2,6 +2,7 @@
 import ./completion { Directory }
 import ./corrections { Respelling }
 import ./draft { Draft, Mark, Span }
+import ./grades
 import ./linking { Mention }
 import ./name_index { NameIndex }
 import ./roster { Form, Id, Name, Roster, Row, Student }
@@ -33,6 +34,20 @@ pub type Book {
 fn mentions_in(school: Roster, index: NameIndex, page: Draft) -> List<Mention> {
   claim linking.are_found_in(page.text, result)
   claim linking.are_fair(school, page, result)
+
+  // A name that's linked by its grade counts for a student who has that name and is in that grade,
+  // and the writer hasn't said whose it is, or that it's nobody's.
+  claim every mention in result {
+    if mention.is_by_grade {
+      mention.student() is some(id)
+        and school.students.get(id) is some(student)
+        and student.has_full_name(mention.text)
+        and grades.is_given(page.text, mention.span, student.details.grade)
+        and every mark in page.marks {
+          mark.span != mention.span or mark.decision is not :student(_) | :not_a_student
+        }
+    }
+  }
 
   linking.link(school, page, spotting.spot(index, page))
 }
@@ -224,19 +239,42 @@ fn rechecked(
   }
 
   // Reopening one mention can change how the next is read, so each may need a round of its own.
-  var latest = checked(school, index, page)
+  var latest = checked_with_grades(school, index, edit page, changes)
   for _ in before {
     invariant page.text == (old page).text and corrections.has_no_new_choice(page, old page)
     invariant latest.draft == page and latest.mentions == mentions_in(school, index, page)
+    invariant corrections.are_none_taken(latest.mentions, changes, changes.size)
 
     marks = corrections.reopenings(before, changes, latest.mentions)
     if marks.all(mark => page.marks.has(mark)) { break }
     for mark in marks { page.mark(mark.span, mark.decision) }
 
-    latest = checked(school, index, page)
+    latest = checked_with_grades(school, index, edit page, changes)
   }
 
   latest
+}
+
+// Checks a page, and queries any respelled name that its grade would give to another student.
+fn checked_with_grades(
+  school: Roster,
+  index: NameIndex,
+  edit page: Draft,
+  changes: [Respelling],
+) -> Frozen<Page> {
+  claim page.text == (old page).text and corrections.has_no_new_choice(page, old page)
+  claim result.draft == page and result.mentions == mentions_in(school, index, page)
+  claim corrections.are_none_taken(result.mentions, changes, changes.size)
+
+  // This ends, since no grade links a name once it's marked.
+  loop {
+    invariant page.text == (old page).text and corrections.has_no_new_choice(page, old page)
+
+    latest = checked(school, index, page)
+    marks = corrections.taken_by_grade(changes, latest.mentions)
+    if marks.is_empty() { return latest }
+    for mark in marks { page.mark(mark.span, mark.decision) }
+  }
 }
 
 // Writes a student's name in place of a span, and returns where it is. A full name stays with this

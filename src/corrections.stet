@@ -42,7 +42,6 @@ pub fn update(
   query_lost_names(edit page, mentions, before, after)
   respell(edit page, changes)
   reconsider(edit page, before, after)
-  query_others_grades(edit page, changes, after)
   changes
 }
 

@@ -78,7 +78,7 @@ spec fn is_chosen(sighting: Sighting, id: Id) -> Bool {
   sighting.kind is :spelled(some(:student(chosen))) and chosen == id
 }
 
-pub spec fn is_in_grade(school: Roster, text: Str, span: Span, id: Id) -> Bool {
+spec fn is_in_grade(school: Roster, text: Str, span: Span, id: Id) -> Bool {
   school.students.get(id) is some(student) and grades.is_given(text, span, student.details.grade)
 }
 
@@ -127,7 +127,8 @@ pub spec fn are_fair(school: Roster, page: Draft, mentions: [Mention]) -> Bool {
         other == id
           or not (is_full_name(school, other, mention.text)
             or is_short_name(school, other, mention.text) and is_named(mentions, at, other))
-          or is_full_name(school, id, mention.text)
+          or mention.is_by_grade
+            and is_full_name(school, id, mention.text)
             and is_told_apart(school, page, mention.span, id, other)
       }
     }
@@ -205,6 +206,8 @@ pub fn link(school: Roster, page: Draft, sightings: [Sighting]) -> List<Mention>
     }
   }
 
+  claim every mention in result { mention.status is :linked(_) or not mention.is_by_grade }
+
   // Any other is queried, unless the writer has said that it isn't a student.
   claim every at in 0..result.size {
     (result[at].status is :left_alone) == (sightings[at].kind is :left_alone)
@@ -254,7 +257,16 @@ pub fn link(school: Roster, page: Draft, sightings: [Sighting]) -> List<Mention>
     invariant mentions.size == done
     invariant every id: Id { named.has(id) == is_named(mentions, done, id) }
     invariant every id: Id { pending.has(id) == is_pending(mentions, done, id) }
+    invariant every at in 0..done {
+      every id: Id {
+        (mentions[at].student() == id and mentions[at].is_by_grade)
+          == is_clear_by_grade(school, page, sightings[at], mentions, at, id)
+      }
+    }
 
+    spec earlier = mentions
+    spec was_named = named
+    spec was_pending = pending
     var status = decide(school, named, pending, sighting)
     graded = choose_by_grade(school, page, sighting, status)
     if graded is some(name) { status = :linked(name) }
@@ -274,6 +286,22 @@ pub fn link(school: Roster, page: Draft, sightings: [Sighting]) -> List<Mention>
       core: sighting.core,
       is_by_grade: graded is not none,
     })
+
+    prove every at in 0..done {
+      every id: Id {
+        fits(school, mentions, at, id) == fits(school, earlier, at, id)
+      }
+    }
+
+    prove every id: Id {
+      fits(school, mentions, done, id)
+        == (could_mean(school, was_named, sighting.text, id)
+          or could_mean(school, was_pending, sighting.text, id))
+    }
+
+    prove every id: Id {
+      (graded?.student == id) == is_clear_by_grade(school, page, sighting, mentions, done, id)
+    }
   }
 
   mentions
@@ -281,13 +309,46 @@ pub fn link(school: Roster, page: Draft, sightings: [Sighting]) -> List<Mention>
 
 // Answers a query about namesakes, if just one of them is in the grade that follows their name.
 fn choose_by_grade(school: Roster, page: Draft, sighting: Sighting, status: Status) -> Name? {
+  claim every id: Id {
+    (result?.student == id)
+      == (status is :queried(query)
+        and query.reason is :namesakes
+        and sighting.kind is :spelled(none)
+        and not page.is_up_to_writer(sighting.span)
+        and is_full_name(school, id, sighting.text)
+        and is_offered(query, id)
+        and is_in_grade(school, page.text, sighting.span, id)
+        and every choice in query.choices {
+          choice.student == id or not is_in_grade(school, page.text, sighting.span, choice.student)
+        })
+  }
+
+  claim if result is some(name) {
+    school.students.get(name.student) is some(student)
+      and student.form_of(sighting.text) == name.form
+  }
+
   :queried(query) = status else return none
   if query.reason is not :namesakes or sighting.kind is not :spelled(none) { return none }
 
-  in_grade = query.choices
-    .map(choice => choice.student)
-    .filter(id => grades.is_given(page.text, sighting.span, school.student(id).details.grade))
-  [id] = in_grade else return none
+  var found: Id? = none
+  for done, choice in query.choices {
+    invariant if found is some(id) {
+      is_offered(query, id) and is_in_grade(school, page.text, sighting.span, id)
+    }
+
+    invariant every at in 0..done {
+      found == query.choices[at].student
+        or not is_in_grade(school, page.text, sighting.span, query.choices[at].student)
+    }
+
+    if grades.is_given(page.text, sighting.span, school.student(choice.student).details.grade) {
+      if found is some(other) and other != choice.student { return none }
+      found = choice.student
+    }
+  }
+
+  id = try found
   if page.is_up_to_writer(sighting.span) or not school.student(id).has_full_name(sighting.text) {
     return none
   }
@@ -332,6 +393,31 @@ fn decide(school: Roster, named: Set<Id>, pending: Set<Id>, sighting: Sighting) 
       }
   }
 
+  // A full name that may mean someone else too is a query about namesakes.
+  claim every id: Id {
+    every other: Id {
+      if sighting.kind is :spelled(none)
+          and is_full_name(school, id, sighting.text)
+          and other != id
+          and (could_mean(school, named, sighting.text, other)
+            or could_mean(school, pending, sighting.text, other)) {
+        result is :queried(query) and query.reason is :namesakes
+      }
+    }
+  }
+
+  // That offers just those who may be meant, whom a grade then chooses among.
+  claim if sighting.kind is :spelled(none)
+      and result is :queried(query)
+      and query.reason is :namesakes {
+    every id: Id {
+      is_offered(query, id)
+          == (could_mean(school, named, sighting.text, id)
+            or could_mean(school, pending, sighting.text, id))
+        and any choice in query.choices { choice.student != id }
+    }
+  }
+
   decision = match sighting.kind {
     :spelled(answer) => answer
     :doubtful(query) => return :queried(query)
@@ -346,6 +432,12 @@ fn decide(school: Roster, named: Set<Id>, pending: Set<Id>, sighting: Sighting) 
   }
 
   possible = meanings(school, named, pending, text)
+
+  // Two meanings are two different students.
+  prove if possible is [first, second, ..] {
+    first != second and possible.has(first) and possible.has(second)
+  }
+
   if decision is none
       and possible is [id]
       and (named.has(id) or school.student(id).has_full_name(text)) {

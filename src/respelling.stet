@@ -254,18 +254,40 @@ fn respell(edit page: Draft, changes: [Respelling]) {
   }
 }
 
-// Queries each respelled name that the grade after it would give to another student.
-fn query_others_grades(edit page: Draft, changes: [Respelling], school: Roster) {
-  var growth = 0
-  for each in changes {
+// No grade has given any of the first `count` respelled names to another student.
+pub spec fn are_none_taken(after: [Mention], changes: [Respelling], count: Int) -> Bool {
+  every at, each in changes {
+    every mention in after {
+      if at < count
+          and mention.is_by_grade
+          and mention.span.start == each.change.span.start + shift(changes[..at]) {
+        mention.student() == each.student
+      }
+    }
+  }
+}
+
+// Returns marks that query each respelled name that the grade after it has given to someone else.
+pub fn taken_by_grade(changes: [Respelling], after: [Mention]) -> List<Mark> {
+  claim every mark in result { mark.decision is :maybe(_) }
+  claim if result.is_empty() { are_none_taken(after, changes, changes.size) }
+
+  var marks = List<Mark>(), growth = 0
+  for done, each in changes {
+    invariant growth == shift(changes[..done])
+    invariant if marks.is_empty() { are_none_taken(after, changes, done) }
+
     start = each.change.span.start + growth
-    span = Span { start, end: start + each.name.size }
-    if grades.student_for(school, page.text, span, each.name) is some(id)
-        and id != each.student
-        and not page.is_up_to_writer(span) {
-      page.mark(span, :maybe(each.student))
+    if after.first_where(
+      mention => mention.is_by_grade
+        and mention.span.start == start
+        and mention.student() != each.student
+    ) is some(taken) {
+      marks.push(Mark { span: taken.span, decision: :maybe(each.student) })
     }
 
     growth += each.change.growth()
   }
+
+  marks
 }
