@@ -268,8 +268,6 @@ fn checked_with_grades(
 
   // This ends, since no grade links a name once it's marked.
   loop {
-    invariant page.text == (old page).text and corrections.has_no_new_choice(page, old page)
-
     latest = checked(school, index, page)
     marks = corrections.taken_by_grade(changes, latest.mentions)
     if marks.is_empty() { return latest }

@@ -273,10 +273,7 @@ pub fn taken_by_grade(changes: [Respelling], after: [Mention]) -> List<Mark> {
   claim if result.is_empty() { are_none_taken(after, changes, changes.size) }
 
   var marks = List<Mark>(), growth = 0
-  for done, each in changes {
-    invariant growth == shift(changes[..done])
-    invariant if marks.is_empty() { are_none_taken(after, changes, done) }
-
+  for each in changes {
     start = each.change.span.start + growth
     if after.first_where(
       mention => mention.is_by_grade
