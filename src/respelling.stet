@@ -260,7 +260,8 @@ pub spec fn are_none_taken(after: [Mention], changes: [Respelling], count: Int) 
     every mention in after {
       if at < count
           and mention.is_by_grade
-          and mention.span.start == each.change.span.start + shift(changes[..at]) {
+          and mention.span.start == each.change.span.start + shift(changes[..at])
+          and mention.span.end == mention.span.start + each.name.size {
         mention.student() == each.student
       }
     }
@@ -275,12 +276,9 @@ pub fn taken_by_grade(changes: [Respelling], after: [Mention]) -> List<Mark> {
   var marks = List<Mark>(), growth = 0
   for each in changes {
     start = each.change.span.start + growth
-    if after.first_where(
-      mention => mention.is_by_grade
-        and mention.span.start == start
-        and mention.student() != each.student
-    ) is some(taken) {
-      marks.push(Mark { span: taken.span, decision: :maybe(each.student) })
+    span = Span { start, end: start + each.name.size }
+    if after.any(now => now.is_by_grade and now.span == span and now.student() != each.student) {
+      marks.push(Mark { span, decision: :maybe(each.student) })
     }
 
     growth += each.change.growth()
