@@ -32,6 +32,10 @@ while len(surnames) < STUDENTS - 1:
     surnames.add(random.choice(["", "", "", "de la "]) + made_up_word())
 students = [("Maya", "Aaberg")] + [(random.choice(first_names), last) for last in sorted(surnames)]
 
+# Only their grades tell these namesakes apart. Any who went unlinked would be listed as too rare.
+GRADES = ["K", *range(1, 13)]
+CAPTION = ", ".join(f"Alex Quixby ({grade})" for grade in GRADES) + "."
+
 expected = collections.Counter()
 pages = []
 for _ in range(PAGES):
@@ -42,7 +46,7 @@ for _ in range(PAGES):
             f"cheered until the lights came up. Everyone agreed that {last} had never played better."
         )
         expected[f"{first} {last}"] += 2
-    pages.append({"text": " ".join(sentences)})
+    pages.append({"text": " ".join(sentences + [CAPTION])})
 
 os.mkdir("book")
 with open("book/book.json", "w") as file:
@@ -53,8 +57,9 @@ with open("book/book.json", "w") as file:
 def editor(roster):
     """Opens the book with this roster, and gives a function that types keys and awaits a text."""
     with open("roster.csv", "w") as file:
-        file.write("id,first,last\n")
-        file.writelines(f"{number},{first},{last}\n" for number, (first, last) in roster)
+        file.write("id,first,last,grade\n")
+        file.writelines(f"{number},{first},{last},\n" for number, (first, last) in roster)
+        file.writelines(f"Q{grade},Alex,Quixby,{grade}\n" for grade in GRADES)
 
     keyboard, terminal = pty.openpty()
     fcntl.ioctl(terminal, termios.TIOCSWINSZ, struct.pack("4H", 40, 120, 0, 0))
