@@ -1,8 +1,7 @@
 # Notes
 
 ## Open questions
-- **Should a grade settle a bare name, as in `Kim (9)` below both Alex Kims?** For now it's queried, since rule 2 forbids that link. So is `Alex (9)`.
-- **If `Alex Kim (10)` is queried, and the roster then moves one of them to grade 10, should it be linked?** For now it stays queried until I answer or retype the grade, since a change to the roster settles nothing that's ambiguous.
+None.
 
 ## Rules that must always hold
 1. A mention counts for exactly one student, and no words are in two mentions. One that's queried counts for nobody until it's settled.
@@ -31,6 +30,7 @@
 - A surname or a full name before a hyphen and a lower-case word, as in "Chen-led", is a mention, and its ending always stays. A first name there isn't one. The word is read whole if that makes it a roster name or a near miss of one, as "Min-jun" and "Min-jum" are, or if a capital follows the hyphen.
 - Each mention of namesakes is asked about separately, unless its grade settles it. Choosing from the list of completions settles it too.
 - A grade settles a shared name if just one of the students whom it fits is in that grade, and it's that student's full name. The form is the name, one space, and the roster's grade in parentheses, with its case. `()` says nothing of a student who has no grade.
+- A grade doesn't settle a bare name, so `Kim (9)` and `Alex (9)` below both Alex Kims are queried.
 - One of the roster's grades in that form isn't read as a name, so `Alex Kim (Junior)` doesn't mention a student called Junior.
 - A bare name stays queried while an open query above it might be another student who has that name.
 - A bare name after a title, as in "Mr. Kim" or "Coach Kim", is taken for an adult's and ignored, unless it was a student's mention until the roster changed.
@@ -61,7 +61,7 @@
 - A name shares its final period with its sentence, as "King Jr." does. When a correction drops the "Jr.", the period stays if a capital or the end of the line comes next, past any quotation marks. Punctuation at either end of a name stays if it touches a word, so correcting Andre' to Andre leaves "Andre's", and .Bo to Bo leaves "ran.Bo".
 - Gaining a namesake makes a student's mentions queries again, except those that the writer chose, or whose grade says that they're that student's. A student whose name is corrected keeps theirs. One who only has their grade or note corrected doesn't.
 - A link that a grade made still depends on that grade after a correction, for as long as the name is shared. So it's queried if its student leaves that grade, or a namesake joins it.
-- A name that a change has left queried isn't settled by the grade that's already after it. Typing or retyping the grade settles it.
+- A name that a change has left queried isn't settled by the grade that's already after it. Nor is a queried `Alex Kim (10)` when the roster moves one of them to grade 10. An answer settles it, and so does typing or retyping the grade.
 - A name that was marked as not a student is queried again if it becomes a student's full name.
 
 ### Taking in a newer roster
