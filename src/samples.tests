@@ -69,6 +69,11 @@ pub fn imported(file: Str, text: Str = "") -> Book {
   yearbook
 }
 
+const sample_file: [u8] = embed "../sample-roster.csv"
+
+// A book with the roster that README.md has the reader try.
+pub fn sample_book(text: Str) -> Book { imported(sample_file.utf8_lossy(), text) }
+
 fn first_query(yearbook: Book) -> Mention {
   yearbook.pages[0].mentions.first_where(each => each.status is :queried(_))
     else panic("there's a query")
