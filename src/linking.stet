@@ -74,6 +74,12 @@ spec fn is_short_name(school: Roster, id: Id, text: Str) -> Bool {
   school.students.get(id) is some(student) and student.has_short_name(text)
 }
 
+spec fn is_in_surname(school: Roster, id: Id, text: Str) -> Bool {
+  student = school.students.get(id) else return false
+  surname = student.details.last.bytes
+  any start in 0..surname.size { roster.is_part_at(surname, text.bytes, start) }
+}
+
 spec fn is_chosen(sighting: Sighting, id: Id) -> Bool {
   sighting.kind is :spelled(some(:student(chosen))) and chosen == id
 }
@@ -188,6 +194,16 @@ pub fn link(school: Roster, page: Draft, sightings: [Sighting]) -> List<Mention>
   claim every at in 0..result.size {
     if result[at].student() is some(id) and not is_named(result, at, id) {
       is_full_name(school, id, result[at].text)
+    }
+  }
+
+  // Nobody is given a bare name that another student above has in their surname.
+  claim every at in 0..result.size {
+    if result[at].student() is some(id) and not is_full_name(school, id, result[at].text) {
+      every other: Id {
+        other == id
+          or not (is_named(result, at, other) and is_in_surname(school, other, result[at].text))
+      }
     }
   }
 

@@ -189,6 +189,16 @@ pub fn Student.has_short_name(self, text: Str) -> Bool {
   text == @details.last or text == @capital_surname or text == @given_name or text == @details.first
 }
 
+// Whether a surname has these words, or this hyphenated half, at `start`.
+pub spec fn is_part_at(surname: [u8], part: [u8], start: Int) -> Bool {
+  end = start + part.size
+  0 <= start
+    and end <= surname.size
+    and surname[start..end] == part
+    and (start == 0 or surname[start - 1] is ' ' | ',' | '-')
+    and (end == surname.size or surname[end] is ' ' | ',' | '-')
+}
+
 // Returns the form in which `text` spells this student's name, if it does.
 pub fn Student.form_of(self, text: Str) -> Form? {
   claim (result is some(form) and form.is_full) == @has_full_name(text)
