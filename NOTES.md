@@ -4,8 +4,8 @@
 None.
 
 ## Rules that must always hold
-1. A mention counts for exactly one student, and no words are in two mentions. One that's queried counts for nobody until it's settled.
-2. A bare surname is linked only when one student named earlier on that page has it.
+1. A mention counts for exactly one student, and no words are in two mentions. One that's queried counts for nobody until it's settled, and no correction respells it.
+2. A bare surname is linked only when one student named earlier on that page has it, whole or as part of their surname.
 3. A name is linked only if it's spelled as the roster has it, and a student's first linked mention on each page is in full.
 4. Correcting the roster updates every linked mention, and changes no other words.
 5. An answer or a completion changes only the name.
@@ -26,6 +26,7 @@ None.
 - `Robert "Bobby" Diaz` is one full name too, with straight or curly double quotes. A near miss of it is queried whole. An answer, a completion and a correction all keep its form, but the quoted part goes if the preferred name is removed.
 - A full name, or a near miss of one, around a quoted nickname that the roster lacks is queried whole. Choosing the student writes the roster's name, with their preferred name in the same quotation marks if they have one. A nickname has no punctuation but hyphens, apostrophes and an abbreviation's periods.
 - A bare first name follows the rule for a bare surname. Settling one that two students on the page share writes it out in full.
+- A part of a surname is any of its words or hyphenated halves, or several in a row, in any case but with the same accents. A part makes a bare name shared, but is never linked to the student who has the whole.
 - The longest name wins, and a name never runs across a line break.
 - A surname or a full name before a hyphen and a lower-case word, as in "Chen-led", is a mention, and its ending always stays. A first name there isn't one. The word is read whole if that makes it a roster name or a near miss of one, as "Min-jun" and "Min-jum" are, or if a capital follows the hyphen.
 - Each mention of namesakes is asked about separately, unless its grade settles it. Choosing from the list of completions settles it too.

@@ -49,8 +49,12 @@ fn is_ambiguous(mention: Mention) -> Bool {
   mention.status is :queried(query) and query.reason is :namesakes | :shared
 }
 
+fn could_be(student: Student, text: Str) -> Bool {
+  student.has_full_name(text) or student.may_be_called(text)
+}
+
 fn is_shared(school: Roster, id: Id, text: Str) -> Bool {
-  school.students.any((other, student) => other != id and student.form_of(text) is not none)
+  school.students.any((other, student) => other != id and could_be(student, text))
 }
 
 // A removed student's mentions are queried. And losing a candidate mustn't hand an unsettled name
@@ -72,8 +76,10 @@ fn loser_of(mention: Mention, before: Roster, after: Roster) -> Id? {
   candidates = mention.candidates()
   for id in candidates {
     student = after.students.get(id) else continue
-    has_lost_name = student.form_of(mention.text) is none
-      or before.student(id).has_full_name(mention.text) and not student.has_full_name(mention.text)
+    was = before.student(id)
+    has_lost_name = not could_be(student, mention.text)
+      or was.form_of(mention.text) is not none and student.form_of(mention.text) is none
+      or was.has_full_name(mention.text) and not student.has_full_name(mention.text)
     if has_lost_name and is_corrected(before, after, id) { return id }
   }
 

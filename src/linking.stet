@@ -74,6 +74,10 @@ spec fn is_short_name(school: Roster, id: Id, text: Str) -> Bool {
   school.students.get(id) is some(student) and student.has_short_name(text)
 }
 
+spec fn may_be_called(school: Roster, id: Id, text: Str) -> Bool {
+  school.students.get(id) is some(student) and student.may_be_called(text)
+}
+
 spec fn is_in_surname(school: Roster, id: Id, text: Str) -> Bool {
   student = school.students.get(id) else return false
   surname = student.details.last.bytes
@@ -118,7 +122,7 @@ spec fn is_sound(
   } else {
     // A bare name is that of this student, who is named earlier, and of nobody else who is.
     is_short_name(school, id, text) and is_named(mentions, at, id) and every other: Id {
-      other == id or not (is_short_name(school, other, text) and is_named(mentions, at, other))
+      other == id or not (may_be_called(school, other, text) and is_named(mentions, at, other))
     }
   }
 }
@@ -132,7 +136,7 @@ pub spec fn are_fair(school: Roster, page: Draft, mentions: [Mention]) -> Bool {
       every other: Id {
         other == id
           or not (is_full_name(school, other, mention.text)
-            or is_short_name(school, other, mention.text) and is_named(mentions, at, other))
+            or may_be_called(school, other, mention.text) and is_named(mentions, at, other))
           or mention.is_by_grade
             and is_full_name(school, id, mention.text)
             and is_told_apart(school, page, mention.span, id, other)
@@ -145,13 +149,13 @@ pub spec fn are_fair(school: Roster, page: Draft, mentions: [Mention]) -> Bool {
 spec fn fits(school: Roster, mentions: [Mention], at: Int, id: Id) -> Bool {
   mention = mentions.get(at) else return false
   is_full_name(school, id, mention.text)
-    or is_short_name(school, id, mention.text)
+    or may_be_called(school, id, mention.text)
       and (is_named(mentions, at, id) or is_pending(mentions, at, id))
 }
 
 spec fn may_be_offered(school: Roster, sighting: Sighting, id: Id) -> Bool {
   is_full_name(school, id, sighting.text)
-    or is_short_name(school, id, sighting.text)
+    or may_be_called(school, id, sighting.text)
     or sighting.kind is :spelled(some(:student(answered) | :maybe(answered))) and answered == id
 }
 
@@ -373,13 +377,18 @@ fn choose_by_grade(school: Roster, page: Draft, sighting: Sighting, status: Stat
 }
 
 spec fn could_mean(school: Roster, named: Set<Id>, text: Str, id: Id) -> Bool {
+  is_full_name(school, id, text) or may_be_called(school, id, text) and named.has(id)
+}
+
+// Part of a surname could mean a student, but isn't spelled as the roster has it.
+spec fn is_linkable(school: Roster, named: Set<Id>, text: Str, id: Id) -> Bool {
   is_full_name(school, id, text) or is_short_name(school, id, text) and named.has(id)
 }
 
 // `named` has the students who are linked earlier on the page, and `pending` has those who may turn
 // out to be, once an earlier query is settled.
 fn decide(school: Roster, named: Set<Id>, pending: Set<Id>, sighting: Sighting) -> Status {
-  claim if result is :linked(name) { could_mean(school, named, sighting.text, name.student) }
+  claim if result is :linked(name) { is_linkable(school, named, sighting.text, name.student) }
   claim if result is :linked(name) {
     is_chosen(sighting, name.student) and is_full_name(school, name.student, sighting.text)
       or every other: Id {
@@ -387,12 +396,17 @@ fn decide(school: Roster, named: Set<Id>, pending: Set<Id>, sighting: Sighting) 
       }
   }
 
+  claim if result is :linked(name) {
+    school.students.get(name.student) is some(student)
+      and student.form_of(sighting.text) == name.form
+  }
+
   // A name that fits just one student is linked, and so is one that the writer has settled.
   claim every id: Id {
     if is_chosen(sighting, id) and is_full_name(school, id, sighting.text)
         or sighting.kind is :spelled(none)
           and not sighting.may_be_word
-          and could_mean(school, named, sighting.text, id)
+          and is_linkable(school, named, sighting.text, id)
           and every other: Id {
             other == id
               or not could_mean(school, named, sighting.text, other)
@@ -456,7 +470,8 @@ fn decide(school: Roster, named: Set<Id>, pending: Set<Id>, sighting: Sighting) 
 
   if decision is none
       and possible is [id]
-      and (named.has(id) or school.student(id).has_full_name(text)) {
+      and (school.student(id).has_full_name(text)
+        or named.has(id) and school.student(id).has_short_name(text)) {
     name = name_of(school, id, text)
     if sighting.may_be_word {
       return :queried(Query { reason: :everyday, choices: [name] })
@@ -468,7 +483,7 @@ fn decide(school: Roster, named: Set<Id>, pending: Set<Id>, sighting: Sighting) 
   :queried(query_about(school, text, possible, decision))
 }
 
-// The students who have this full name, or who have this short name and may be named above.
+// The students who have this full name, or who may be called this and may be named above.
 fn meanings(school: Roster, named: Set<Id>, pending: Set<Id>, text: Str) -> List<Id> {
   claim every id: Id {
     result.has(id) == (could_mean(school, named, text, id) or could_mean(school, pending, text, id))
@@ -478,12 +493,25 @@ fn meanings(school: Roster, named: Set<Id>, pending: Set<Id>, text: Str) -> List
     every j in 0..i { result[i] != result[j] }
   }
 
-  var found = List<Id>()
+  var found = Set<Id>()
   for id, student in school.students {
-    if student.has_full_name(text)
-        or student.has_short_name(text) and (named.has(id) or pending.has(id)) {
-      found.push(id)
-    }
+    if student.has_full_name(text) { found.add(id) }
+  }
+
+  prove every id: Id { found.has(id) == is_full_name(school, id, text) }
+  found.add_all(those_called(school, named, text))
+  found.add_all(those_called(school, pending, text))
+  found.keys()
+}
+
+fn those_called(school: Roster, ids: Set<Id>, text: Str) -> Set<Id> {
+  claim every id: Id {
+    result.has(id) == (ids.has(id) and may_be_called(school, id, text))
+  }
+
+  var found = Set<Id>()
+  for id in ids {
+    if school.student(id).may_be_called(text) { found.add(id) }
   }
 
   found

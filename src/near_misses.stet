@@ -90,6 +90,9 @@ fn Spotter.near_miss_at(self, at: Size, exact: Exact?) -> NearMiss? {
   nickname = @nickname_at(farthest)
   last_end = nickname.map(each => @end_of_run(each.end)) else @end_of_quoted(farthest) else farthest
   for end in reverse (exact?.end else at) + 1..last_end + 1 {
+    // A name that a change to the roster has left open stays one query.
+    if @marks[at] is some(mark) and end < @marks.size and @marks[end] == mark { break }
+
     var choices = if end > farthest {
       @near_quoted_names(at, end, nickname)
     } else {

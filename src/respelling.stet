@@ -106,7 +106,7 @@ fn is_kept_by_grade(school: Roster, id: Id, name: Str, text: Str, span: Span) ->
     and school.students.all(
       (other, student) => other == id
         or student.details.grade != grade
-        or student.form_of(name) is none
+        or not could_be(student, name)
     )
 }
 

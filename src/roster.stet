@@ -199,6 +199,37 @@ pub spec fn is_part_at(surname: [u8], part: [u8], start: Int) -> Bool {
     and (end == surname.size or surname[end] is ' ' | ',' | '-')
 }
 
+const part_breaks: List<Str> = [" ", ",", "-", "\u{2010}", "\u{2011}", "–"]
+
+// Case is ignored, since "de la Cruz" has a capital where it begins a sentence.
+fn has_part(surname: [u8], part: [u8]) -> Bool {
+  claim every start in 0..surname.size {
+    if part.size < surname.size and is_part_at(surname, part, start) { result }
+  }
+
+  if part.size >= surname.size { return false }
+  for start in 0..surname.size - part.size + 1 {
+    end = start + part.size
+    if surname[start..end].equals_no_case_ascii(part)
+        and (start == 0 or part_breaks.any(each => surname[..start].ends_with(each)))
+        and (end == surname.size or part_breaks.any(each => surname[end..].starts_with(each))) {
+      return true
+    }
+  }
+
+  false
+}
+
+// Whether a reader could take this bare name for the student, as with "King" for Marcus King Jr.
+pub fn Student.may_be_called(self, text: Str) -> Bool {
+  claim if @has_short_name(text) { result }
+  claim every start in 0..@details.last.size {
+    if is_part_at(@details.last.bytes, text.bytes, start) { result }
+  }
+
+  @has_short_name(text) or has_part(@details.last, text)
+}
+
 // Returns the form in which `text` spells this student's name, if it does.
 pub fn Student.form_of(self, text: Str) -> Form? {
   claim (result is some(form) and form.is_full) == @has_full_name(text)
