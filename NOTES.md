@@ -8,7 +8,7 @@ None.
 2. A bare surname is linked only when one student named earlier on that page has it, whole or as part of their surname.
 3. A name is linked only if it's spelled as the roster has it, and a student's first linked mention on each page is in full.
 4. Correcting the roster updates every linked mention, and changes no other words.
-5. An answer or a completion changes only the name.
+5. An answer or a completion changes only the name, and leaves no piece of it behind.
 6. Nobody who's mentioned too rarely is left off the list.
 7. What I've written isn't lost: not when I quit, not to a second copy of the editor, and not to a crash, apart from its last second.
 8. An update respells every linked mention of each corrected student, changes no other words, and never passes a mention to another student.
@@ -21,6 +21,7 @@ None.
 
 ### Linking
 - A name is matched with its case, accents and punctuation. "MAYA CHEN", or a curly apostrophe where the roster's is straight, is a near miss.
+- A name with U+2010, U+2011 or an en dash for its hyphen, or `‘` or `´` for its apostrophe, is one near miss. Any of those dashes separates two names, as in "Chen–Diaz", unless they spell a hyphenated name on the roster or are inside a near miss of a full name. It always separates two full names, and never joins words that have different answers.
 - A surname such as "de la Cruz" is also accepted with a capital, and gets one when the editor writes it at the start of a sentence.
 - A full name has the first name or the preferred one. The editor itself writes the preferred one.
 - `Robert "Bobby" Diaz` is one full name too, with straight or curly double quotes. A near miss of it is queried whole. An answer, a completion and a correction all keep its form, but the quoted part goes if the preferred name is removed.

@@ -339,18 +339,26 @@ fn Page.whole_name(self, span: Span, name: Str, student: Id) -> Span {
     @mentions.filter(each => not each.span.overlaps(span) and not each.candidates().has(student))
   page_words = words.split(text)
   var spans: List<Span> = [span]
-  for lead in 0..name.size {
-    if not text.bytes[..span.start].ends_with(name.bytes.first_items(lead)) { continue }
-    for tail in 0..name.size {
-      if not text.bytes[span.end..].starts_with(name.bytes.last_items(tail)) { continue }
-      wider = Span { start: span.start - lead, end: span.end + tail }
+  plain_name = words.plain(name)
+  for start in reverse 0..span.start + 1 {
+    lead = words.plain(text.slice(start, span.start) else continue)
+    if lead.size >= plain_name.size { break }
+    if not plain_name.starts_with(lead) { continue }
+    for end in span.end..=text.size {
+      tail = words.plain(text.slice(span.end, end) else continue)
+      if tail.size >= plain_name.size { break }
+      if not plain_name.ends_with(tail) { continue }
+      wider = Span { start, end }
       if page_words.any(word => cuts(text, wider, word)) { continue }
       if not others.any(each => each.span.overlaps(wider)) { spans.push(wider) }
     }
   }
 
   closest = spans.min_by(
-    each => typos.distance(text[each.start..each.end].char_list(), name.char_list())
+    each => typos.distance(
+      words.plain(text[each.start..each.end]).char_list(),
+      plain_name.char_list(),
+    )
   ) else panic("the span itself is among them")
   suffixed = with_suffix(text, page_words, closest, name)
   if others.any(each => each.span.overlaps(suffixed)) { closest } else { suffixed }

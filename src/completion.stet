@@ -75,7 +75,11 @@ pub fn Directory.complete(self, text: Str, cursor: Size) -> Completion? {
   if line[last.span.end..] is not "" | " " | "-" | "'" { return none }
 
   var first = before.size - 1
-  while before[first].is_joined and before.size - first < @max_parts { first -= 1 }
+  while (before[first].is_joined or before[first].is_joined_by_lookalike)
+      and keys_in(line[before[first - 1].span.start..]).size <= @max_parts {
+    first -= 1
+  }
+
   for word in before[first..] {
     students = @search(line[word.span.start..])
     if not students.is_empty() {
@@ -101,7 +105,7 @@ pub fn goes_on_with(student: Student, typed: Str) -> Bool {
 
   trailer = words.trailing_punctuation(typed)
   for spelled in [student.full_name, student.formal_name] {
-    name = spelled.replace("’", "'")
+    name = words.plain(spelled)
     for (at, _) in unicode.char_indices(name) {
       if name[at..].starts_with(trailer) and keys_in(name[..at]).last() == key { return true }
     }

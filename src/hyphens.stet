@@ -24,7 +24,8 @@ fn answer_up_to(marks: [Mark], word: Word) -> Decision? {
 // Whether this word is in a name or a near miss, by itself or with the words around it, and is
 // closer to that name than its stem would be. A name that the writer chose is no near miss.
 fn Spotter.needs_ending(self, at: Size, stem: Word, is_chosen: Bool) -> Bool {
-  if @index.hyphenated_words.has(@text[@words[at].span.start..@words[at].span.end]) { return true }
+  spelled = words.plain(@text[@words[at].span.start..@words[at].span.end])
+  if @index.hyphenated_words.has(spelled) { return true }
 
   for start in max(at + 1 - @index.max_parts, 0)..=at {
     for end in at + 1..=min(start + @index.max_parts, @words.size) {

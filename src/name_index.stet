@@ -15,8 +15,10 @@ pub type NameIndex {
   pub readonly compound_names: Lexicon = Lexicon.new(),
   // The full names that have a preferred name in quotation marks, which aren't in `full_names`.
   pub readonly quoted_names: Lexicon = Lexicon.new(),
-  // The words of names that have a hyphen in them, as they're spelled.
+  // The words of names that have a hyphen in them, with plain punctuation.
   pub readonly hyphenated_words: Set<Text> = Set(),
+  // Those that begin or end with an apostrophe, likewise.
+  pub readonly elided_words: Set<Text> = Set(),
   // The grades that students are in.
   pub readonly grades: Set<Text> = Set(),
   // The most parts that any of `full_names` has.
@@ -43,12 +45,9 @@ pub fn NameIndex.new(school: Roster) -> NameIndex {
 }
 
 fn NameIndex.add(edit self, text: Str, name: Name) {
-  name_words = words.split(text)
-  for word in name_words {
-    spelled = text[word.span.start..word.span.end]
-    if spelled.has('-') { @hyphenated_words.add(spelled) }
-  }
+  @add_punctuated_words(words.plain(text))
 
+  name_words = words.split(text)
   first = name_words.first() else panic("every name has a letter")
   edit spellings = @by_first_word.get_or_insert(text[first.span.start..first.span.end], [])
   if not spellings.any(spelling => spelling.text == text) {
@@ -60,6 +59,18 @@ fn NameIndex.add(edit self, text: Str, name: Name) {
 
   // A student's forms are added one after another, and several may be spelled alike.
   if spelling.names.last()?.student != name.student { spelling.names.push(name) }
+}
+
+fn NameIndex.add_punctuated_words(edit self, name: Str) {
+  for word in name.words() {
+    if word != word.trim_chars("'") { @elided_words.add(word) }
+  }
+
+  if not name.has('-') { return }
+  for word in words.split(name) {
+    spelled = name[word.span.start..word.span.end]
+    if spelled.has('-') { @hyphenated_words.add(spelled) }
+  }
 }
 
 fn NameIndex.add_keys(edit self, id: Id, student: Student) {
@@ -111,7 +122,7 @@ pub fn NameIndex.exact_at(self, text: Str, copy_words: [Word], at: Size) -> Exac
   word = copy_words[at].span
   earliest = if at == 0 { 0 } else { copy_words[at - 1].span.end }
   var longest: Exact? = none
-  for spelling in try @by_first_word.get(text[word.start..word.end]) {
+  for spelling in try @by_first_word.get(words.before_lookalike(text[word.start..word.end])) {
     start = word.start - spelling.lead
     if start < earliest or not text.bytes[start..].starts_with(spelling.text) { continue }
     span = Span { start, end: start + spelling.text.size }

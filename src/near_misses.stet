@@ -192,7 +192,7 @@ fn Spotter.slips_allowed(self, at: Size, end: Size, key: Str) -> Size {
 
 fn Spotter.near_short_names(self, at: Size, end: Size) -> List<Name> {
   is_capitalized = @words[end - 1].is_capitalized
-  if end == at + 1 and not is_capitalized { return [] }
+  if end == at + 1 and not is_capitalized and not @is_pasted_surname(at) { return [] }
   if @words[at].is_everyday or @follows_title(at) { return [] }
 
   // With a short name after it, this word is the first of a stranger's.
@@ -223,6 +223,12 @@ fn Spotter.near_short_names(self, at: Size, end: Size) -> List<Name> {
   }
 
   on_page + others
+}
+
+// "d‘Arcy" begins in lower case, but is no ordinary word.
+fn Spotter.is_pasted_surname(self, at: Size) -> Bool {
+  spelled = @text[@words[at].span.start..@words[at].span.end]
+  not spelled.is_ascii() and @capitals_in(at) > 0 and words.plain(spelled) != spelled
 }
 
 // "A Maya Chen" is one slip from Maya Chen, but correcting it would delete a word.

@@ -2,9 +2,10 @@
 import unicode
 import ./book { Book }
 import ./draft { Draft, Span }
-import ./driver { Driver }
+import ./driver { Driver, left }
 import ./roster { Form, Id, Student }
 import ./samples { answer, book_with, choose, roster_of, sample_book, shown, student }
+import ./words
 
 test "a name with a non-breaking hyphen or a left quotation mark is replaced whole" {
   var yearbook = book_with(
@@ -78,7 +79,9 @@ test "Tab after a pasted name, finished or not, leaves just the roster's spellin
   member = each(people())
   name = member.full_name
   typed = pasted(name.first_bytes(name.size - each(0, 1)))
-  expect Driver.of(book_with([member], "by {typed}")).book_after("\t") == "by [{name}=1]"
+  to_last_letter = left.repeat(words.trailing_punctuation(typed).char_count())
+  expect Driver.of(book_with([member], "by {typed}")).book_after("{to_last_letter}\t")
+    == "by [{name}=1]"
 }
 
 test "a roster's own dashes and apostrophes are its spelling" {
@@ -96,7 +99,7 @@ test "a dash separates two names, and a name from the words beside it" {
     "[Jordan=1]-[Chen=1]",
     "[Ann Lee=2]-[Ann Lee=2]",
     "[Chen=1]-[de la Cruz=3]",
-    "[Chen=1]-led",
+    "[Chen=1]-run",
     "anti-[Chen=1]",
     "[Jordan Chen=1]-Goalie",
   ).replace("-", each(dashes))

@@ -1,5 +1,5 @@
 // Finds the places on a page that name a student, or might. It links nothing: see linking.stet.
-part near_misses, hyphens
+part near_misses, hyphens, lookalikes
 
 import unicode
 import ./draft { Decision, Draft, Mark, Span, is_quoted }
@@ -78,6 +78,8 @@ pub fn spot(index: NameIndex, page: Draft) -> List<Sighting> {
 
   known_names = page.marks.filter(mark => mark.decision is :a_name).map(mark => mark.span)
   var spotter = Spotter { index, text: page.text, words: words.split(page.text), known_names }
+  spotter.marks = marks_by_word(page, spotter.words)
+  spotter.join_lookalikes()
   spotter.drop_endings(page.marks)
   spotter.marks = marks_by_word(page, spotter.words)
 

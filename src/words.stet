@@ -13,6 +13,9 @@ pub data Word {
   is_joined: Bool,
   // Whether they could be but for a double quotation mark, as in `Robert "Bobby" Diaz`.
   is_joined_by_quote: Bool,
+  // Whether only a lookalike of a hyphen or an apostrophe parts them, as in "O‘Brien" or
+  // "Chen–Diaz".
+  is_joined_by_lookalike: Bool,
   // Whether this is just the stem of a longer word, as "Chen" is of "Chen-led".
   has_ending: Bool = false,
 }
@@ -45,10 +48,34 @@ const suffixes = word_set("jr jnr sr snr ii iii iv")
 
 fn word_set(text: Str) -> Set<Text> { Set.of(text.words().map(word => "{word}")) }
 
+// What a word processor or a keyboard may put for a hyphen or an apostrophe. Unlike those and "’",
+// each ends a word until the spotter has looked at it.
+fn is_lookalike(c: Char) -> Bool { c is '\u{2010}' | '\u{2011}' | '–' | '‘' | '´' }
+
+fn is_hyphen(c: Char) -> Bool { c is '-' | '\u{2010}' | '\u{2011}' }
+
+pub fn before_lookalike(word: Str) -> Str {
+  unicode.split_prefix_where(word, c => not is_lookalike(c)).0
+}
+
+// The text with only ASCII's hyphen and apostrophe.
+pub fn plain(text: Str) -> Text {
+  var written = ""
+  for c in text.chars {
+    written.push_char(match c {
+      '\u{2010}' | '\u{2011}' | '–' => '-'
+      '’' | '‘' | '´' => '\''
+      else => c
+    })
+  }
+
+  written
+}
+
 // A contraction such as "I'm" goes by its first part.
 fn is_everyday(word: Str) -> Bool {
-  plain = word.replace("’", "'").lower_ascii()
-  (stem, ending) = plain.cut('\'')
+  lower = plain(word).lower_ascii()
+  (stem, ending) = lower.cut('\'')
   ending is none | some("m" | "d" | "ll" | "re" | "ve") and everyday_words.has(stem)
 }
 
@@ -64,7 +91,8 @@ pub fn Word.is_particle(self) -> Bool { not @has_ending and particles.has(@key) 
 
 // Whether this is a capitalized word with a particle on its front, as "al-Rashid" is.
 pub fn has_particle(word: Str) -> Bool {
-  (front, rest) = word.cut('-')
+  spelled = plain(word)
+  (front, rest) = spelled.cut('-')
   particles.has(front) and rest?.decode_char(0) is some((first, _)) and unicode.is_upper(first)
 }
 
@@ -151,7 +179,7 @@ pub fn past_nickname(text: Str, page_words: [Word], first: Size) -> Size? {
       continue
     }
 
-    gap = text[word_end(text, previous.span.start)..word.span.start]
+    gap = trailing_punctuation(text[previous.span.start..word.span.start])
       .replace("'", "")
       .replace("’", "")
     has_quote = joins_by_quote(previous, gap, word.key)
@@ -181,6 +209,11 @@ pub fn split(text: Str) -> List<Word> {
     gap = text[(found.last()?.span.end else 0)..at]
     is_joined = found.last() is some(previous) and joins(previous, gap, key)
     is_joined_by_quote = found.last() is some(previous) and joins_by_quote(previous, gap, key)
+    is_joined_by_lookalike = not found.is_empty()
+      and gap.decode_char(0) is some((mark, mark_size))
+      and mark_size == gap.size
+      and is_lookalike(mark)
+      and not is_lone_s(text, at)
     found.push(Word {
       span: Span { start: at, end },
       key,
@@ -188,6 +221,7 @@ pub fn split(text: Str) -> List<Word> {
       is_everyday: is_everyday(text[at..end]),
       is_joined,
       is_joined_by_quote,
+      is_joined_by_lookalike,
     })
 
     at = end
@@ -196,13 +230,20 @@ pub fn split(text: Str) -> List<Word> {
   found
 }
 
+// Returns this word with the text as far as `end` in it too.
+pub fn Word.extended(self, text: Str, end: Size) -> Word {
+  whole = text[@span.start..end]
+  Word { ..self, span: Span { ..@span, end }, key: key_of(whole), is_everyday: is_everyday(whole) }
+}
+
 // Returns the word as far as each hyphen that has a lower-case word after it, the shortest first.
 pub fn stems_of(text: Str, word: Word) -> List<Word> {
-  var stems = List<Word>(), end = word.span.start
-  while text[end..word.span.end].find('-') is some(offset) {
-    hyphen = end + offset
-    end = hyphen + 1
-    (next, _) = text[end..word.span.end].cut('-')
+  var stems = List<Word>()
+  for (offset, mark) in unicode.char_indices(text[word.span.start..word.span.end]) {
+    if not is_hyphen(mark) { continue }
+    hyphen = word.span.start + offset
+    rest = text[hyphen + mark.utf8_size()..word.span.end]
+    (next, _) = unicode.split_prefix_where(rest, c => not is_hyphen(c))
     is_lower = next.decode_char(0) is some((first, _)) and unicode.is_lower(first)
     if not is_lower or next.char_list().any(c => unicode.is_upper(c)) { continue }
 
@@ -223,7 +264,7 @@ pub fn stems_of(text: Str, word: Word) -> List<Word> {
 }
 
 // A name's words, with each half of a hyphenated one by itself.
-pub fn parts_of(name: Str) -> List<Word> { split(name.replace("-", " ")) }
+pub fn parts_of(name: Str) -> List<Word> { split(plain(name).replace("-", " ")) }
 
 pub fn starts_sentence(text: Str, at: Size) -> Bool {
   require text.is_boundary(at)
