@@ -36,6 +36,7 @@ None.
 - One of the roster's grades in that form isn't read as a name, so `Alex Kim (Junior)` doesn't mention a student called Junior.
 - A bare name stays queried while an open query above it might be another student who has that name.
 - A bare name after a title, as in "Mr. Kim" or "Coach Kim", is taken for an adult's and ignored, unless it was a student's mention until the roster changed.
+- A bare name that would be linked is queried after a word that only may be a title, such as "Sgt." or "coach". README.md lists them. An abbreviation's case and period don't matter, but the end of a longer name, as in "Priya Sen.", isn't a title. Choosing the student writes the name in full, and keeps the title.
 - A bare name beside another capitalized word, as in "Pat Kim", is queried, unless that's an everyday word such as "Then" or "Senior".
 - Listed particles, with or without a capital, join those words too. So "Ana del Rio", "Omar al-Rashid" and "Maria del Rio" are queried whole, "Mr. del Rio" is an adult, and "Chen-van Dyke" isn't Chen.
 - An everyday word that begins a sentence, such as "He", is queried only if a student of that name is above it.

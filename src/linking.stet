@@ -165,7 +165,7 @@ spec fn is_clear(school: Roster, sighting: Sighting, mentions: [Mention], at: In
   is_full = is_full_name(school, id, sighting.text)
   is_full and is_chosen(sighting, id)
     or sighting.kind is :spelled(none)
-      and not sighting.may_be_word
+      and sighting.doubt is none
       and (is_full or is_short_name(school, id, sighting.text) and is_named(mentions, at, id))
       and every other: Id { other == id or not fits(school, mentions, at, other) }
 }
@@ -405,7 +405,7 @@ fn decide(school: Roster, named: Set<Id>, pending: Set<Id>, sighting: Sighting) 
   claim every id: Id {
     if is_chosen(sighting, id) and is_full_name(school, id, sighting.text)
         or sighting.kind is :spelled(none)
-          and not sighting.may_be_word
+          and sighting.doubt is none
           and is_linkable(school, named, sighting.text, id)
           and every other: Id {
             other == id
@@ -418,7 +418,7 @@ fn decide(school: Roster, named: Set<Id>, pending: Set<Id>, sighting: Sighting) 
 
   claim if result is :linked(name) {
     is_chosen(sighting, name.student) and is_full_name(school, name.student, sighting.text)
-      or sighting.kind is :spelled(none) and not sighting.may_be_word and every other: Id {
+      or sighting.kind is :spelled(none) and sighting.doubt is none and every other: Id {
         other == name.student or not could_mean(school, pending, sighting.text, other)
       }
   }
@@ -473,9 +473,7 @@ fn decide(school: Roster, named: Set<Id>, pending: Set<Id>, sighting: Sighting) 
       and (school.student(id).has_full_name(text)
         or named.has(id) and school.student(id).has_short_name(text)) {
     name = name_of(school, id, text)
-    if sighting.may_be_word {
-      return :queried(Query { reason: :everyday, choices: [name] })
-    }
+    if sighting.doubt is some(reason) { return :queried(Query { reason, choices: [name] }) }
 
     return :linked(name)
   }

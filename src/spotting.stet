@@ -17,6 +17,7 @@ pub table Reason | question: Str {
   not_in_full    | "A first mention on a page has to be in full."
   stranger       | "Only part of this name is on the roster."
   everyday       | "Is this a name or an ordinary word?"
+  after_title    | "Is this a student, or an adult with a title?"
   roster_changed | "The roster has changed since this was written. Who is meant?"
 }
 
@@ -30,14 +31,10 @@ pub type Kind =
 
 // `core` is a part of a doubtful span that would be a name, or a near miss, without the words
 // around it.
-pub data Sighting {
-  span: Span,
-  text: Text,
-  kind: Kind,
-  core: Span? = none,
-  // It begins a sentence and is also an ordinary word, and nobody has said which it is here.
-  may_be_word: Bool = false,
-}
+pub data Sighting { span: Span, text: Text, kind: Kind, core: Span? = none, doubt: Doubt? = none }
+
+// Why the words around a name that's spelled right keep it from being linked.
+pub type Doubt = Reason where it is :everyday | :after_title
 
 // Each sighting is the text's own words, and ends before the next begins.
 pub spec fn are_found_in(text: Str, sightings: [Sighting]) -> Bool {
@@ -205,7 +202,7 @@ fn Spotter.spot_short_name(edit self, at: Size, name: Exact) -> Size {
   if @follows_title(first) { return @end_of_adults_name(at, end) }
 
   if first == at and end == name.end {
-    @add(name.span, :spelled(none), may_be_word: @may_be_word(name.span))
+    @add(name.span, :spelled(none), doubt: @doubt_about(at, name))
   } else {
     span = Span {
       start: min(@words[first].span.start, name.span.start),
@@ -218,6 +215,11 @@ fn Spotter.spot_short_name(edit self, at: Size, name: Exact) -> Size {
   }
 
   end
+}
+
+fn Spotter.doubt_about(self, at: Size, name: Exact) -> Doubt? {
+  if @may_follow_title(at) { return :after_title }
+  if @may_be_word(name.span) { :everyday } else { none }
 }
 
 fn Spotter.may_be_word(self, span: Span) -> Bool {
@@ -275,7 +277,8 @@ fn Spotter.before_particles(self, at: Size) -> Size {
 // Returns the capitalized word that begins a longer name with this one, or the word itself.
 fn Spotter.start_of_name(self, at: Size) -> Size {
   first = @before_particles(at)
-  for earlier in (if @words[first].is_joined { first - 1 } else { first })..at {
+  has_word_before = @words[first].is_joined and not @may_follow_title(at)
+  for earlier in (if has_word_before { first - 1 } else { first })..at {
     if @could_extend_name(earlier) { return earlier }
   }
 
@@ -285,6 +288,13 @@ fn Spotter.start_of_name(self, at: Size) -> Size {
 fn Spotter.follows_title(self, at: Size) -> Bool {
   first = @before_particles(at)
   @words[first].is_joined and @words[first - 1].is_capitalized and @words[first - 1].is_title()
+}
+
+// The end of a longer name, as in "Priya Sen. Chen won.", isn't a title.
+fn Spotter.may_follow_title(self, at: Size) -> Bool {
+  name_start = @words[@before_particles(at)].span.start
+  title_start = words.possible_title_in(@text[..name_start]) else return false
+  not (@sightings.last() is some(last) and last.span.start < title_start < last.span.end)
 }
 
 // An adult's name is passed over, but not words in it that a change to the roster has left open.
@@ -301,17 +311,11 @@ fn Spotter.decision_on(self, at: Size, span: Span) -> Decision? {
   if mark.span == span { mark.decision } else { none }
 }
 
-fn Spotter.add(
-  edit self,
-  span: Span,
-  take kind: Kind,
-  core: Span? = none,
-  may_be_word: Bool = false,
-) {
+fn Spotter.add(edit self, span: Span, take kind: Kind, core: Span? = none, doubt: Doubt? = none) {
   proved require @is_unclaimed(span)
   proved require if kind is :spelled(some(decision)) { @marks.has(Mark { span, decision }) }
 
-  @sightings.push(Sighting { span, text: @text[span.start..span.end], kind, core, may_be_word })
+  @sightings.push(Sighting { span, text: @text[span.start..span.end], kind, core, doubt })
 }
 
 fn Spotter.add_query(edit self, span: Span, reason: Reason, names: [Name], core: Span? = none) {

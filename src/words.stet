@@ -41,6 +41,9 @@ const ordinary_names = word_set("""
 const short_titles = word_set("mr mrs ms mx dr prof rev")
 const long_titles = word_set("miss coach principal professor superintendent nurse officer")
 
+// These may be titles too, though "Capt." may be a team's and "Fr." a freshman.
+const doubtful_titles = word_set("sgt lt capt fr sra mme supt sen drs")
+
 const particles =
   word_set("al bin da das de del della den der di dos du el ibn la las le los van von")
 
@@ -83,6 +86,18 @@ pub fn is_ordinary_name(name: Str) -> Bool { ordinary_names.has(name.lower_ascii
 
 pub fn Word.is_title(self) -> Bool {
   not @has_ending and (short_titles.has(@key) or long_titles.has(@key))
+}
+
+// If a text ends with what may be a title in any case, as "Sgt. " or "vice-principal ", returns
+// where that begins.
+pub fn possible_title_in(before: Str) -> Size? {
+  (line, _) = unicode.split_suffix_where(before, c => c.is_space() and c != '\n')
+  (earlier, word) = unicode.split_suffix_where(line.trim_suffix("."), c => is_word_char(c))
+  key = word.lower_ascii()
+  is_title = doubtful_titles.has(key)
+    or short_titles.has(key)
+    or long_titles.has(key) and key != "miss" and not line.ends_with(".")
+  if is_title { earlier.size } else { none }
 }
 
 pub fn Word.is_suffix(self) -> Bool { @is_capitalized and suffixes.has(@key) }
