@@ -101,3 +101,23 @@ test "a misspelling of an ordinary word is settled with one answer" {
   choose(edit yearbook, Id(1))
   expect shown(yearbook) == "[Will Young=1] ran. [Young=1] won."
 }
+
+test "a word is queried at the start of a quotation, after a colon and after a bullet" {
+  var yearbook = book_with([student("Mai", "Her"), student("Will", "Young")], """
+    Mai Her spoke. One fan said, "Her speech was great."
+    Will Young agreed.
+    Q: Will you be back?
+    - Young players shone.
+    """)
+  expected = """
+    [Mai Her=1] spoke. One fan said, "[Her?] speech was great."
+    [Will Young=2] agreed.
+    Q: [Will?] you be back?
+    - [Young?] players shone.
+    """
+  expect shown(yearbook) == expected
+  yearbook.correct_student(Id(1), student("Mai", "Herr"))
+  yearbook.correct_student(Id(2), student("Wil", "Young"))
+  expect shown(yearbook)
+    == expected.replace("Mai Her", "Mai Herr").replace("Will Young", "Wil Young")
+}
