@@ -121,3 +121,63 @@ test "a word is queried at the start of a quotation, after a colon and after a b
   expect shown(yearbook)
     == expected.replace("Mai Her", "Mai Herr").replace("Will Young", "Wil Young")
 }
+
+// An underscore stands for a space of any kind.
+const openings: List<Str> = [
+  "._",
+  "!”_",
+  "?_(",
+  "._[",
+  "._—_",
+  ":_",
+  ":_“",
+  "…",
+  "…_",
+  "..._",
+  ",_\"",
+  ",_“",
+  ",_'",
+  ",_‘",
+  ",_“‘",
+  ",_«_",
+  ",\"",
+  "\n_",
+  "\n-_",
+  "\n_•_",
+  "\n—",
+  "\n*_",
+  "\n>_“",
+  "\n▪\u{fe0f}_",
+  "\no_",
+  "\n1._",
+  "\n12)_",
+  "\n(a)_",
+]
+
+test "no everyday or listed word counts, or is respelled, wherever a sentence may begin" {
+  word = each("Her", "He", "Will", "Young")
+  gap = each(openings).replace("_", each(" ", "  ", "\u{a0}", "\u{2009}", " \u{200b}"))
+  var yearbook = book_with([student("Imani", word)], "Imani {word} said{gap}{word} it is")
+  yearbook.correct_student(Id(1), student("Imani", "Zed"))
+  expect shown(yearbook) == "[Imani Zed=1] said{gap}[{word}?] it is"
+}
+
+test "such a word is linked in the middle of a sentence" {
+  word = each("Her", "Young")
+  gap = each(
+    " ",
+    ", ",
+    "; ",
+    ",” ",
+    ",\" ",
+    ",' ",
+    " “",
+    " (",
+    " — ",
+    " Jr. & ",
+    " (9) ",
+    "\n- so ",
+  )
+  expect shown(book_with([student("Imani", word)], "Imani {word} said{gap}{word} won"))
+    == "[Imani {word}=1] said{gap}[{word}=1] won"
+}
