@@ -22,7 +22,7 @@ None.
 ### Linking
 - A name is matched with its case, accents and punctuation. "MAYA CHEN", or a curly apostrophe where the roster's is straight, is a near miss.
 - A name with U+2010, U+2011 or an en dash for its hyphen, or `‘` or `´` for its apostrophe, is one near miss. Any of those dashes separates two names, as in "Chen–Diaz", unless they spell a hyphenated name on the roster or are inside a near miss of a full name. It always separates two full names, and never joins words that have different answers.
-- A surname such as "de la Cruz" is also accepted with a capital, and gets one when the editor writes it at the start of a sentence.
+- A surname such as "de la Cruz" is also accepted with a capital, and gets one when the editor writes it at the start of a line, or after `.`, `!` or `?`.
 - A full name has the first name or the preferred one. The editor itself writes the preferred one.
 - `Robert "Bobby" Diaz` is one full name too, with straight or curly double quotes. A near miss of it is queried whole. An answer, a completion and a correction all keep its form, but the quoted part goes if the preferred name is removed.
 - A full name, or a near miss of one, around a quoted nickname that the roster lacks is queried whole. Choosing the student writes the roster's name, with their preferred name in the same quotation marks if they have one. A nickname has no punctuation but hyphens, apostrophes and an abbreviation's periods.
@@ -40,7 +40,8 @@ None.
 - A bare name beside another capitalized word, as in "Pat Kim", is queried, unless that's an everyday word such as "Then" or "Senior".
 - Listed particles, with or without a capital, join those words too. So "Ana del Rio", "Omar al-Rashid" and "Maria del Rio" are queried whole, "Mr. del Rio" is an adult, and "Chen-van Dyke" isn't Chen.
 - An everyday word that begins a sentence, such as "He", is queried only if a student of that name is above it.
-- A listed name that's also a word, such as "Will", is queried where it begins a sentence and would otherwise be linked. A quotation after a comma or a colon begins one too. Choosing the student, there or by Tab, keeps it short. That answer only says that it's a name, so the other rules for a bare name still apply to it.
+- A listed name that's also a word, such as "Will", is queried where it begins a sentence and would otherwise be linked. Choosing the student, there or by Tab, keeps it short. That answer only says that it's a name, so the other rules for a bare name still apply to it.
+- For both kinds of word, a sentence begins after another's end and any kind of space, after a colon or an ellipsis, at a quotation after a comma, and at a line's first word. Any bullet or dash may come before that, and so may `1)`, `(a)` or `o`.
 - A student's only name is their full name. But if it's one word, it's ignored after a title, and queried beside a capitalized word or as a listed word, as a bare name is. As an everyday word that begins a sentence, it's always queried.
 - A full name is a near miss within 1 slip, 2 from eight letters, or 3 from thirteen. So is one with only part of a long surname. A misspelled bare name is queried if its student is above it, if it has seven letters or more, or if only its accents, case or punctuation differ. One word in lower case, such as "young", is taken for an ordinary word.
 - A misspelled surname's query takes in the capitalized word before it, as in "Katie van der Burg". Saying that only part of it is the name leaves just the misspelling queried.

@@ -170,7 +170,7 @@ fn Spotter.spot_short_name(edit self, at: Size, name: Exact) -> Size {
 
   if name.end == at + 1
       and @words[at].is_everyday
-      and words.starts_sentence(@text, name.span.start) {
+      and words.may_start_sentence(@text, name.span.start) {
     // "He" or "So" is only worth a question if a student of that name is on the page.
     likely = name.names.filter(each => @seen.has(each.student))
     if not likely.is_empty() { @add_query(name.span, :everyday, in_full(likely)) }
@@ -224,7 +224,7 @@ fn Spotter.doubt_about(self, at: Size, name: Exact) -> Doubt? {
 
 fn Spotter.may_be_word(self, span: Span) -> Bool {
   words.is_ordinary_name(@text[span.start..span.end])
-    and (words.starts_sentence(@text, span.start) or words.starts_quotation(@text, span.start))
+    and words.may_start_sentence(@text, span.start)
     and not @known_names.has(span)
 }
 

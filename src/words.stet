@@ -121,10 +121,11 @@ pub fn key_of(text: Str) -> Text {
   key
 }
 
+// A variation selector is a mark too, but belongs to the emoji or the bullet before it.
 fn is_word_char(c: Char) -> Bool {
   unicode.is_letter(c)
     or unicode.is_digit(c)
-    or unicode.category(c) is :nonspacing_mark | :spacing_mark
+    or unicode.category(c) is :nonspacing_mark | :spacing_mark and c is not '\u{fe0e}' | '\u{fe0f}'
 }
 
 pub fn has_word_char_at(text: Str, at: Int) -> Bool {
@@ -291,10 +292,37 @@ pub fn starts_sentence(text: Str, at: Size) -> Bool {
   before.is_empty() or before.bytes.last() is some('.' | '!' | '?' | '\n')
 }
 
-// Whether a quotation begins here, as in `she asked, “Will we win?”`.
-pub fn starts_quotation(text: Str, at: Size) -> Bool {
+// Whether any word might have a capital here. The editor only writes one if `starts_sentence`.
+pub fn may_start_sentence(text: Str, at: Size) -> Bool {
   require text.is_boundary(at)
 
-  (before, quotes) = unicode.split_suffix_where(text[..at], c => c is '"' | '\'' | '“' | '‘')
-  not quotes.is_empty() and (before.ends_with(", ") or before.ends_with(": "))
+  if starts_line(text[..at]) or ends_with_list_label(text[..at]) { return true }
+
+  (stop, rest) = unicode.split_suffix_where(
+    trailing_punctuation(text[..at]),
+    c => c is not '.' | '!' | '?' | '…' | ':' | ',' | ';' | '&' | '/',
+  )
+  if stop.ends_with(",") { return opens_quotation(rest) }
+  stop.char_list().last() is some('.' | '!' | '?' | '…' | ':')
+}
+
+// Whether the next word after this text would be its line's first.
+fn starts_line(before: Str) -> Bool {
+  gap = trailing_punctuation(before)
+  gap.size == before.size or gap.char_list().any(c => c is '\n' | '\u{2028}' | '\u{2029}')
+}
+
+// An item may begin with "1)" or "(a)", and a word processor's hollow bullet is pasted as "o".
+fn ends_with_list_label(before: Str) -> Bool {
+  gap = trailing_punctuation(before)
+  (earlier, label) = unicode.split_suffix_where(before.trim_suffix(gap), c => is_word_char(c))
+  is_numbering = (label.size == 1 or label.to_u64() is not none) and gap.starts_with(")")
+  (is_numbering or label == "o") and starts_line(earlier)
+}
+
+// A straight quotation mark closes one if it's against the comma and a space follows it.
+fn opens_quotation(after_comma: Str) -> Bool {
+  (touching, spaced) = unicode.split_prefix_where(after_comma, c => not c.is_space())
+  marks = if spaced.is_empty() { touching } else { spaced }
+  marks.char_list().any(c => c is '"' | '\'' | '“' | '‘' | '«' | '„')
 }
