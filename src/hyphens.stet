@@ -27,6 +27,7 @@ fn Spotter.needs_ending(self, at: Size, stem: Word, is_chosen: Bool) -> Bool {
   spelled = words.plain(@text[@words[at].span.start..@words[at].span.end])
   if @index.hyphenated_words.has(spelled) { return true }
 
+  ending_letters = @words[at].key.char_count() - stem.key.char_count()
   for start in max(at + 1 - @index.max_parts, 0)..=at {
     for end in at + 1..=min(start + @index.max_parts, @words.size) {
       if not @words[start + 1..end].all(word => word.is_joined) { break }
@@ -36,7 +37,9 @@ fn Spotter.needs_ending(self, at: Size, stem: Word, is_chosen: Bool) -> Bool {
       follows_full_name =
         start < at and end == at + 1 and not @index.full_names.near(without, 0).is_empty()
       for found in @names_like(start, end) {
-        if is_chosen and found.distance > 0 or follows_full_name and found.distance > 1 { continue }
+        is_close = found.distance <= 1
+          or @index.long_keys.has(found.key) and 2 * found.distance < ending_letters
+        if is_chosen and found.distance > 0 or follows_full_name and not is_close { continue }
         if found.distance < typos.distance(without.char_list(), found.key) { return true }
       }
     }
@@ -49,12 +52,13 @@ fn Spotter.needs_ending(self, at: Size, stem: Word, is_chosen: Bool) -> Bool {
 fn Spotter.names_like(self, at: Size, end: Size) -> List<Match> {
   key = @key_of(at, end)
   same = @index.full_names.near(key, 0) + @index.short_names.near(key, 0)
-  if not @words[at..end].any(word => word.is_capitalized) { return same }
+  full_names = @near_among(@index.full_names, at, end)
+  if not @words[at..end].any(word => word.is_capitalized) { return same + full_names }
 
   letters = key.char_count()
   compounds = @index.compound_names.near(key, short_name_limit(letters + 1, true)).filter(
     found => found.distance <= short_name_limit(max(letters, found.key.size), true)
       and @needs_every_word(at, end, found)
   )
-  same + compounds + @near_among(@index.full_names, at, end)
+  same + compounds + full_names
 }

@@ -1,4 +1,5 @@
 // The roster's names, arranged so that they can be found in copy.
+import unicode
 import ./draft { Span }
 import ./roster { Details, Form, Id, Name, Roster, Student }
 import ./typos { Lexicon }
@@ -15,6 +16,10 @@ pub type NameIndex {
   pub readonly compound_names: Lexicon = Lexicon.new(),
   // The full names that have a preferred name in quotation marks, which aren't in `full_names`.
   pub readonly quoted_names: Lexicon = Lexicon.new(),
+  // The keys of full and quoted names that have a long surname, or a long part of one.
+  pub readonly long_keys: Set<List<Char>> = Set(),
+  // The keys of the everyday words that are in names, such as "he".
+  pub readonly everyday_words: Set<Text> = Set(),
   // The words of names that have a hyphen in them, with plain punctuation.
   pub readonly hyphenated_words: Set<Text> = Set(),
   // Those that begin or end with an apostrophe, likewise.
@@ -48,6 +53,10 @@ fn NameIndex.add(edit self, text: Str, name: Name) {
   @add_punctuated_words(words.plain(text))
 
   name_words = words.split(text)
+  for word in name_words {
+    if word.is_everyday { @everyday_words.add(word.key) }
+  }
+
   first = name_words.first() else panic("every name has a letter")
   edit spellings = @by_first_word.get_or_insert(text[first.span.start..first.span.end], [])
   if not spellings.any(spelling => spelling.text == text) {
@@ -89,6 +98,7 @@ fn NameIndex.add_keys(edit self, id: Id, student: Student) {
   }
 
   @add_quoted_key(id, student.details, student.details.last)
+  @add_long_keys(student, student.details.last)
 
   // Writers often keep just one word of a long surname, as in "Ana Cruz".
   for part in words.parts_of(student.details.last) {
@@ -101,6 +111,7 @@ fn NameIndex.add_keys(edit self, id: Id, student: Student) {
     })
 
     @add_quoted_key(id, student.details, part.key)
+    @add_long_keys(student, part.key)
   }
 }
 
@@ -108,6 +119,17 @@ fn NameIndex.add_quoted_key(edit self, id: Id, details: Details, surname: Str) {
   if details.preferred.is_empty() { return }
   key = words.key_of("{details.first} {details.preferred} {surname}")
   @quoted_names.add(key, Name { student: id, form: :straight })
+}
+
+// Few ordinary words are close to a surname of this many letters.
+const long_surname_letters = 8
+
+fn NameIndex.add_long_keys(edit self, student: Student, surname: Str) {
+  if surname.char_list().count(c => unicode.is_letter(c)) < long_surname_letters { return }
+  Details { first, preferred, .. } = student.details
+  for given in [first, student.given_name, first + preferred] {
+    @long_keys.add(words.key_of(given + surname).char_list())
+  }
 }
 
 // A name in the copy that's spelled as the roster has it. `end` is the word after its last.

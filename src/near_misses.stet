@@ -169,8 +169,37 @@ fn Spotter.near_among(
   nickname: Nickname? = none,
 ) -> List<Match> {
   key = @key_of(at, end, nickname)
-  full_names.near(key, @slips_allowed(at, end, key))
-    .filter(found => @needs_every_word(at, end, found, nickname))
+  allowed = @slips_allowed(at, end, key)
+
+  // A name with a long surname needs no capitals to be recognized.
+  may_have_more = end > at + 1 and @may_be_in_name(at) and @may_be_in_name(end - 1)
+  limit = if may_have_more { full_name_limit(key.char_count()) } else { allowed }
+  full_names.near(key, limit).filter(
+    found => @needs_every_word(at, end, found, nickname)
+      and (found.distance <= allowed
+        or @index.long_keys.has(found.key) and not @has_stray_word(at, end, found, nickname))
+  )
+}
+
+fn Spotter.may_be_in_name(self, at: Size) -> Bool {
+  not @words[at].is_everyday or @index.everyday_words.has(@words[at].key)
+}
+
+// "said Kowalski" is two slips from Sam Kowalski, and "Maria Garcia lost" is three from Maria
+// Garcia Lopez, but an answer would delete a word. So where the rest is a name without it, the
+// first or the last word gets only one slip in three letters.
+fn Spotter.has_stray_word(self, at: Size, end: Size, found: Match, nickname: Nickname?) -> Bool {
+  ends_with_name = nickname is none
+    and not @words[at].is_capitalized
+    and (end > at + 2 or @words[end - 1].is_capitalized)
+  back = @key_of(at + 1, end, nickname).char_list()
+  in_first = found.distance - typos.distance_to_start(back.reversed(), found.key.reversed())
+  if ends_with_name and 3 * in_first > @words[at].key.char_count() { return true }
+
+  front = @key_of(at, end - 1, nickname)
+  begins_with_name = end > at + 2 and not @index.full_names.near(front, 1).is_empty()
+  in_last = found.distance - typos.distance_to_start(front.char_list(), found.key)
+  begins_with_name and 3 * in_last > @words[end - 1].key.char_count()
 }
 
 // "Maya then" is one slip from Maya Chen, so the less words look like a name, the closer they must

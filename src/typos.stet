@@ -24,6 +24,13 @@ pub fn distance(from: [Char], to: [Char], limit: Size = Size.largest()) -> Int {
   above[to.size]
 }
 
+// The distance to whichever start of `to` is nearest.
+pub fn distance_to_start(from: [Char], to: [Char]) -> Int {
+  var nearest = from.size
+  for size in 1..=to.size { nearest = min(nearest, distance(from, to[..size])) }
+  nearest
+}
+
 type Entry { letters: u64, key: List<Char>, names: List<Name> }
 
 // `places` says where each key is among those of its length.
