@@ -133,3 +133,12 @@ test "an answer or a completion takes in the rest of a name that has an ending" 
   expect shown(yearbook) == "a [Minh Anh Nguyễn=1]-led day"
   expect Driver(["May Chen-led"]).book_after("{left.repeat(9)}\t") == "[Maya Chen=1]-led"
 }
+
+test "a stranger whose first name begins with a student's surname is queried" {
+  var yearbook = book_with([student("Sara", "Min")], "Sara Min met Min-ho Lee.")
+  expect shown(yearbook) == "[Sara Min=1] met [Min?]-ho Lee."
+  yearbook.correct_student(Id(1), student("Sara", "Ming"))
+  expect shown(yearbook) == "[Sara Ming=1] met [Min?]-ho Lee."
+  expect shown(book_with([student("Sara", "Min")], "Sara Min joined a Min-led team."))
+    == "[Sara Min=1] joined a [Min=1]-led team."
+}
