@@ -142,3 +142,32 @@ test "a stranger whose first name begins with a student's surname is queried" {
   expect shown(book_with([student("Sara", "Min")], "Sara Min joined a Min-led team."))
     == "[Sara Min=1] joined a [Min=1]-led team."
 }
+
+test "no bare surname counts unasked before its ending and a capitalized word, which both stay" {
+  member = each(people())
+  (full, surname) = (member.full_name, member.spelled(:surname))
+  after = each("led Tigers", "ho Park", "led-and-run Club", "ho van Dyke", "ho So-yeon")
+  rest = "{each("-", "\u{2011}")}{after}"
+  var yearbook = book_with([member], "{full} and the {surname}{rest}")
+  expect shown(yearbook) == "[{full}=1] and the [{surname}?]{rest}"
+
+  var corrected = copy yearbook
+  corrected.correct_student(Id(1), student("Ed", "Li"))
+  expect corrected.pages[0].draft.text == "Ed Li and the {surname}{rest}"
+
+  choose(edit yearbook, Id(1))
+  expect shown(yearbook) == "[{full}=1] and the [{full}=1]{rest}"
+}
+
+test "an everyday word or a new sentence after an ending leaves its surname linked" {
+  rest = each(" Friday", " Senior Night", ". Tigers", ", Tigers", "\nTigers")
+  expect shown(book_of(["Maya Chen, Chen-led{rest}"])) == "[Maya Chen=1], [Chen=1]-led{rest}"
+}
+
+test "neither half of such a stranger's name counts for a student" {
+  members = [student("Sara", "Min"), student("Bo", "Lee")]
+  var yearbook = book_with(members, "Sara Min, Bo Lee, Min-ho Lee")
+  expect shown(yearbook).ends_with(", [Min?]-ho [Lee?]")
+  samples.answer(edit yearbook, each => each is :not_a_student)
+  expect shown(yearbook).ends_with(", (Min)-ho [Lee?]")
+}
