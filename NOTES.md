@@ -30,6 +30,7 @@
 - A part of a surname is any of its words or hyphenated halves, or several in a row, in any case but with the same accents. A part makes a bare name shared, but is never linked to the student who has the whole.
 - The longest name wins, and a name never runs across a line break.
 - A surname or a full name before a hyphen and a lower-case word, as in "Chen-led", is a mention, and its ending always stays. A first name there isn't one. The word is read whole if that makes it a roster name or a near miss of one, as "Min-jun" and "Min-jum" are, or if a capital follows the hyphen.
+- A bare surname that would be linked is queried if a capitalized word, other than an everyday one, follows its ending, as in "Min-ho Lee" or "Chen-led Tigers". So is a bare name in the place of that "Lee". Choosing the student writes the name in full, and keeps the ending and the word.
 - Each mention of namesakes is asked about separately, unless its grade settles it. Choosing from the list of completions settles it too.
 - A grade settles a shared name if just one of the students whom it fits is in that grade, and it's that student's full name. The form is the name, one space, and the roster's grade in parentheses, with its case. `()` says nothing of a student who has no grade.
 - A grade doesn't settle a bare name, so `Kim (9)` and `Alex (9)` below both Alex Kims are queried.

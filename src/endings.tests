@@ -32,7 +32,7 @@ fn people() -> List<Student> {
   ]
 }
 
-const endings: List<Str> = ["-led", "-inspired", "-led-and-run", "-led Robotics Club"]
+const endings: List<Str> = ["-led", "-inspired", "-led-and-run", "-led Senior Club"]
 
 // Names of each kind that's queried, after the student has been named or before.
 fn page_about(member: Student, ending: Str) -> Text {
@@ -157,6 +157,7 @@ test "no bare surname counts unasked before its ending and a capitalized word, w
 
   choose(edit yearbook, Id(1))
   expect shown(yearbook) == "[{full}=1] and the [{full}=1]{rest}"
+  expect shown(book_of(["Maya Chen{rest}"])) == "[Maya Chen=1]{rest}"
 }
 
 test "an everyday word or a new sentence after an ending leaves its surname linked" {

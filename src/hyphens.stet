@@ -62,3 +62,28 @@ fn Spotter.names_like(self, at: Size, end: Size) -> List<Match> {
   )
   same + compounds + full_names
 }
+
+// Whether a capitalized word follows this name's ending, as in "Min-ho Lee" or "Chen-led Tigers".
+fn Spotter.runs_on_past_ending(self, name: Exact) -> Bool {
+  var next = name.end
+  if not @words[next - 1].has_ending {
+    // In "King Jr.-led", the period has already parted the name from its ending.
+    ending = @words.get(next) else return false
+    gap = @text[name.span.end..ending.span.start]
+    if not (gap.char_list() is [c] and words.is_hyphen(c)) { return false }
+    if ending.is_capitalized or @exact_at(next) is not none { return false }
+    next += 1
+  }
+
+  if not (@words.get(next) is some(word) and word.is_joined) { return false }
+  @looks_like_name(next) or @past_particles(next) is not none
+}
+
+// Whether this is the "Lee" of "Min-ho Lee", after a "Min" that's in doubt or isn't a student.
+fn Spotter.follows_doubtful_stem(self, at: Size) -> Bool {
+  @words[at].is_joined
+    and @words[at - 1].has_ending
+    and @sightings.last() is some(stem)
+    and stem.span.end == @words[at - 1].span.end
+    and (stem.doubt is not none or stem.kind is not :spelled(none | some(:student(_))))
+}

@@ -18,6 +18,7 @@ pub table Reason | question: Str {
   stranger       | "Only part of this name is on the roster."
   everyday       | "Is this a name or an ordinary word?"
   after_title    | "Is this a student, or an adult with a title?"
+  by_ending      | "Is this a student, or part of someone else's name?"
   roster_changed | "The roster has changed since this was written. Who is meant?"
 }
 
@@ -34,7 +35,7 @@ pub type Kind =
 pub data Sighting { span: Span, text: Text, kind: Kind, core: Span? = none, doubt: Doubt? = none }
 
 // Why the words around a name that's spelled right keep it from being linked.
-pub type Doubt = Reason where it is :everyday | :after_title
+pub type Doubt = Reason where it is :everyday | :after_title | :by_ending
 
 // Each sighting is the text's own words, and ends before the next begins.
 pub spec fn are_found_in(text: Str, sightings: [Sighting]) -> Bool {
@@ -219,6 +220,7 @@ fn Spotter.spot_short_name(edit self, at: Size, name: Exact) -> Size {
 
 fn Spotter.doubt_about(self, at: Size, name: Exact) -> Doubt? {
   if @may_follow_title(at) { return :after_title }
+  if @runs_on_past_ending(name) or @follows_doubtful_stem(at) { return :by_ending }
   if @may_be_word(name.span) { :everyday } else { none }
 }
 
@@ -243,12 +245,14 @@ fn Spotter.runs_on_to(self, at: Size) -> Bool {
   @words.get(at) is some(word) and word.is_joined and not @words[at - 1].has_ending
 }
 
-fn Spotter.could_extend_name(self, at: Size) -> Bool {
+fn Spotter.looks_like_name(self, at: Size) -> Bool {
   word = @words[at]
   (word.is_capitalized or words.has_particle(@text[word.span.start..word.span.end]))
     and (word.has_ending or not word.is_everyday)
-    and not word.is_title()
-    and @is_free(at)
+}
+
+fn Spotter.could_extend_name(self, at: Size) -> Bool {
+  @looks_like_name(at) and not @words[at].is_title() and @is_free(at)
 }
 
 fn Spotter.is_free(self, at: Size) -> Bool { @marks[at] is none and @is_unclaimed(@words[at].span) }

@@ -55,7 +55,7 @@ fn word_set(text: Str) -> Set<Text> { Set.of(text.words().map(word => "{word}"))
 // each ends a word until the spotter has looked at it.
 fn is_lookalike(c: Char) -> Bool { c is '\u{2010}' | '\u{2011}' | '–' | '‘' | '´' }
 
-fn is_hyphen(c: Char) -> Bool { c is '-' | '\u{2010}' | '\u{2011}' }
+pub fn is_hyphen(c: Char) -> Bool { c is '-' | '\u{2010}' | '\u{2011}' }
 
 pub fn before_lookalike(word: Str) -> Str {
   unicode.split_prefix_where(word, c => not is_lookalike(c)).0
