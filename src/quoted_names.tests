@@ -130,3 +130,8 @@ test "a quoted sentence isn't a nickname, and nor are the words between two quot
   expect shown(book_of(["Maya Chen, Maya{middle}Chen"]))
     == "[Maya Chen=1], [Maya=1]{middle}[Chen=1]"
 }
+
+test "Tab after a nickname that the roster lacks and a surname's first letter writes one name" {
+  var writer = Driver.of(book_with([student("Robert", "Diaz", preferred: "Bobby")], ""))
+  expect writer.book_after("Robert \"Tank\" D\t") == `[Robert "Bobby" Diaz=1]`
+}
