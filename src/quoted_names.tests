@@ -135,3 +135,19 @@ test "Tab after a nickname that the roster lacks and a surname's first letter wr
   var writer = Driver.of(book_with([student("Robert", "Diaz", preferred: "Bobby")], ""))
   expect writer.book_after("Robert \"Tank\" D\t") == `[Robert "Bobby" Diaz=1]`
 }
+
+test "Tab replaces a name with any nickname whole, however little of its surname is typed" {
+  (member, marks) = (each(people() + [student("Priya", "Raghunathan")]), each(quotes))
+  given = each(member.details.first, member.given_name, "{member.details.first}q")
+  begun = member.details.last.first_bytes(each(1..=member.details.last.size))
+  if not words.ends_with_word_char(begun) { return }
+  var writer = Driver.of(book_with([member], "by {given} {marks.0}Big Tank{marks.1} {begun}"))
+  expect writer.book_after("\t, who") == "by [{quoted(member, marks)}=1], who"
+}
+
+test "Tab keeps a quotation that isn't the student's nickname" {
+  before = each(`Pat "Tank" `, `Robert said "Tank" `, `Robert "Well done." `, "Robert\n“Tank” ")
+  var writer = Driver.of(book_with(people()[..1], "{before}D"))
+  _ = writer.press("\t")
+  expect writer.state.text() == "{before}Bobby Diaz"
+}
