@@ -25,7 +25,7 @@
 - A surname such as "de la Cruz" is also accepted with a capital, and gets one when the editor writes it at the start of a line, or after `.`, `!` or `?`.
 - A full name has the first name or the preferred one. The editor itself writes the preferred one.
 - `Robert "Bobby" Diaz` is one full name too, with straight or curly double quotes. A near miss of it is queried whole. An answer, a completion and a correction all keep its form, but the quoted part goes if the preferred name is removed.
-- A full name, or a near miss of one, around a quoted nickname that the roster lacks is queried whole. Choosing the student writes the roster's name, with their preferred name in the same quotation marks if they have one. A nickname has no punctuation but hyphens, apostrophes and an abbreviation's periods.
+- A full name, or a near miss of one, around a quoted nickname that the roster lacks is queried whole. Choosing the student writes the roster's name, with their preferred name in the same quotation marks if they have one. So does Tab, however little of the surname is typed. A nickname has no punctuation but hyphens, apostrophes and an abbreviation's periods.
 - A bare first name follows the rule for a bare surname. Settling one that two students on the page share writes it out in full.
 - A part of a surname is any of its words or hyphenated halves, or several in a row, in any case but with the same accents. A part makes a bare name shared, but is never linked to the student who has the whole.
 - The longest name wins, and a name never runs across a line break.

@@ -403,11 +403,15 @@ pub fn Book.completed(self, page: Size, typed: Span, id: Id) -> (Span, Name) {
     if is_word and mention.span == bare { return (bare, name) }
   }
 
-  // The surname of a quoted name may be all that's unfinished.
-  for form in [Form.straight, Form.curly] {
-    opening = student.spelled(form).trim_suffix(student.details.last)
-    if student.form_of(student.spelled(form)) == form and text[..span.start].ends_with(opening) {
-      return (Span { ..span, start: span.start - opening.size }, Name { student: id, form })
+  // The surname of a quoted name may be all that's unfinished, so read the page with it finished.
+  var finished = copy @pages[page].draft
+  surname = finished.put_name(span, student.spelled(:surname))
+  for mention in mentions_in(@roster, @index, finished) {
+    name = mention.name_for(id) else continue
+    if name.form.is_quoted()
+        and mention.span.start < span.start
+        and mention.span.overlaps(surname) {
+      return (Span { ..span, start: mention.span.start }, name)
     }
   }
 
