@@ -128,6 +128,14 @@ test "a roster is refused if it's missing or bad" with scenarios {
   })
 }
 
+test "the reason that a roster isn't CSV has no quotation marks around it" with scenarios {
+  with_machine(() => {
+    write_file("bad.csv", "first,last\n\"Maya,Chen{each("", "\n")}")
+    expect refusal("book --roster bad.csv")
+      == "yearbook: can't use the roster: a quote isn't closed, on line 2\n"
+  })
+}
+
 test "a newer roster that repeats an ID is refused, and the book is untouched" with scenarios {
   saved = book_json.encode(samples.imported(samples.office_file, "Maya Chen ran."))
   with_machine(() => {
