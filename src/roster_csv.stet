@@ -1,5 +1,6 @@
 // Reads a roster from a spreadsheet's export.
 import csv
+import system
 import ./roster { Details, NoteCell, Row }
 import ./words
 
@@ -15,7 +16,7 @@ pub Problem is Shown {
   fn text(self) -> LogLine {
     match self {
       :not_utf8 => "it isn't UTF-8, so accents would be lost. Save it as CSV UTF-8"
-      :not_csv(error) => "{error}"
+      :not_csv(error) => system.unquoted_line(error.text())
       :no_name_columns => "its first row needs the headings first and last"
       :no_students => "it has no students"
       :bad_name(line, problem) => "line {line}: {problem.message}"
