@@ -316,6 +316,7 @@ table Last | text: Str {
   particle | "de la Cruz"
   junior   | "Chen Jr."
   everyday | "He"
+  halves   | "Kim-Chen"
 }
 
 table Gap    | text: Str {
@@ -325,6 +326,10 @@ table Gap    | text: Str {
   possessive | "’s, "
   line       | "\n"
   title      | ", Mr. "
+  rank       | ", Sgt. "
+  colon      | ": "
+  dash       | "–"
+  pasted     | "\u{2011}"
   space      | " "
   ending     | "-led "
   particle   | " van "

@@ -1,10 +1,10 @@
 part of spotting
 
 // Makes one word of "Mary‑Kate" or "O‘Brien", but leaves "Chen–Diaz" as two.
-fn Spotter.join_lookalikes(edit self) {
+fn Spotter.join_lookalikes(edit self, marks: [Mark]) {
   var whole = List<Word>()
   for at, word in @words {
-    if word.is_joined_by_lookalike and @continues_word(at) {
+    if word.is_joined_by_lookalike and @continues_word(at, marks) {
       front = whole.pop() else panic("a joined word has one before it")
       whole.push(front.extended(@text, word.span.end))
     } else {
@@ -20,9 +20,13 @@ fn Spotter.gap_before(self, at: Size) -> Str {
 }
 
 // Whether the dash or the apostrophe before this word is inside a longer one.
-fn Spotter.continues_word(self, at: Size) -> Bool {
+fn Spotter.continues_word(self, at: Size, marks: [Mark]) -> Bool {
   // An answer about one side stands.
-  if @marks[at - 1] != @marks[at] { return false }
+  for mark in marks {
+    stops_here =
+      mark.span.end == @words[at - 1].span.end or mark.span.start == @words[at].span.start
+    if stops_here and mark.decision is not :a_name { return false }
+  }
 
   before = @exact_up_to(at)
   after = @exact_at(at)

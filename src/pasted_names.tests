@@ -119,6 +119,12 @@ test "a stranger's or an adult's pasted name is read whole" {
   expect yearbook.query_count() == 0
 }
 
+test "an open query after a dash stays open, though it has an ending" {
+  var yearbook = book_with([student("Maya", "Chen")], "ex\u{2011}Maya Chen-led")
+  yearbook.remove_student(Id(1))
+  expect shown(yearbook) == "ex\u{2011}[Maya Chen?]-led"
+}
+
 test "a saved answer that stops at a dash or an apostrophe still holds" {
   var page = Draft("Mary\u{2011}Kate Olsen, Sean O‘Brien")
   page.mark(Span { start: 7, end: 17 }, :student(Id(2)))

@@ -19,6 +19,9 @@ pub table Step    | keys: Text {
   quoted_name     | "Robert “Bobby” Diaz"
   near_miss       | "Maya Chne "
   stranger        | "Pat "
+  title           | "coach "
+  dash            | "–"
+  pasted_name     | "Zoë O‘Brien\u{2011}Kowalski"
   ending          | "-led "
   particle        | " del "
   accent          | "e\u{308}"

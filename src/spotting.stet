@@ -76,8 +76,7 @@ pub fn spot(index: NameIndex, page: Draft) -> List<Sighting> {
 
   known_names = page.marks.filter(mark => mark.decision is :a_name).map(mark => mark.span)
   var spotter = Spotter { index, text: page.text, words: words.split(page.text), known_names }
-  spotter.marks = marks_by_word(page, spotter.words)
-  spotter.join_lookalikes()
+  spotter.join_lookalikes(page.marks)
   spotter.drop_endings(page.marks)
   spotter.marks = marks_by_word(page, spotter.words)
 
