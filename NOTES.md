@@ -21,7 +21,7 @@
 
 ### Linking
 - A name is matched with its case, accents and punctuation. "MAYA CHEN", or a curly apostrophe where the roster's is straight, is a near miss.
-- A name with U+2010, U+2011 or an en dash for its hyphen, or `‘` or `´` for its apostrophe, is one near miss. Any of those dashes separates two names, as in "Chen–Diaz", unless they spell a hyphenated name on the roster or are inside a near miss of a full name. It always separates two full names, and never joins a word to one that already has an answer.
+- A name with U+2010, U+2011 or an en dash for its hyphen, or `‘` or `´` for its apostrophe, is one near miss. Any of those dashes separates two names, as in "Chen–Diaz", unless they spell a hyphenated name on the roster or both are bare and inside a near miss of a full name. It always separates two full names, and never joins a word to one that already has an answer.
 - A surname such as "de la Cruz" is also accepted with a capital, and gets one when the editor writes it at the start of a line, or after `.`, `!` or `?`.
 - A full name has the first name or the preferred one. The editor itself writes the preferred one.
 - `Robert "Bobby" Diaz` is one full name too, with straight or curly double quotes. A near miss of it is queried whole. An answer, a completion and a correction all keep its form, but the quoted part goes if the preferred name is removed.

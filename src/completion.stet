@@ -75,7 +75,7 @@ pub fn Directory.complete(self, text: Str, cursor: Size) -> Completion? {
   if line[last.span.end..] is not "" | " " | "-" | "'" { return none }
 
   var first = before.size - 1
-  while (before[first].is_joined or before[first].is_joined_by_lookalike)
+  while before[first].may_be_joined()
       and keys_in(line[before[first - 1].span.start..]).size <= @max_parts {
     first -= 1
   }

@@ -147,7 +147,7 @@ test "no bare surname counts unasked before its ending and a capitalized word, w
   member = each(people())
   (full, surname) = (member.full_name, member.spelled(:surname))
   after = each("led Tigers", "ho Park", "led-and-run Club", "ho van Dyke", "ho So-yeon")
-  rest = "{each("-", "\u{2011}")}{after}"
+  rest = "{each("-", "\u{2011}", "–")}{after}"
   var yearbook = book_with([member], "{full} and the {surname}{rest}")
   expect shown(yearbook) == "[{full}=1] and the [{surname}?]{rest}"
 

@@ -67,11 +67,10 @@ fn Spotter.names_like(self, at: Size, end: Size) -> List<Match> {
 fn Spotter.runs_on_past_ending(self, name: Exact) -> Bool {
   var next = name.end
   if not @words[next - 1].has_ending {
-    // In "King Jr.-led", the period has already parted the name from its ending.
+    // An en dash, or the period in "King Jr.-led", makes the ending a word of its own.
     ending = @words.get(next) else return false
-    gap = @text[name.span.end..ending.span.start]
-    if not (gap.char_list() is [c] and words.is_hyphen(c)) { return false }
-    if ending.is_capitalized or @exact_at(next) is not none { return false }
+    if words.plain(@text[name.span.end..ending.span.start]) != "-" { return false }
+    if ending.is_capitalized or ending.is_everyday or @exact_at(next) is not none { return false }
     next += 1
   }
 

@@ -1,5 +1,24 @@
 part of spotting
 
+// The names that are spelled right on each side of a dash or an apostrophe.
+data Sides { before: Exact?, after: Exact? }
+
+fn Sides.are_both_names(self) -> Bool { @before is not none and @after is not none }
+
+// Whether one is a full name that begins before the byte `start`, or goes on to the word `end`.
+fn Sides.has_full_name_outside(self, start: Size, end: Size) -> Bool {
+  @before is some(name) and name.is_full() and name.span.start < start
+    or @after is some(name) and name.is_full() and end < name.end
+}
+
+// Whether they may be parts of this full name. "Alex Li–Chen" is no try at Alex Chen, and no name
+// has a hyphen between its first name and its surname.
+fn Sides.may_make(self, found: Match) -> Bool {
+  (some(before), some(after)) = (@before, @after) else return true
+  if before.is_full() or after.is_full() { return found.distance == 0 }
+  not before.names.any(name => name.student == found.name.student and name.form is :given | :first)
+}
+
 // Makes one word of "Mary‑Kate" or "O‘Brien", but leaves "Chen–Diaz" as two.
 fn Spotter.join_lookalikes(edit self, marks: [Mark]) {
   var whole = List<Word>()
@@ -35,40 +54,69 @@ fn Spotter.continues_word(self, at: Size, marks: [Mark]) -> Bool {
   looks_like_one_word = match @gap_before(at) {
     "–" => false
     "‘" | "´" => after is none or @words[at - 1].is_capitalized
-    else => after is none and (before is none or not @words[at].is_capitalized)
+    _ if not @words[at].is_capitalized => after is none
+    else => before is none and after is none and not @is_between_near_misses(at)
   }
 
-  looks_like_one_word or @has_name_across(at, before is not none and after is not none)
+  looks_like_one_word or @has_name_across(at, Sides { before, after })
 }
+
+// How many words a name may have, with a quoted part or when it's split at its apostrophes.
+fn Spotter.reach(self) -> Int { 2 * @index.max_parts }
 
 // Returns the longest name that ends just before this word.
 fn Spotter.exact_up_to(self, end: Size) -> Exact? {
-  for start in max(end - @index.max_parts, 0)..end {
+  for start in max(end - @reach(), 0)..end {
     if @exact_at(start) is some(name) and name.end == end { return name }
   }
 
   none
 }
 
-// Whether this word and the one before it are in one name or near miss. A bare name has to be a
-// better fit than a full one, or "Ann–a senior" would be an Anna, and "Chen–Lee" a Chan-Lee.
-fn Spotter.has_name_across(self, at: Size, is_between_names: Bool) -> Bool {
-  may_be_misspelled =
-    not is_between_names and @words[at - 1].is_capitalized and @words[at].is_capitalized
+// Returns the first word that could be in one name with this one, and the word after the last.
+fn Spotter.run_around(self, at: Size) -> (Size, Size) {
+  var first = at, end = at + 1
+  while at - first < @reach() and @words[first].may_be_joined() { first -= 1 }
+  while end - at < @reach() and @words.get(end)?.may_be_joined() == true { end += 1 }
+  (first, end)
+}
 
-  // Each part of a name may have been split at an apostrophe too.
-  reach = 2 * @index.max_parts
-  for start in max(at + 1 - reach, 0)..at {
-    for end in at + 1..=min(start + reach, @words.size) {
-      later = @words[start + 1..end]
-      if not later.all(word => word.is_joined or word.is_joined_by_lookalike) { break }
+// Whether one name ends before this word and another begins with it, however they're spelled.
+fn Spotter.is_between_near_misses(self, at: Size) -> Bool {
+  (first, farthest) = @run_around(at)
+  var start = first, end = farthest
+  while start < at and not @is_like_a_name(start, at) { start += 1 }
+  while at < end and not @is_like_a_name(at, end) { end -= 1 }
+  start < at < end
+}
 
-      spelled = words.plain(@text[@words[start].span.start..@words[end - 1].span.end])
-      if @index.hyphenated_words.has(spelled) { return true }
+fn Spotter.is_like_a_name(self, at: Size, end: Size) -> Bool {
+  key = @key_of(at, end)
+  not @index.short_names.near(key, short_name_limit(key.char_count(), true)).is_empty()
+    or not @names_like(at, end).is_empty()
+}
 
-      has_space = later.any(word => word.is_joined)
+// Whether this word and the one before it are in one name or near miss.
+fn Spotter.has_name_across(self, at: Size, sides: Sides) -> Bool {
+  has_capitals = @words[at - 1].is_capitalized and @words[at].is_capitalized
+  (first, farthest) = @run_around(at)
+  for start in first..at {
+    for end in at + 1..=farthest {
+      span = Span { start: @words[start].span.start, end: @words[end - 1].span.end }
+      if sides.has_full_name_outside(span.start, end) { continue }
+      if @index.hyphenated_words.has(words.plain(@text[span.start..span.end])) { return true }
+
+      // "Ann–a senior" isn't an Anna, and "Chen–Lee" isn't a Chan-Lee.
+      may_be_bare = has_capitals and not sides.are_both_names()
+      may_be_full = @words[start + 1..end].any(word => word.is_joined)
       for found in @names_like(start, end) {
-        if (if found.name.form.is_full { has_space } else { may_be_misspelled }) { return true }
+        fits = if found.name.form.is_full {
+          may_be_full and sides.may_make(found)
+        } else {
+          may_be_bare
+        }
+
+        if fits { return true }
       }
     }
   }

@@ -111,12 +111,39 @@ test "a dash separates two names, and a name from the words beside it" {
   expect shown(yearbook).ends_with(", the {pair} game, [Ann=2]–a senior")
 }
 
+test "a near miss across a dash takes no part of a full name" {
+  members = [student("Jo", "Kim Lee", preferred: "Maya"), student("Alex", "Kim Lee")]
+  name = each("Jo Kim Lee", "Jo “Maya” Kim Lee")
+  expect shown(book_with(members, "{name}–Kim Lee")) == "[{name}=1]–[Kim Lee=1]"
+}
+
+test "a dash doesn't join a first name to someone else's full name" {
+  expect shown(
+    book_with([student("Maya", "Chen"), student("Al", "Chen")], "Maya Chen, Maya–Al Chen")
+  ) == "[Maya Chen=1], [Maya=1]–[Al Chen=2]"
+}
+
+test "a dash separates two names that are misspelled" {
+  (first, second) =
+    each(("Chne", "Daiz"), ("Maya Chne", "Bobbie Diaz"), ("Zoë O‘Brien", "Bobbie Diaz"))
+  dash = each(dashes)
+  expect shown(sample_book("Maya Chen, Bobby Diaz, {first}{dash}{second}"))
+    .ends_with(", [{first}?]{dash}[{second}?]")
+}
+
 test "a stranger's or an adult's pasted name is read whole" {
   stranger = each("Mary\u{2011}Jo Chen", "Ji\u{2010}won Chen", "Maya O‘Neil", "D´Arcy Chen")
   var yearbook = sample_book("Maya Chen met {stranger} and Dr. O‘Brien–Kowalski")
   expect shown(yearbook) == "[Maya Chen=1] met [{stranger}?] and Dr. O‘Brien–Kowalski"
   answer(edit yearbook, each => each is :only(_))
   expect yearbook.query_count() == 0
+}
+
+test "a correction that makes two names spell a third across their dash is queried" {
+  members = [student("Maya", "Ng"), student("Al", "Chen"), student("Maya", "Kim-Chen")]
+  var yearbook = book_with(members, "Al Chen, Maya Ng–Chen")
+  yearbook.correct_student(Id(1), student("Maya", "Kim"))
+  expect shown(yearbook) == "[Al Chen=2], [Maya Kim–Chen?]"
 }
 
 test "an open query after a dash stays open, though it has an ending" {

@@ -71,8 +71,10 @@ fn is_ambiguous(mention: Mention) -> Bool {
 }
 
 fn runs_on(text: Str, place: Span, span: Span) -> Bool {
-  span.start < place.start and [" ", "\"", "“"].any(gap => text[..place.start].ends_with(gap))
-    or span.end > place.end and [" ", "\"", "”"].any(gap => text[place.end..].starts_with(gap))
+  span.start < place.start
+      and [" ", "\"", "“", "–", "\u{2011}"].any(gap => text[..place.start].ends_with(gap))
+    or span.end > place.end
+      and [" ", "\"", "”", "–", "\u{2011}"].any(gap => text[place.end..].starts_with(gap))
 }
 
 // In "Mr. Kim Lee Park", the surname "Kim Lee" is read before the full name "Lee Park" can be.

@@ -55,7 +55,7 @@ fn word_set(text: Str) -> Set<Text> { Set.of(text.words().map(word => "{word}"))
 // each ends a word until the spotter has looked at it.
 fn is_lookalike(c: Char) -> Bool { c is '\u{2010}' | '\u{2011}' | '–' | '‘' | '´' }
 
-pub fn is_hyphen(c: Char) -> Bool { c is '-' | '\u{2010}' | '\u{2011}' }
+fn is_hyphen(c: Char) -> Bool { c is '-' | '\u{2010}' | '\u{2011}' }
 
 pub fn before_lookalike(word: Str) -> Str {
   unicode.split_prefix_where(word, c => not is_lookalike(c)).0
@@ -99,6 +99,8 @@ pub fn possible_title_in(before: Str) -> Size? {
     or long_titles.has(key) and key != "miss" and not line.ends_with(".")
   if is_title { earlier.size } else { none }
 }
+
+pub fn Word.may_be_joined(self) -> Bool { @is_joined or @is_joined_by_lookalike }
 
 pub fn Word.is_suffix(self) -> Bool { @is_capitalized and suffixes.has(@key) }
 
