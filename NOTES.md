@@ -28,7 +28,7 @@
 - A full name, or a near miss of one, around a quoted nickname that the roster lacks is queried whole. Choosing the student writes the roster's name, with their preferred name in the same quotation marks if they have one. So does Tab, however little of the surname is typed. A nickname has no punctuation but hyphens, apostrophes and an abbreviation's periods.
 - A bare first name follows the rule for a bare surname. Settling one that two students on the page share writes it out in full.
 - A part of a surname is any of its words or hyphenated halves, or several in a row, in any case but with the same accents. A part makes a bare name shared, but is never linked to the student who has the whole.
-- The longest name wins, and a name never runs across a line break.
+- The longest name wins, and a name never runs across a line break. A full name counts even after a title or inside a stranger's, as Ann Lee does in "Mary Ann Lee".
 - A surname or a full name before a hyphen and a lower-case word, as in "Chen-led", is a mention, and its ending always stays. A first name there isn't one. The word is read whole if that makes it a roster name or a near miss of one, as "Min-jun" and "Min-jum" are, or if a capital follows the hyphen.
 - A bare surname that would be linked is queried if a capitalized word, other than an everyday one, follows its ending, as in "Min-ho Lee" or "Chen-led Tigers". So is a bare name in the place of that "Lee". Choosing the student writes the name in full, and keeps the ending and the word.
 - Each mention of namesakes is asked about separately, unless its grade settles it. Choosing from the list of completions settles it too.
