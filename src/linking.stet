@@ -531,6 +531,8 @@ fn query_about(school: Roster, text: Str, possible: [Id], decision: Decision?) -
   }
 
   claim (result.reason is :namesakes | :shared) == (possible.size >= 2)
+  claim (result.reason is :namesakes)
+    == (possible.size >= 2 and any id in possible { is_full_name(school, id, text) })
   claim (result.reason is :not_in_full) == (possible.size < 2 and decision is none)
 
   var ids = possible.sorted()
