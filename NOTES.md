@@ -1,8 +1,5 @@
 # Notes
 
-## Open questions
-- **Should `said Kowalski` be queried as a misspelling of Sam Kowalski?** It's within the usual slips, but the answer would delete "said", which rule 5 forbids. So for now it's read as a bare `Kowalski`. The price is that a badly misspelled first name in lower case, as in `prea Raghunathan`, is read that way too.
-
 ## Rules that must always hold
 1. A mention counts for exactly one student, and no words are in two mentions. One that's queried counts for nobody until it's settled, and no correction respells it.
 2. A bare surname is linked only when one student named earlier on that page has it, whole or as part of their surname.
@@ -46,7 +43,7 @@
 - A student's only name is their full name. But if it's one word, it's ignored after a title, and queried beside a capitalized word or as a listed word, as a bare name is. As an everyday word that begins a sentence, it's always queried.
 - A full name is a near miss within 1 slip, 2 from eight letters, or 3 from thirteen. So is one with only part of a long surname. A misspelled bare name is queried if its student is above it, if it has seven letters or more, or if only its accents, case or punctuation differ. One word in lower case, such as "young", is taken for an ordinary word.
 - A full name that begins or ends in lower case gets those slips only if its surname has eight letters or more, and so does any part that's written in its place. Otherwise it gets 1, or none if it's all in lower case. An everyday word in lower case is never a slip.
-- Those extra slips don't take in a lower-case word before a surname, or after a full name, if more than a third of its letters would be wrong, or half of an ending's. So "preeya Raghunathan" is queried whole, but "said" stays out of "said Kowalski" for Sam Kowalski.
+- Those extra slips don't take in a lower-case word before a surname, or after a full name, if more than a third of its letters would be wrong, or half of an ending's. So "preeya Raghunathan" is queried whole, but "said Kowalski" is a bare surname, and no misspelling of Sam Kowalski.
 - A misspelled surname's query takes in the capitalized word before it, as in "Katie van der Burg". Saying that only part of it is the name leaves just the misspelling queried.
 - A comma before Jr., Jnr., Sr., Snr., II, III or IV doesn't end a name. So "Marcus King, Jr." is a near miss of Marcus King Jr., and "Chen, Jr." is queried.
 - An answer or a completion also replaces the start or the end of that name if it's already there, as "Minh" is before "Nguyen" for Minh Anh Nguyễn. A name that has a suffix replaces any suffix that was typed.
