@@ -200,6 +200,20 @@ test "Ctrl-E writes the copy and the list" with scenarios {
   })
 }
 
+test "a book with no roster says so, and can still be written and exported" with scenarios {
+  with_machine(() => {
+    editor = start("book")
+    expect screen(editor)
+      .words()
+      .list()
+      .join(" ")
+      .contains("The roster is empty. Add students with Ctrl-R, or start again with --roster FILE.")
+    press(editor, "Maya Chen{ctrl('e')}", "Wrote copy.txt")
+    expect read_file("book/copy.txt") == "=== Page 1 ===\nMaya Chen\n"
+    expect read_file("book/too-rare.txt") == "Fewer than 3 mentions: 0 of 0 students\n\n"
+  })
+}
+
 test "names that grades have linked are exported as typed, and count when the book opens again"
     with scenarios {
   text = "Alex Kim (12) passed to Alex Kim (9)."

@@ -1,4 +1,7 @@
 import ./driver { Driver, ctrl, down, escape, left }
+import ./roster { Id }
+import ./samples { book_with, maya, sample_book, student }
+import ./tally
 
 const next = ctrl('n')
 
@@ -68,4 +71,22 @@ test "accepting a name leaves no piece of the misspelled one beside it" {
   var writer = Driver([""])
   _ = writer.press("{ctrl('r')}+{first}\t\t{last}\r{escape}")
   expect writer.book_after("by {typed} and{next}1") == "by [{first} {last}=9] and"
+}
+
+test "a name after a title and one before an ending each get a question of their own" {
+  var writer = Driver.of(sample_book(""))
+  expect writer.press("Maya Chen met Sgt. Chen and the Chen-led Tigers.{next}")
+    .contains("Is this a student, or an adult with a title?")
+  expect writer.press("x").contains("Is this a student, or part of someone else's name?")
+  expect writer.book_after("1") == "[Maya Chen=1] met Sgt. (Chen) and the [Maya Chen=1]-led Tigers."
+  expect tally.counts(writer.state.book).get(maya) == 2
+}
+
+test "a tenth namesake has no number key, but can be chosen with Down and Enter" {
+  namesakes = List.filled_by(10, at => student("Alex", "Kim", grade: "{at + 1}"))
+  var writer = Driver.of(book_with(namesakes, ""))
+  listed = writer.press("Alex Kim{next}{down.repeat(9)}")
+  expect listed.contains("9  Alex Kim (grade 9)") and listed.contains("│    Alex Kim (grade 10)")
+  expect writer.book_after("\r") == "[Alex Kim=10]"
+  expect tally.counts(writer.state.book).get(Id(10)) == 1
 }

@@ -1,4 +1,5 @@
 import ./driver { Driver, ctrl }
+import ./reports
 import ./samples
 
 fn labels(text: Str) -> List<Text> { read(text).map(row => row.student.label()) }
@@ -49,4 +50,15 @@ test "an ID is optional, trimmed and compared exactly" {
   file = "{each("id", "Student ID", "student number")},first,last\n a1 ,Al,\nA1,Bo,\n,Cy,\n ,Di,\n"
   expect read(file).map(row => row.student.details.school_id) == ["a1", "A1", "", ""]
   expect read("{file}a1\u{a0},Ed,\n") fails Problem.repeated_id(6, 2)
+}
+
+test "a file may have tabs, longer headings and a column that's ignored" {
+  file = "Family Name\tGiven Name\tPreferred First Name\tGrade Level\tLocker\nDiaz\tRobert\tBobby\t12\t77\n"
+  expect reports.too_rare_text(samples.imported(file))
+    == "Fewer than 3 mentions: 1 of 1 student\n\n0  Bobby Diaz (grade 12)\n"
+}
+
+test "only the first of several ID columns is used" {
+  yearbook = samples.imported("student number,first,last,id\n501,Maya,Chen,7\n502,Dana,Kim,7\n")
+  expect yearbook.roster.students.map((_, student) => student.details.school_id) == ["501", "502"]
 }

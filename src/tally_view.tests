@@ -1,4 +1,5 @@
 import ./driver { Driver, ctrl }
+import ./samples { sample_book }
 
 test "the title bar counts the students who aren't mentioned, and the queries" {
   var writer = Driver([""])
@@ -13,4 +14,19 @@ test "the tally lists who's short of the minimum, which can be changed" {
   expect not writer.press("-").contains("Maya")
   expect writer.press("---").contains("Fewer than 1 mention: 7 of 8")
   expect writer.press("++").contains("Maya")
+}
+
+test "= raises the minimum, as + does" {
+  expect Driver.of(sample_book("")).press("{ctrl('t')}=").contains("Fewer than 4 mentions")
+}
+
+test "undo takes back the last 500 changes to the minimum, and no more" {
+  var writer = Driver.of(sample_book(""))
+  expect writer.press(ctrl('t') + "+".repeat(501)).contains("Fewer than 504 mentions")
+
+  undone = writer.press(ctrl('z').repeat(500))
+  expect undone.contains("Fewer than 4 mentions") and not undone.contains("nothing to undo")
+
+  refused = writer.press(ctrl('z'))
+  expect refused.contains("Fewer than 4 mentions") and refused.contains("There's nothing to undo.")
 }
