@@ -3,6 +3,7 @@ import ./completion { Directory }
 import ./corrections { Respelling }
 import ./draft { Draft, Mark, Span }
 import ./grades
+import ./joiners
 import ./linking { Mention }
 import ./name_index { NameIndex }
 import ./roster { Form, Id, Name, Roster, Row, Student }
@@ -339,13 +340,13 @@ fn Page.whole_name(self, span: Span, name: Str, student: Id) -> Span {
     @mentions.filter(each => not each.span.overlaps(span) and not each.candidates().has(student))
   page_words = words.split(text)
   var spans: List<Span> = [span]
-  plain_name = words.plain(name)
+  plain_name = joiners.plain(name)
   for start in reverse 0..span.start + 1 {
-    lead = words.plain(text.slice(start, span.start) else continue)
+    lead = joiners.plain(text.slice(start, span.start) else continue)
     if lead.size >= plain_name.size { break }
     if not plain_name.starts_with(lead) { continue }
     for end in span.end..=text.size {
-      tail = words.plain(text.slice(span.end, end) else continue)
+      tail = joiners.plain(text.slice(span.end, end) else continue)
       if tail.size >= plain_name.size { break }
       if not plain_name.ends_with(tail) { continue }
       wider = Span { start, end }
@@ -356,7 +357,7 @@ fn Page.whole_name(self, span: Span, name: Str, student: Id) -> Span {
 
   closest = spans.min_by(
     each => typos.distance(
-      words.plain(text[each.start..each.end]).char_list(),
+      joiners.plain(text[each.start..each.end]).char_list(),
       plain_name.char_list(),
     )
   ) else panic("the span itself is among them")

@@ -1,6 +1,7 @@
 // Finds the students whose names begin with what's been typed.
 import unicode
 import ./draft { Span }
+import ./joiners
 import ./roster { Id, Roster, Student }
 import ./words
 
@@ -105,7 +106,7 @@ pub fn goes_on_with(student: Student, typed: Str) -> Bool {
 
   trailer = words.trailing_punctuation(typed)
   for spelled in [student.full_name, student.formal_name] {
-    name = words.plain(spelled)
+    name = joiners.plain(spelled)
     for (at, _) in unicode.char_indices(name) {
       if name[at..].starts_with(trailer) and keys_in(name[..at]).last() == key { return true }
     }

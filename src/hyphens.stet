@@ -24,7 +24,7 @@ fn answer_up_to(marks: [Mark], word: Word) -> Decision? {
 // Whether this word is in a name or a near miss, by itself or with the words around it, and is
 // closer to that name than its stem would be. A name that the writer chose is no near miss.
 fn Spotter.needs_ending(self, at: Size, stem: Word, is_chosen: Bool) -> Bool {
-  spelled = words.plain(@text[@words[at].span.start..@words[at].span.end])
+  spelled = joiners.plain(@text[@words[at].span.start..@words[at].span.end])
   if @index.hyphenated_words.has(spelled) { return true }
 
   ending_letters = @words[at].key.char_count() - stem.key.char_count()
@@ -69,7 +69,7 @@ fn Spotter.runs_on_past_ending(self, name: Exact) -> Bool {
   if not @words[next - 1].has_ending {
     // An en dash, or the period in "King Jr.-led", makes the ending a word of its own.
     ending = @words.get(next) else return false
-    if words.plain(@text[name.span.end..ending.span.start]) != "-" { return false }
+    if joiners.plain(@text[name.span.end..ending.span.start]) != "-" { return false }
     if ending.is_capitalized or ending.is_everyday or @exact_at(next) is not none { return false }
     next += 1
   }

@@ -23,7 +23,7 @@ fn Sides.may_make(self, found: Match) -> Bool {
 fn Spotter.join_lookalikes(edit self, marks: [Mark]) {
   var whole = List<Word>()
   for at, word in @words {
-    if word.is_joined_by_lookalike and @continues_word(at, marks) {
+    if word.lookalike is some(kind) and @continues_word(at, kind, marks) {
       front = whole.pop() else panic("a joined word has one before it")
       whole.push(front.extended(@text, word.span.end))
     } else {
@@ -34,12 +34,8 @@ fn Spotter.join_lookalikes(edit self, marks: [Mark]) {
   @words = whole
 }
 
-fn Spotter.gap_before(self, at: Size) -> Str {
-  @text[@words[at - 1].span.end..@words[at].span.start]
-}
-
 // Whether the dash or the apostrophe before this word is inside a longer one.
-fn Spotter.continues_word(self, at: Size, marks: [Mark]) -> Bool {
+fn Spotter.continues_word(self, at: Size, kind: joiners.Kind, marks: [Mark]) -> Bool {
   // An answer about one side stands.
   for mark in marks {
     stops_here =
@@ -51,11 +47,11 @@ fn Spotter.continues_word(self, at: Size, marks: [Mark]) -> Bool {
   after = @exact_at(at)
   if before?.is_full() == true and after?.is_full() == true { return false }
 
-  looks_like_one_word = match @gap_before(at) {
-    "–" => false
-    "‘" | "´" => after is none or @words[at - 1].is_capitalized
-    _ if not @words[at].is_capitalized => after is none
-    else => before is none and after is none and not @is_between_near_misses(at)
+  looks_like_one_word = match kind {
+    :dash => false
+    :apostrophe => after is none or @words[at - 1].is_capitalized
+    :hyphen if not @words[at].is_capitalized => after is none
+    :hyphen => before is none and after is none and not @is_between_near_misses(at)
   }
 
   looks_like_one_word or @has_name_across(at, Sides { before, after })
@@ -104,7 +100,7 @@ fn Spotter.has_name_across(self, at: Size, sides: Sides) -> Bool {
     for end in at + 1..=farthest {
       span = Span { start: @words[start].span.start, end: @words[end - 1].span.end }
       if sides.has_full_name_outside(span.start, end) { continue }
-      if @index.hyphenated_words.has(words.plain(@text[span.start..span.end])) { return true }
+      if @index.hyphenated_words.has(joiners.plain(@text[span.start..span.end])) { return true }
 
       // "Ann–a senior" isn't an Anna, and "Chen–Lee" isn't a Chan-Lee.
       may_be_bare = has_capitals and not sides.are_both_names()
@@ -126,7 +122,11 @@ fn Spotter.has_name_across(self, at: Size, sides: Sides) -> Bool {
 
 // Whether only a space and a name's own apostrophe come before this word, as in "Andre´ Smith".
 fn Spotter.follows_own_apostrophe(self, at: Size) -> Bool {
-  if at == 0 or words.plain(@gap_before(at)) is not "' " | " '" | "' '" { return false }
-  pair = words.plain(@text[@words[at - 1].span.start..@words[at].span.end])
+  if at == 0 or joiners.plain(@gap_before(at)) is not "' " | " '" | "' '" { return false }
+  pair = joiners.plain(@text[@words[at - 1].span.start..@words[at].span.end])
   pair.words().all(word => word == word.trim_chars("'") or @index.elided_words.has(word))
+}
+
+fn Spotter.gap_before(self, at: Size) -> Str {
+  @text[@words[at - 1].span.end..@words[at].span.start]
 }

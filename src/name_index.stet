@@ -1,6 +1,7 @@
 // The roster's names, arranged so that they can be found in copy.
 import unicode
 import ./draft { Span }
+import ./joiners
 import ./roster { Details, Form, Id, Name, Roster, Student }
 import ./typos { Lexicon }
 import ./words { Word }
@@ -50,7 +51,7 @@ pub fn NameIndex.new(school: Roster) -> NameIndex {
 }
 
 fn NameIndex.add(edit self, text: Str, name: Name) {
-  @add_punctuated_words(words.plain(text))
+  @add_punctuated_words(joiners.plain(text))
 
   name_words = words.split(text)
   for word in name_words {
@@ -144,7 +145,7 @@ pub fn NameIndex.exact_at(self, text: Str, copy_words: [Word], at: Size) -> Exac
   word = copy_words[at].span
   earliest = if at == 0 { 0 } else { copy_words[at - 1].span.end }
   var longest: Exact? = none
-  for spelling in try @by_first_word.get(words.before_lookalike(text[word.start..word.end])) {
+  for spelling in try @by_first_word.get(joiners.before_lookalike(text[word.start..word.end])) {
     start = word.start - spelling.lead
     if start < earliest or not text.bytes[start..].starts_with(spelling.text) { continue }
     span = Span { start, end: start + spelling.text.size }

@@ -257,7 +257,7 @@ fn Spotter.near_short_names(self, at: Size, end: Size) -> List<Name> {
 // "d‘Arcy" begins in lower case, but is no ordinary word.
 fn Spotter.is_pasted_surname(self, at: Size) -> Bool {
   spelled = @text[@words[at].span.start..@words[at].span.end]
-  not spelled.is_ascii() and @capitals_in(at) > 0 and words.plain(spelled) != spelled
+  not spelled.is_ascii() and @capitals_in(at) > 0 and joiners.plain(spelled) != spelled
 }
 
 // "A Maya Chen" is one slip from Maya Chen, but correcting it would delete a word.

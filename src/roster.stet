@@ -4,6 +4,7 @@ part office
 import json { Json }
 import text_search
 import unicode
+import ./joiners
 
 // A student keeps this number through any correction, and it's never given to another.
 pub type Id = distinct Int
@@ -199,7 +200,7 @@ pub spec fn is_part_at(surname: [u8], part: [u8], start: Int) -> Bool {
     and (end == surname.size or surname[end] is ' ' | ',' | '-')
 }
 
-const part_breaks: List<Str> = [" ", ",", "-", "\u{2010}", "\u{2011}", "–"]
+const part_breaks: List<Text> = [" ", ","] + joiners.hyphens_and_dashes
 
 // Case is ignored, since "de la Cruz" has a capital where it begins a sentence.
 fn has_part(surname: [u8], part: [u8]) -> Bool {

@@ -4,6 +4,7 @@ part near_misses, hyphens, lookalikes
 import unicode
 import ./draft { Decision, Draft, Mark, Span, is_quoted }
 import ./grades
+import ./joiners
 import ./name_index { Exact, NameIndex }
 import ./roster { Id, Name }
 import ./typos { Lexicon, Match }

@@ -2,6 +2,7 @@
 import text_search
 import unicode
 import ./draft { Span }
+import ./joiners
 
 pub data Word {
   span: Span,
@@ -13,9 +14,8 @@ pub data Word {
   is_joined: Bool,
   // Whether they could be but for a double quotation mark, as in `Robert "Bobby" Diaz`.
   is_joined_by_quote: Bool,
-  // Whether only a lookalike of a hyphen or an apostrophe parts them, as in "O‘Brien" or
-  // "Chen–Diaz".
-  is_joined_by_lookalike: Bool,
+  // The kind of lookalike that alone parts them, if one does, as in "O‘Brien" or "Chen–Diaz".
+  lookalike: joiners.Kind?,
   // Whether this is just the stem of a longer word, as "Chen" is of "Chen-led".
   has_ending: Bool = false,
 }
@@ -51,33 +51,9 @@ const suffixes = word_set("jr jnr sr snr ii iii iv")
 
 fn word_set(text: Str) -> Set<Text> { Set.of(text.words().map(word => "{word}")) }
 
-// What a word processor or a keyboard may put for a hyphen or an apostrophe. Unlike those and "’",
-// each ends a word until the spotter has looked at it.
-fn is_lookalike(c: Char) -> Bool { c is '\u{2010}' | '\u{2011}' | '–' | '‘' | '´' }
-
-fn is_hyphen(c: Char) -> Bool { c is '-' | '\u{2010}' | '\u{2011}' }
-
-pub fn before_lookalike(word: Str) -> Str {
-  unicode.split_prefix_where(word, c => not is_lookalike(c)).0
-}
-
-// The text with only ASCII's hyphen and apostrophe.
-pub fn plain(text: Str) -> Text {
-  var written = ""
-  for c in text.chars {
-    written.push_char(match c {
-      '\u{2010}' | '\u{2011}' | '–' => '-'
-      '’' | '‘' | '´' => '\''
-      else => c
-    })
-  }
-
-  written
-}
-
 // A contraction such as "I'm" goes by its first part.
 fn is_everyday(word: Str) -> Bool {
-  lower = plain(word).lower_ascii()
+  lower = joiners.plain(word).lower_ascii()
   (stem, ending) = lower.cut('\'')
   ending is none | some("m" | "d" | "ll" | "re" | "ve") and everyday_words.has(stem)
 }
@@ -100,7 +76,7 @@ pub fn possible_title_in(before: Str) -> Size? {
   if is_title { earlier.size } else { none }
 }
 
-pub fn Word.may_be_joined(self) -> Bool { @is_joined or @is_joined_by_lookalike }
+pub fn Word.may_be_joined(self) -> Bool { @is_joined or @lookalike is not none }
 
 pub fn Word.is_suffix(self) -> Bool { @is_capitalized and suffixes.has(@key) }
 
@@ -108,7 +84,7 @@ pub fn Word.is_particle(self) -> Bool { not @has_ending and particles.has(@key) 
 
 // Whether this is a capitalized word with a particle on its front, as "al-Rashid" is.
 pub fn has_particle(word: Str) -> Bool {
-  spelled = plain(word)
+  spelled = joiners.plain(word)
   (front, rest) = spelled.cut('-')
   particles.has(front) and rest?.decode_char(0) is some((first, _)) and unicode.is_upper(first)
 }
@@ -186,6 +162,11 @@ fn joins_by_quote(previous: Word, gap: Str, key: Str) -> Bool {
   rest.decode_char(0) is some((_, size)) and joins(previous, "{before}{rest[size..]}", key)
 }
 
+fn lone_lookalike(gap: Str) -> joiners.Kind? {
+  (mark, size) = try gap.decode_char(0)
+  if size == gap.size { joiners.lookalike_kind(mark) } else { none }
+}
+
 // If a nickname in double quotation marks begins at this word, and a name could run on across it,
 // returns the word after it.
 pub fn past_nickname(text: Str, page_words: [Word], first: Size) -> Size? {
@@ -227,11 +208,6 @@ pub fn split(text: Str) -> List<Word> {
     gap = text[(found.last()?.span.end else 0)..at]
     is_joined = found.last() is some(previous) and joins(previous, gap, key)
     is_joined_by_quote = found.last() is some(previous) and joins_by_quote(previous, gap, key)
-    is_joined_by_lookalike = not found.is_empty()
-      and gap.decode_char(0) is some((mark, mark_size))
-      and mark_size == gap.size
-      and is_lookalike(mark)
-      and not is_lone_s(text, at)
     found.push(Word {
       span: Span { start: at, end },
       key,
@@ -239,7 +215,7 @@ pub fn split(text: Str) -> List<Word> {
       is_everyday: is_everyday(text[at..end]),
       is_joined,
       is_joined_by_quote,
-      is_joined_by_lookalike,
+      lookalike: if found.is_empty() or is_lone_s(text, at) { none } else { lone_lookalike(gap) },
     })
 
     at = end
@@ -258,10 +234,10 @@ pub fn Word.extended(self, text: Str, end: Size) -> Word {
 pub fn stems_of(text: Str, word: Word) -> List<Word> {
   var stems = List<Word>()
   for (offset, mark) in unicode.char_indices(text[word.span.start..word.span.end]) {
-    if not is_hyphen(mark) { continue }
+    if not joiners.is_hyphen(mark) { continue }
     hyphen = word.span.start + offset
     rest = text[hyphen + mark.utf8_size()..word.span.end]
-    (next, _) = unicode.split_prefix_where(rest, c => not is_hyphen(c))
+    (next, _) = unicode.split_prefix_where(rest, c => not joiners.is_hyphen(c))
     is_lower = next.decode_char(0) is some((first, _)) and unicode.is_lower(first)
     if not is_lower or next.char_list().any(c => unicode.is_upper(c)) { continue }
 
@@ -282,7 +258,7 @@ pub fn stems_of(text: Str, word: Word) -> List<Word> {
 }
 
 // A name's words, with each half of a hyphenated one by itself.
-pub fn parts_of(name: Str) -> List<Word> { split(plain(name).replace("-", " ")) }
+pub fn parts_of(name: Str) -> List<Word> { split(joiners.plain(name).replace("-", " ")) }
 
 pub fn starts_sentence(text: Str, at: Size) -> Bool {
   require text.is_boundary(at)
