@@ -9,6 +9,7 @@ import ./name_index { NameIndex }
 import ./roster { Form, Id, Name, Roster, Row, Student }
 import ./spotting
 import ./typos
+import ./vocabulary
 import ./words { Word }
 
 // How many mentions each student should have.
@@ -325,7 +326,7 @@ fn Book.page_with_name(self, page: Size, span: Span, name: Name) -> (Frozen<Page
   written = changed.put_name(@pages[page].whole_name(span, spelled, name.student), spelled)
   if name.form.is_full {
     changed.mark(written, :student(name.student))
-  } else if words.is_ordinary_name(spelled) {
+  } else if vocabulary.is_ordinary_name(spelled) {
     changed.mark(written, :a_name)
   }
 

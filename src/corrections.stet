@@ -5,14 +5,15 @@ import ./draft { Change, Draft, Mark, Span, writes_name }
 import ./grades
 import ./linking { Mention }
 import ./roster { Form, Id, Roster, Student }
-import ./words
+import ./sentences
+import ./vocabulary
 
 // How to write a student's name at this place in a text.
 pub fn spelling_at(text: Str, at: Size, student: Student, form: Form) -> Text {
   claim result == student.spelled(form) or form is :surname and result == student.capital_surname
 
   spelled = student.spelled(form)
-  if form is :surname and spelled == student.details.last and words.starts_sentence(text, at) {
+  if form is :surname and spelled == student.details.last and sentences.starts_sentence(text, at) {
     student.capital_surname
   } else {
     spelled

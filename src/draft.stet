@@ -1,7 +1,7 @@
 // A page's text as it was typed, with the writer's answers about the names in it.
 import json { Json }
-import unicode
 import ./roster { Id }
+import ./sentences
 import ./words
 
 // A range of a text's bytes.
@@ -138,7 +138,7 @@ pub fn name_change(text: Str, span: Span, name: Str, limit: Size) -> Change {
         span: Span { ..replaced, end: span.end + 1 },
         text: name,
       }
-    (true, false) if follows_sentence(rest) => Change { span: replaced, text: "{name}." }
+    (true, false) if sentences.follows_sentence(rest) => Change { span: replaced, text: "{name}." }
     else => Change { span: replaced, text: name }
   }
 }
@@ -150,16 +150,6 @@ pub fn Draft.put_name(edit self, span: Span, name: Str) -> Span {
   change = name_change(@text, span, name, @text.size)
   @replace(change.span, change.text)
   Span { start: change.span.start, end: change.span.start + name.size }
-}
-
-// A quotation may close, and another open, before the next sentence's capital.
-fn follows_sentence(rest: Str) -> Bool {
-  (_, closed) = unicode.split_prefix_where(rest, c => c is '"' | '\'' | '”' | '’' | ')')
-  (spaces, next) = unicode.split_prefix_where(closed, c => c.is_space())
-  if next.is_empty() or spaces.has('\n') { return true }
-
-  (_, opened) = unicode.split_prefix_where(next, c => c is '"' | '\'' | '“' | '‘')
-  not spaces.is_empty() and opened.decode_char(0) is some((first, _)) and unicode.is_upper(first)
 }
 
 pub fn Draft.mark(edit self, span: Span, decision: Decision) {

@@ -211,7 +211,7 @@ fn write(edit page: Draft, span: Span, respelling: Respelling) {
   written = Span { ..span, end: span.start + respelling.name.size }
   if respelling.is_marked {
     page.mark(written, :student(respelling.student))
-  } else if is_different and words.is_ordinary_name(respelling.name) {
+  } else if is_different and vocabulary.is_ordinary_name(respelling.name) {
     page.mark(written, :a_name)
   }
 }

@@ -7,7 +7,9 @@ import ./grades
 import ./joiners
 import ./name_index { Exact, NameIndex }
 import ./roster { Id, Name }
+import ./sentences
 import ./typos { Lexicon, Match }
+import ./vocabulary
 import ./words { Word }
 
 // Why some words can't be linked as they stand.
@@ -171,7 +173,7 @@ fn Spotter.spot_short_name(edit self, at: Size, name: Exact) -> Size {
 
   if name.end == at + 1
       and @words[at].is_everyday
-      and words.may_start_sentence(@text, name.span.start) {
+      and sentences.may_start_sentence(@text, name.span.start) {
     // "He" or "So" is only worth a question if a student of that name is on the page.
     likely = name.names.filter(each => @seen.has(each.student))
     if not likely.is_empty() { @add_query(name.span, :everyday, in_full(likely)) }
@@ -225,8 +227,8 @@ fn Spotter.doubt_about(self, at: Size, name: Exact) -> Doubt? {
 }
 
 fn Spotter.may_be_word(self, span: Span) -> Bool {
-  words.is_ordinary_name(@text[span.start..span.end])
-    and words.may_start_sentence(@text, span.start)
+  vocabulary.is_ordinary_name(@text[span.start..span.end])
+    and sentences.may_start_sentence(@text, span.start)
     and not @known_names.has(span)
 }
 

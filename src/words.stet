@@ -1,8 +1,9 @@
-// Splits copy into words, and knows a little about the English around a name.
+// Splits copy into words, and says which of them could be parts of one name.
 import text_search
 import unicode
 import ./draft { Span }
 import ./joiners
+import ./vocabulary { is_everyday, particles, suffixes, word_set }
 
 pub data Word {
   span: Span,
@@ -20,45 +21,11 @@ pub data Word {
   has_ending: Bool = false,
 }
 
-// Words that are often capitalized next to a name without being part of it.
-const everyday_words = word_set("""
-  a about after against all along also although among an and another as at back because before
-  behind below beside between both but by can captain center class clockwise did do does during
-  each even every finally first for freshman freshmen friday from front had has have he her here
-  his how however i if in inside is it its junior juniors just last later left like
-  meanwhile meet middle monday my near next no not now of on once only or our over photo photos
-  pictured president right row saturday second senior seniors she since so sophomore sophomores
-  still sunday teammate than thanks that the their them then there these they third this those
-  though thursday to today top tuesday under until was we wednesday were what when where whether
-  which while who why with without yesterday yet you your
-  """)
-
-// Names that are also ordinary words, so that a sentence's capital says nothing about them.
-const ordinary_names = word_set("""
-  art black brown chase faith grace green hope joy king long mark may park white will young
-  """)
-
 const short_titles = word_set("mr mrs ms mx dr prof rev")
 const long_titles = word_set("miss coach principal professor superintendent nurse officer")
 
 // These may be titles too, though "Capt." may be a team's and "Fr." a freshman.
 const doubtful_titles = word_set("sgt lt capt fr sra mme supt sen drs")
-
-const particles =
-  word_set("al bin da das de del della den der di dos du el ibn la las le los van von")
-
-const suffixes = word_set("jr jnr sr snr ii iii iv")
-
-fn word_set(text: Str) -> Set<Text> { Set.of(text.words().map(word => "{word}")) }
-
-// A contraction such as "I'm" goes by its first part.
-fn is_everyday(word: Str) -> Bool {
-  lower = joiners.plain(word).lower_ascii()
-  (stem, ending) = lower.cut('\'')
-  ending is none | some("m" | "d" | "ll" | "re" | "ve") and everyday_words.has(stem)
-}
-
-pub fn is_ordinary_name(name: Str) -> Bool { ordinary_names.has(name.lower_ascii()) }
 
 pub fn Word.is_title(self) -> Bool {
   not @has_ending and (short_titles.has(@key) or long_titles.has(@key))
@@ -100,7 +67,7 @@ pub fn key_of(text: Str) -> Text {
 }
 
 // A variation selector is a mark too, but belongs to the emoji or the bullet before it.
-fn is_word_char(c: Char) -> Bool {
+pub fn is_word_char(c: Char) -> Bool {
   unicode.is_letter(c)
     or unicode.is_digit(c)
     or unicode.category(c) is :nonspacing_mark | :spacing_mark and c is not '\u{fe0e}' | '\u{fe0f}'
@@ -259,48 +226,3 @@ pub fn stems_of(text: Str, word: Word) -> List<Word> {
 
 // A name's words, with each half of a hyphenated one by itself.
 pub fn parts_of(name: Str) -> List<Word> { split(joiners.plain(name).replace("-", " ")) }
-
-pub fn starts_sentence(text: Str, at: Size) -> Bool {
-  require text.is_boundary(at)
-
-  (before, _) = unicode.split_suffix_where(
-    text[..at],
-    c => c is ' ' | '"' | '\'' | '“' | '”' | '‘' | '’' | '(' | ')',
-  )
-  before.is_empty() or before.bytes.last() is some('.' | '!' | '?' | '\n')
-}
-
-// Whether any word might have a capital here. The editor only writes one if `starts_sentence`.
-pub fn may_start_sentence(text: Str, at: Size) -> Bool {
-  require text.is_boundary(at)
-
-  if starts_line(text[..at]) or ends_with_list_label(text[..at]) { return true }
-
-  (stop, rest) = unicode.split_suffix_where(
-    trailing_punctuation(text[..at]),
-    c => c is not '.' | '!' | '?' | '…' | ':' | ',' | ';' | '&' | '/',
-  )
-  if stop.ends_with(",") { return opens_quotation(rest) }
-  stop.char_list().last() is some('.' | '!' | '?' | '…' | ':')
-}
-
-// Whether the next word after this text would be its line's first.
-fn starts_line(before: Str) -> Bool {
-  gap = trailing_punctuation(before)
-  gap.size == before.size or gap.char_list().any(c => c is '\n' | '\u{2028}' | '\u{2029}')
-}
-
-// An item may begin with "1)" or "(a)", and a word processor's hollow bullet is pasted as "o".
-fn ends_with_list_label(before: Str) -> Bool {
-  gap = trailing_punctuation(before)
-  (earlier, label) = unicode.split_suffix_where(before.trim_suffix(gap), c => is_word_char(c))
-  is_numbering = (label.size == 1 or label.to_u64() is not none) and gap.starts_with(")")
-  (is_numbering or label == "o") and starts_line(earlier)
-}
-
-// A straight quotation mark closes one if it's against the comma and a space follows it.
-fn opens_quotation(after_comma: Str) -> Bool {
-  (touching, spaced) = unicode.split_prefix_where(after_comma, c => not c.is_space())
-  marks = if spaced.is_empty() { touching } else { spaced }
-  marks.char_list().any(c => c is '"' | '\'' | '“' | '‘' | '«' | '„')
-}

@@ -14,13 +14,6 @@ expect shown("Zoe\u{308}\u{a0}王") == "|Zoe\u{308}+王"
 expect key_of("de la Cruz-O’Neíl Jr.") == "delacruzoneiljr"
 expect split("Kim kim 王 9th").map(word => word.is_capitalized) == [true, false, true, false]
 
-test "a sentence starts at the top, on a new line or after a stop" {
-  before = each("", "a\n", "a. ", "“Go!” ", "a? (")
-  expect starts_sentence(before, before.size)
-}
-
-expect not starts_sentence("said ", 5) and not starts_sentence("“Go,” ", 10)
-
 test "words are in order and aren't empty" (text: Text) {
   var end = 0
   for word in split(text) {
