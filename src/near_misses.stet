@@ -89,6 +89,7 @@ fn Spotter.near_miss_at(self, at: Size, exact: Exact?) -> NearMiss? {
   farthest = @end_of_run(at)
   nickname = @nickname_at(farthest)
   last_end = nickname.map(each => @end_of_run(each.end)) else @end_of_quoted(farthest) else farthest
+  may_be_short = not @words[at].is_everyday and @title_before(at) is not some(:sure)
   for end in reverse (exact?.end else at) + 1..last_end + 1 {
     // A name that a change to the roster has left open stays one query.
     if @marks[at] is some(mark) and end < @marks.size and @marks[end] == mark { break }
@@ -100,7 +101,7 @@ fn Spotter.near_miss_at(self, at: Size, exact: Exact?) -> NearMiss? {
     }
 
     is_full = not choices.is_empty()
-    if not is_full and end <= farthest { choices = @near_short_names(at, end) }
+    if not is_full and may_be_short and end <= farthest { choices = @near_short_names(at, end) }
     if choices.is_empty() or @cuts_full_name(at, end) { continue }
 
     span = Span { start: @words[at].span.start, end: @words[end - 1].span.end }
@@ -222,7 +223,6 @@ fn Spotter.slips_allowed(self, at: Size, end: Size, key: Str) -> Size {
 fn Spotter.near_short_names(self, at: Size, end: Size) -> List<Name> {
   is_capitalized = @words[end - 1].is_capitalized
   if end == at + 1 and not is_capitalized and not @is_pasted_surname(at) { return [] }
-  if @words[at].is_everyday or @follows_title(at) { return [] }
 
   // With a short name after it, this word is the first of a stranger's.
   if @words.get(end) is some(next) and next.is_joined {

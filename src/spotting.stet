@@ -8,6 +8,7 @@ import ./joiners
 import ./name_index { Exact, NameIndex }
 import ./roster { Id, Name }
 import ./sentences
+import ./titles { Title }
 import ./typos { Lexicon, Match }
 import ./vocabulary
 import ./words { Word }
@@ -169,7 +170,7 @@ fn Spotter.spot_short_name(edit self, at: Size, name: Exact) -> Size {
     return name.end
   }
 
-  if @follows_title(at) { return @end_of_adults_name(at, name.end) }
+  if @title_before(at) is some(:sure) { return @end_of_adults_name(at, name.end) }
 
   if name.end == at + 1
       and @words[at].is_everyday
@@ -202,7 +203,7 @@ fn Spotter.spot_short_name(edit self, at: Size, name: Exact) -> Size {
     end = other.end
   }
 
-  if @follows_title(first) { return @end_of_adults_name(at, end) }
+  if @title_before(first) is some(:sure) { return @end_of_adults_name(at, end) }
 
   if first == at and end == name.end {
     @add(name.span, :spelled(none), doubt: @doubt_about(at, name))
@@ -221,7 +222,7 @@ fn Spotter.spot_short_name(edit self, at: Size, name: Exact) -> Size {
 }
 
 fn Spotter.doubt_about(self, at: Size, name: Exact) -> Doubt? {
-  if @may_follow_title(at) { return :after_title }
+  if @title_before(at) is some(:doubtful(_)) { return :after_title }
   if @runs_on_past_ending(name) or @follows_doubtful_stem(at) { return :by_ending }
   if @may_be_word(name.span) { :everyday } else { none }
 }
@@ -254,7 +255,7 @@ fn Spotter.looks_like_name(self, at: Size) -> Bool {
 }
 
 fn Spotter.could_extend_name(self, at: Size) -> Bool {
-  @looks_like_name(at) and not @words[at].is_title() and @is_free(at)
+  @looks_like_name(at) and not titles.can_be_sure(@words[at]) and @is_free(at)
 }
 
 fn Spotter.is_free(self, at: Size) -> Bool { @marks[at] is none and @is_unclaimed(@words[at].span) }
@@ -283,7 +284,7 @@ fn Spotter.before_particles(self, at: Size) -> Size {
 // Returns the capitalized word that begins a longer name with this one, or the word itself.
 fn Spotter.start_of_name(self, at: Size) -> Size {
   first = @before_particles(at)
-  has_word_before = @words[first].is_joined and not @may_follow_title(at)
+  has_word_before = @words[first].is_joined and @title_before(at) is none
   for earlier in (if has_word_before { first - 1 } else { first })..at {
     if @could_extend_name(earlier) { return earlier }
   }
@@ -291,16 +292,17 @@ fn Spotter.start_of_name(self, at: Size) -> Size {
   at
 }
 
-fn Spotter.follows_title(self, at: Size) -> Bool {
+// Returns the title before this word and any particles that lead up to it.
+fn Spotter.title_before(self, at: Size) -> Title? {
   first = @before_particles(at)
-  @words[first].is_joined and @words[first - 1].is_capitalized and @words[first - 1].is_title()
-}
+  if first == 0 { return none }
+  title = try titles.given_by(@text, @words[first - 1], @words[first])
 
-// The end of a longer name, as in "Priya Sen. Chen won.", isn't a title.
-fn Spotter.may_follow_title(self, at: Size) -> Bool {
-  name_start = @words[@before_particles(at)].span.start
-  title_start = words.possible_title_in(@text[..name_start]) else return false
-  not (@sightings.last() is some(last) and last.span.start < title_start < last.span.end)
+  // The end of a longer name, as in "Priya Sen. Chen won.", isn't a title.
+  ends_a_name = title is :doubtful(start)
+    and @sightings.last() is some(last)
+    and last.span.start < start < last.span.end
+  if ends_a_name { none } else { title }
 }
 
 // An adult's name is passed over, but not words in it that a change to the roster has left open.

@@ -1,4 +1,4 @@
-// The English words that matter around a name.
+// The English words that matter around a name, apart from titles: see titles.stet.
 import ./joiners
 
 // Words that are often capitalized next to a name without being part of it.
@@ -24,7 +24,7 @@ pub const particles =
 
 pub const suffixes = word_set("jr jnr sr snr ii iii iv")
 
-pub fn word_set(text: Str) -> Set<Text> { Set.of(text.words().map(word => "{word}")) }
+fn word_set(text: Str) -> Set<Text> { Set.of(text.words().map(word => "{word}")) }
 
 // A contraction such as "I'm" goes by its first part.
 pub fn is_everyday(word: Str) -> Bool {

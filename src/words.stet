@@ -3,7 +3,8 @@ import text_search
 import unicode
 import ./draft { Span }
 import ./joiners
-import ./vocabulary { is_everyday, particles, suffixes, word_set }
+import ./titles
+import ./vocabulary { is_everyday, particles, suffixes }
 
 pub data Word {
   span: Span,
@@ -19,28 +20,6 @@ pub data Word {
   lookalike: joiners.Kind?,
   // Whether this is just the stem of a longer word, as "Chen" is of "Chen-led".
   has_ending: Bool = false,
-}
-
-const short_titles = word_set("mr mrs ms mx dr prof rev")
-const long_titles = word_set("miss coach principal professor superintendent nurse officer")
-
-// These may be titles too, though "Capt." may be a team's and "Fr." a freshman.
-const doubtful_titles = word_set("sgt lt capt fr sra mme supt sen drs")
-
-pub fn Word.is_title(self) -> Bool {
-  not @has_ending and (short_titles.has(@key) or long_titles.has(@key))
-}
-
-// If a text ends with what may be a title in any case, as "Sgt. " or "vice-principal ", returns
-// where that begins.
-pub fn possible_title_in(before: Str) -> Size? {
-  (line, _) = unicode.split_suffix_where(before, c => c.is_space() and c != '\n')
-  (earlier, word) = unicode.split_suffix_where(line.trim_suffix("."), c => is_word_char(c))
-  key = word.lower_ascii()
-  is_title = doubtful_titles.has(key)
-    or short_titles.has(key)
-    or long_titles.has(key) and key != "miss" and not line.ends_with(".")
-  if is_title { earlier.size } else { none }
 }
 
 pub fn Word.may_be_joined(self) -> Bool { @is_joined or @lookalike is not none }
@@ -119,7 +98,7 @@ fn joins(previous: Word, gap: Str, key: Str) -> Bool {
   if gap == ", " and suffixes.has(key) { return true }
 
   is_abbreviation = previous.is_capitalized
-    and (previous.key.char_count() == 1 or previous.key == "st" or short_titles.has(previous.key))
+    and (previous.key.char_count() == 1 or previous.key == "st" or titles.owns_period(previous))
   spaces = if is_abbreviation { gap.trim_prefix(".") } else { gap }
   not spaces.has('\n') and unicode.trim(spaces).is_empty()
 }
