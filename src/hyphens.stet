@@ -36,9 +36,8 @@ fn Spotter.needs_ending(self, at: Size, stem: Word, is_chosen: Bool) -> Bool {
       // "Maria Garcia-led" is hardly a try at Maria Garcia Lopez.
       follows_full_name =
         start < at and end == at + 1 and not @index.full_names.near(without, 0).is_empty()
-      for found in @names_like(start, end) {
-        is_close = found.distance <= 1
-          or @index.long_keys.has(found.key) and 2 * found.distance < ending_letters
+      for found in @close_names_read_whole(start, end) {
+        is_close = @is_close_with_ending(found, ending_letters)
         if is_chosen and found.distance > 0 or follows_full_name and not is_close { continue }
         if found.distance < typos.distance(without.char_list(), found.key) { return true }
       }
@@ -46,21 +45,6 @@ fn Spotter.needs_ending(self, at: Size, stem: Word, is_chosen: Bool) -> Bool {
   }
 
   false
-}
-
-// Only a name of several parts counts if it's misspelled, or "Green-led" would be a Greenlee.
-fn Spotter.names_like(self, at: Size, end: Size) -> List<Match> {
-  key = @key_of(at, end)
-  same = @index.full_names.near(key, 0) + @index.short_names.near(key, 0)
-  full_names = @near_among(@index.full_names, at, end)
-  if not @words[at..end].any(word => word.is_capitalized) { return same + full_names }
-
-  letters = key.char_count()
-  compounds = @index.compound_names.near(key, short_name_limit(letters + 1, true)).filter(
-    found => found.distance <= short_name_limit(max(letters, found.key.size), true)
-      and @needs_every_word(at, end, found)
-  )
-  same + compounds + full_names
 }
 
 // Whether a capitalized word follows this name's ending, as in "Min-ho Lee" or "Chen-led Tigers".
@@ -75,7 +59,7 @@ fn Spotter.runs_on_past_ending(self, name: Exact) -> Bool {
   }
 
   if not (@words.get(next) is some(word) and word.is_joined) { return false }
-  @looks_like_name(next) or @past_particles(next) is not none
+  @is_capitalized_as_name(next) or @past_particles(next) is not none
 }
 
 // Whether this is the "Lee" of "Min-ho Lee", after a "Min" that's in doubt or isn't a student.

@@ -81,15 +81,9 @@ fn Spotter.run_around(self, at: Size) -> (Size, Size) {
 fn Spotter.is_between_near_misses(self, at: Size) -> Bool {
   (first, farthest) = @run_around(at)
   var start = first, end = farthest
-  while start < at and not @is_like_a_name(start, at) { start += 1 }
-  while at < end and not @is_like_a_name(at, end) { end -= 1 }
+  while start < at and not @is_close_to_any_name(start, at) { start += 1 }
+  while at < end and not @is_close_to_any_name(at, end) { end -= 1 }
   start < at < end
-}
-
-fn Spotter.is_like_a_name(self, at: Size, end: Size) -> Bool {
-  key = @key_of(at, end)
-  not @index.short_names.near(key, short_name_limit(key.char_count(), true)).is_empty()
-    or not @names_like(at, end).is_empty()
 }
 
 // Whether this word and the one before it are in one name or near miss.
@@ -105,7 +99,7 @@ fn Spotter.has_name_across(self, at: Size, sides: Sides) -> Bool {
       // "Ann–a senior" isn't an Anna, and "Chen–Lee" isn't a Chan-Lee.
       may_be_bare = has_capitals and not sides.are_both_names()
       may_be_full = @words[start + 1..end].any(word => word.is_joined)
-      for found in @names_like(start, end) {
+      for found in @close_names_read_whole(start, end) {
         fits = if found.name.form.is_full {
           may_be_full and sides.may_make(found)
         } else {

@@ -1,5 +1,5 @@
 // Finds the places on a page that name a student, or might. It links nothing: see linking.stet.
-part near_misses, hyphens, lookalikes
+part closeness, near_misses, hyphens, lookalikes
 
 import unicode
 import ./draft { Decision, Draft, Mark, Span, is_quoted }
@@ -248,14 +248,15 @@ fn Spotter.runs_on_to(self, at: Size) -> Bool {
   @words.get(at) is some(word) and word.is_joined and not @words[at - 1].has_ending
 }
 
-fn Spotter.looks_like_name(self, at: Size) -> Bool {
+// This goes only by how the word is written, whatever the roster has.
+fn Spotter.is_capitalized_as_name(self, at: Size) -> Bool {
   word = @words[at]
   (word.is_capitalized or words.has_particle(@text[word.span.start..word.span.end]))
     and (word.has_ending or not word.is_everyday)
 }
 
 fn Spotter.could_extend_name(self, at: Size) -> Bool {
-  @looks_like_name(at) and not titles.can_be_sure(@words[at]) and @is_free(at)
+  @is_capitalized_as_name(at) and not titles.can_be_sure(@words[at]) and @is_free(at)
 }
 
 fn Spotter.is_free(self, at: Size) -> Bool { @marks[at] is none and @is_unclaimed(@words[at].span) }
