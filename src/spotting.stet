@@ -1,5 +1,5 @@
 // Finds the places on a page that name a student, or might. It links nothing: see linking.stet.
-part closeness, near_misses, hyphens, lookalikes
+part closeness, near_misses, short_names, endings, lookalikes
 
 import unicode
 import ./draft { Decision, Draft, Mark, Span, is_quoted }
@@ -156,83 +156,6 @@ fn Spotter.past_grade(self, at: Size) -> Size {
   next
 }
 
-// A student's only name counts as short, since it may just as well be part of someone else's.
-fn is_short(at: Size, name: Exact) -> Bool { not name.is_full() or name.end == at + 1 }
-
-fn Spotter.spot_short_name(edit self, at: Size, name: Exact) -> Size {
-  proved require @is_unclaimed(name.span)
-  proved require at < @words.size and name.span.start <= @words[at].span.start
-
-  // These words were a student's until the roster changed, so they're asked about wherever they
-  // are.
-  if @decision_on(at, name.span) is some(decision) {
-    @add(name.span, :spelled(decision))
-    return name.end
-  }
-
-  if @title_before(at) is some(:sure) { return @end_of_adults_name(at, name.end) }
-
-  if name.end == at + 1
-      and @words[at].is_everyday
-      and sentences.may_start_sentence(@text, name.span.start) {
-    // "He" or "So" is only worth a question if a student of that name is on the page.
-    likely = name.names.filter(each => @seen.has(each.student))
-    if not likely.is_empty() { @add_query(name.span, :everyday, in_full(likely)) }
-    return name.end
-  }
-
-  // "Pat Kim" and "Ana del Rio" aren't the Kim and the Ana who were named above.
-  first = @start_of_name(at)
-  var end = name.end, names = name.names, core = name.span
-  while @runs_on_to(end) and (@could_extend_name(end) or @is_particle(end)) {
-    if @misspelled_surname_from(end) is some(surname) {
-      names.extend(surname.names)
-      (core, end) = (surname.span, surname.end)
-      break
-    }
-
-    if not @could_extend_name(end) and @past_particles(end) is none { break }
-    other = @exact_at(end) else {
-      end += 1
-      if @past_particles(end - 1) is none { break }
-      continue
-    }
-
-    if not is_short(end, other) { break }
-    names.extend(other.names)
-    end = other.end
-  }
-
-  if @title_before(first) is some(:sure) { return @end_of_adults_name(at, end) }
-
-  if first == at and end == name.end {
-    @add(name.span, :spelled(none), doubt: @doubt_about(at, name))
-  } else {
-    span = Span {
-      start: min(@words[first].span.start, name.span.start),
-      end: max(@words[end - 1].span.end, name.span.end),
-    }
-
-    likeliest_first =
-      names.sorted_by(each => (not @seen.has(each.student), each.form is not :surname))
-    @add_query(span, :stranger, in_full(likeliest_first), core)
-  }
-
-  end
-}
-
-fn Spotter.doubt_about(self, at: Size, name: Exact) -> Doubt? {
-  if @title_before(at) is some(:doubtful(_)) { return :after_title }
-  if @runs_on_past_ending(name) or @follows_doubtful_stem(at) { return :by_ending }
-  if @may_be_word(name.span) { :everyday } else { none }
-}
-
-fn Spotter.may_be_word(self, span: Span) -> Bool {
-  vocabulary.is_ordinary_name(@text[span.start..span.end])
-    and sentences.may_start_sentence(@text, span.start)
-    and not @known_names.has(span)
-}
-
 fn Spotter.exact_at(self, at: Size) -> Exact? {
   name = try @index.exact_at(@text, @words, at)
   if @is_unclaimed(name.span) { name } else { none }
@@ -304,15 +227,6 @@ fn Spotter.title_before(self, at: Size) -> Title? {
     and @sightings.last() is some(last)
     and last.span.start < start < last.span.end
   if ends_a_name { none } else { title }
-}
-
-// An adult's name is passed over, but not words in it that a change to the roster has left open.
-fn Spotter.end_of_adults_name(self, at: Size, end: Size) -> Size {
-  for inner in at + 1..end {
-    if @marks[inner] is not none { return inner }
-  }
-
-  end
 }
 
 fn Spotter.decision_on(self, at: Size, span: Span) -> Decision? {
