@@ -1,6 +1,7 @@
 import ./book { Book }
 import ./roster { Details, Name }
 import ./roster_changes
+import ./roster_csv
 import ./samples { ana, bobby, book_of, dana, maya, older_alex, shown, student, younger_alex }
 
 test "a correction reaches every linked mention on every page, and nothing else" {
@@ -55,7 +56,7 @@ test "if the writer was right and the roster wrong, the correction links the nam
 test "a new student raises a query where there's now a doubt" {
   var yearbook = book_of(["Maya Chen", "Pat Kim", "Jo Park"])
   _ = yearbook.settle(1, Span { start: 0, end: 7 }, :not_a_student)
-  _ = yearbook.add_students([student("Maya", "Chen"), student("Pat", "Kim"), student("Jo", "Park")])
+  yearbook.enroll(roster_csv.read("first,last\nMaya,Chen\nPat,Kim\nJo,Park"))
   expect shown(yearbook) == "[Maya Chen?] / [Pat Kim?] / [Jo Park=11]"
 }
 
@@ -69,7 +70,7 @@ test "a removed student's mentions are queried, and don't pass to a namesake" {
 
 test "removing a misspelled duplicate offers the student who's left" {
   var yearbook = book_of(["Maya Chenn"])
-  duplicate = yearbook.add_students([student("Maya", "Chenn")])[0]
+  duplicate = yearbook.add_student(student("Maya", "Chenn"))
   yearbook.remove_student(duplicate)
   expect yearbook.answers_for(yearbook.pages[0].mentions[0])[0]
     == :student(Name { student: maya, form: :full })
@@ -235,7 +236,7 @@ test "a student who has one name isn't taken for others who have it as a surname
 
 test "a new, longer name takes no words unasked that were someone else's" {
   var yearbook = book_of(["Maya Chen Lopez ran. Maya won."])
-  _ = yearbook.add_students([student("Maya", "Chen Lopez")])
+  _ = yearbook.add_student(student("Maya", "Chen Lopez"))
   expect shown(yearbook) == "[Maya Chen Lopez?] ran. [Maya?] won."
 }
 
@@ -255,7 +256,7 @@ test "a query about the old spelling is still open after the correction" {
 test "a link or a query isn't lost in what has become an adult's name" {
   (typed, expected) = each(("Mr. Kim Lee Park", "[Lee Park?]"), ("Mr. Kim Lee Prak", "[Lee Prak?]"))
   var yearbook = Book(samples.roster_of([student("Lee", "Park")]), [Draft(typed)])
-  _ = yearbook.add_students([student("Jo", "Kim Lee")])
+  _ = yearbook.add_student(student("Jo", "Kim Lee"))
   expect shown(yearbook) == "Mr. Kim {expected}"
 }
 
@@ -389,7 +390,7 @@ test "no change to a roster of similar names does harm" (
         yearbook.correct_student(Id(seat + 1), person.student())
       }
       :remove(seat) => yearbook.remove_student(Id(seat + 1))
-      :add(person) => _ = yearbook.add_students([person.student()])
+      :add(person) => _ = yearbook.add_student(person.student())
     }
 
     roster_changes.expect_no_harm(before, yearbook, corrected)

@@ -116,7 +116,7 @@ test "a name isn't found in the start of a longer ending" {
 
 test "a change to the roster doesn't drop a mention by reading its hyphen another way" {
   var yearbook = book_with([student("Sara", "Min")], "Sara Min, Min-jum")
-  _ = yearbook.add_students([student("Min-jun", "Park")])
+  _ = yearbook.add_student(student("Min-jun", "Park"))
   expect shown(yearbook) == "[Sara Min=1], [Min?]-jum"
 
   yearbook = book_with(

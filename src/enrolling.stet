@@ -28,11 +28,11 @@ pub fn App.submit_form(edit self) {
 
   target = form.id
   @form = none
-  if target is some(id) { @correct(id, student) } else { @enroll(student) }
+  if target is some(id) { @correct(id, student) } else { @add_student(student) }
 }
 
-fn App.enroll(edit self, student: Student) {
-  _ = @change((edit yearbook) => yearbook.add_students([student]))
+fn App.add_student(edit self, student: Student) {
+  _ = @change((edit yearbook) => yearbook.add_student(student))
   @announce("{student.full_name} was added.")
 }
 

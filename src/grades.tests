@@ -123,15 +123,13 @@ test "a new grade on the roster neither settles a query nor overrules an answer"
 
 test "a student who gains a namesake keeps just the mentions that have their grade" {
   var yearbook = imported(namesakes_file, "Maya Chen (11), Maya Chen (9), Maya Chen")
-  _ = yearbook.add_students([student("Maya", "Chen", grade: "9")])
+  _ = yearbook.add_student(student("Maya", "Chen", grade: "9"))
   expect shown(yearbook) == "[Maya Chen=1] (11), [Maya Chen?] (9), [Maya Chen?]"
 }
 
 test "a removed namesake's mentions are queried, whatever their grade" {
   var yearbook = typed("Alex Kim{ctrl('n')}1 (9), Alex Kim (12), Alex Kim (9)").state.book
-  if each(false, true) {
-    _ = yearbook.add_students([student("Alex", "Kim", grade: "K")])
-  }
+  if each(false, true) { _ = yearbook.add_student(student("Alex", "Kim", grade: "K")) }
 
   yearbook.remove_student(Id(3))
   expect shown(yearbook) == "[Alex Kim?] (9), [Alex Kim?] (12), [Alex Kim=4] (9)"

@@ -2,25 +2,20 @@ part of book
 
 // Changes the roster, and checks every page against the new one.
 
-// Returns the new students' ids.
-pub fn Book.add_students(edit self, students: [Student]) -> List<Id> {
+// Adds a student by hand, and returns their id.
+pub fn Book.add_student(edit self, student: Student) -> Id {
   claim have_same_text(@pages, old @pages)
 
   // Nobody drops off the roster, and so off the too-rare list.
-  claim every id, student in (old @roster).students { @roster.students.get(id) == student }
+  claim every id, known in (old @roster).students { @roster.students.get(id) == known }
 
   var school = copy @roster.value
-  ids = students.map(student => {
-    invariant every id, known in @roster.students { school.students.get(id) == known }
-
-    school.add(student)
-  })
-
+  id = school.add(student)
   @change_roster(school)
-  ids
+  id
 }
 
-// Adds a student for each row of the office's file.
+// Adds a student for each row of the office's file, and remembers the row.
 pub fn Book.enroll(edit self, rows: [Row]) {
   claim have_same_text(@pages, old @pages)
   claim every id, student in (old @roster).students { @roster.students.get(id) == student }
