@@ -5,14 +5,13 @@ import ./completion { Directory }
 import ./corrections { Respelling }
 import ./draft { Draft, Mark, Span }
 import ./grades
-import ./joiners
 import ./linking { Mention }
 import ./name_index { NameIndex }
 import ./roster { Form, Id, Name, Roster, Row, Student }
 import ./spotting
-import ./typos
 import ./vocabulary
-import ./words { Word }
+import ./widening
+import ./words
 
 // How many mentions each student should have.
 pub type Minimum = Int where it >= 1
@@ -165,7 +164,8 @@ fn Book.page_with_name(self, page: Size, span: Span, name: Name) -> (Frozen<Page
   var changed = @pages[page].draft
   spelled =
     corrections.spelling_at(changed.text, span.start, @roster.student(name.student), name.form)
-  written = changed.put_name(@pages[page].whole_name(span, spelled, name.student), spelled)
+  whole = widening.whole_name(changed.text, @pages[page].mentions, span, spelled, name.student)
+  written = changed.put_name(whole, spelled)
   if name.form.is_full {
     changed.mark(written, :student(name.student))
   } else if vocabulary.is_ordinary_name(spelled) {
@@ -173,63 +173,6 @@ fn Book.page_with_name(self, page: Size, span: Span, name: Name) -> (Frozen<Page
   }
 
   (checked(@roster, @index, changed), written)
-}
-
-// Widens a span over the start or the end of a name that's already beside it, such as the "Minh" of
-// "Minh Nguyen", so that writing the name there doesn't repeat it.
-fn Page.whole_name(self, span: Span, name: Str, student: Id) -> Span {
-  text = @draft.text
-  others =
-    @mentions.filter(each => not each.span.overlaps(span) and not each.candidates().has(student))
-  page_words = words.split(text)
-  var spans: List<Span> = [span]
-  plain_name = joiners.plain(name)
-  for start in reverse 0..span.start + 1 {
-    lead = joiners.plain(text.slice(start, span.start) else continue)
-    if lead.size >= plain_name.size { break }
-    if not plain_name.starts_with(lead) { continue }
-    for end in span.end..=text.size {
-      tail = joiners.plain(text.slice(span.end, end) else continue)
-      if tail.size >= plain_name.size { break }
-      if not plain_name.ends_with(tail) { continue }
-      wider = Span { start, end }
-      if page_words.any(word => cuts(text, wider, word)) { continue }
-      if not others.any(each => each.span.overlaps(wider)) { spans.push(wider) }
-    }
-  }
-
-  closest = spans.min_by(
-    each => typos.distance(
-      joiners.plain(text[each.start..each.end]).char_list(),
-      plain_name.char_list(),
-    )
-  ) else panic("the span itself is among them")
-  suffixed = with_suffix(text, page_words, closest, name)
-  if others.any(each => each.span.overlaps(suffixed)) { closest } else { suffixed }
-}
-
-// Widens a span over the suffix that this name's takes the place of, such as the ", Snr." of
-// "King, Snr.". The sentence gets the period back if it needs it.
-fn with_suffix(text: Str, page_words: [Word], span: Span, name: Str) -> Span {
-  if words.split(name).last()?.is_suffix() != true { return span }
-
-  next = page_words.partition_point(word => word.span.start < span.end)
-  for word in page_words[max(next - 1, 0)..].first_items(2) {
-    if not word.is_suffix() or not (span.covers(word.span) or word.is_joined) { continue }
-    rest = text[word.span.end..]
-    has_period = word.key.ends_with("r") and rest.starts_with(".") and not rest.starts_with("..")
-    return span.joined_to(Span { ..word.span, end: word.span.end + if has_period { 1 } else { 0 } })
-  }
-
-  span
-}
-
-// A name may stop at a word's ending, but nowhere else inside a word.
-fn cuts(text: Str, span: Span, word: Word) -> Bool {
-  span.overlaps(word.span)
-    and not span.covers(word.span)
-    and not words.stems_of(text, word)
-      .any(stem => span.covers(stem.span) and span.end == stem.span.end)
 }
 
 // Returns the words that a completion replaces, and the name that it puts there. That's the usual

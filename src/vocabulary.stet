@@ -22,7 +22,8 @@ const ordinary_names = word_set("""
 pub const particles =
   word_set("al bin da das de del della den der di dos du el ibn la las le los van von")
 
-pub const suffixes = word_set("jr jnr sr snr ii iii iv")
+pub const abbreviated_suffixes = word_set("jr jnr sr snr")
+pub const suffixes = abbreviated_suffixes.union(word_set("ii iii iv"))
 
 fn word_set(text: Str) -> Set<Text> { Set.of(text.words().map(word => "{word}")) }
 

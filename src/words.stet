@@ -4,7 +4,7 @@ import unicode
 import ./draft { Span }
 import ./joiners
 import ./titles
-import ./vocabulary { is_everyday, particles, suffixes }
+import ./vocabulary { abbreviated_suffixes, is_everyday, particles, suffixes }
 
 pub data Word {
   span: Span,
@@ -25,6 +25,8 @@ pub data Word {
 pub fn Word.may_be_joined(self) -> Bool { @is_joined or @lookalike is not none }
 
 pub fn Word.is_suffix(self) -> Bool { @is_capitalized and suffixes.has(@key) }
+
+pub fn Word.is_abbreviated_suffix(self) -> Bool { abbreviated_suffixes.has(@key) }
 
 pub fn Word.is_particle(self) -> Bool { not @has_ending and particles.has(@key) }
 
