@@ -1,5 +1,5 @@
 // What happens to a page's copy when the roster changes.
-part respelling
+part respelling, grade_changes
 
 import ./draft { Change, Draft, Mark, Span, writes_name }
 import ./grades
@@ -64,7 +64,8 @@ fn query_lost_names(edit page: Draft, mentions: [Mention], before: Roster, after
   claim page.text == (old page).text
 
   for mention in mentions {
-    loser = loser_of(mention, before, after) else loser_by_grade(page, mention, before, after)
+    loser = loser_of(mention, before, after)
+      else grade_loser_before_respelling(page, mention, before, after)
     if loser is some(id) { page.mark(mention.span, :maybe(id)) }
   }
 }
@@ -85,16 +86,6 @@ fn loser_of(mention: Mention, before: Roster, after: Roster) -> Id? {
   }
 
   candidates.first_where(id => not after.students.has(id))
-}
-
-// Returns a student whom this mention could mean, if its grade has come to point to another.
-fn loser_by_grade(page: Draft, mention: Mention, before: Roster, after: Roster) -> Id? {
-  if mention.status is not :linked(_) and not is_ambiguous(mention) { return none }
-
-  winner = try grades.student_for(after, page.text, mention.span, mention.text)
-  loser = try mention.candidates().first_where(id => id != winner)
-  is_new = grades.student_for(before, page.text, mention.span, mention.text) != winner
-  if is_new and not page.is_up_to_writer(mention.span) { loser } else { none }
 }
 
 // A change also reaches a mention through the words around it, as when a near miss above it is no
@@ -182,20 +173,4 @@ fn newly_named(text: Str, before: Roster, after: Roster) -> Id? {
   }
 
   none
-}
-
-// A query that a change has left open gives way to a grade that the writer types after it. `at` is
-// where they've just typed or deleted.
-pub fn follow_typed_grade(edit page: Draft, at: Size, school: Roster) {
-  claim page.text == (old page).text
-
-  // No answer of the writer's is lost.
-  claim every mark in (old page).marks { mark.decision is :maybe(_) or page.marks.has(mark) }
-
-  for mark in page.marks.filter(each => each.decision is :maybe(_) and each.span.end <= at) {
-    name = page.text.slice(mark.span.start, mark.span.end) else continue
-    id = grades.student_for(school, page.text, mark.span, name) else continue
-    is_in_grade = at < grades.end_of(mark.span, school.student(id).details.grade)
-    if is_in_grade and is_shared(school, id, name) { page.remove_mark(mark) }
-  }
 }

@@ -151,7 +151,7 @@ fn checked_with_grades(
   // This ends, since no grade links a name once it's marked.
   loop {
     latest = checked(school, index, page)
-    marks = corrections.taken_by_grade(changes, latest.mentions)
+    marks = corrections.grade_losses_after_respelling(changes, latest.mentions)
     if marks.is_empty() { return latest }
     for mark in marks { page.mark(mark.span, mark.decision) }
   }

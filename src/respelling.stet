@@ -84,7 +84,7 @@ pub fn respellings(
     } else {
       page.marks.any(mark => mark.span == mention.span)
         or is_shared(after, id, spelled)
-          and not is_kept_by_grade(after, id, spelled, page.text, mention.span)
+          and not grade_rules_out_others(after, id, spelled, page.text, mention.span)
         or spelled != mention.text and student.details.last.is_empty()
     }
 
@@ -97,17 +97,6 @@ pub fn respellings(
   }
 
   found
-}
-
-// Whether the student's grade follows this span, and nobody else in that grade has the name.
-fn is_kept_by_grade(school: Roster, id: Id, name: Str, text: Str, span: Span) -> Bool {
-  grade = school.student(id).details.grade
-  grades.is_given(text, span, grade)
-    and school.students.all(
-      (other, student) => other == id
-        or student.details.grade != grade
-        or not could_be(student, name)
-    )
 }
 
 // The writer's "de la Cruz" stays in lower case, since only they know where a sentence begins.
@@ -252,37 +241,4 @@ fn respell(edit page: Draft, changes: [Respelling]) {
     )
     growth += each.change.growth()
   }
-}
-
-// No grade has given any of the first `count` respelled names to another student.
-pub spec fn are_none_taken(after: [Mention], changes: [Respelling], count: Int) -> Bool {
-  every at, each in changes {
-    every mention in after {
-      if at < count
-          and mention.is_by_grade
-          and mention.span.start == each.change.span.start + shift(changes[..at])
-          and mention.span.end == mention.span.start + each.name.size {
-        mention.student() == each.student
-      }
-    }
-  }
-}
-
-// Returns marks that query each respelled name that the grade after it has given to someone else.
-pub fn taken_by_grade(changes: [Respelling], after: [Mention]) -> List<Mark> {
-  claim every mark in result { mark.decision is :maybe(_) }
-  claim if result.is_empty() { are_none_taken(after, changes, changes.size) }
-
-  var marks = List<Mark>(), growth = 0
-  for each in changes {
-    start = each.change.span.start + growth
-    span = Span { start, end: start + each.name.size }
-    if after.any(now => now.is_by_grade and now.span == span and now.student() != each.student) {
-      marks.push(Mark { span, decision: :maybe(each.student) })
-    }
-
-    growth += each.change.growth()
-  }
-
-  marks
 }

@@ -144,7 +144,7 @@ fn Spotter.spot_at(edit self, at: Size) -> Size {
 // called Junior would rewrite "Alex Kim (Junior)". Words that have a mark are still read.
 fn Spotter.past_grade(self, at: Size) -> Size {
   name = @sightings.last()?.span else return at
-  if @words.get(at)?.span.start != name.end + " (".size { return at }
+  if @words.get(at)?.span.start != grades.start_of(name) { return at }
 
   var next = at
   for grade in @index.grades {
