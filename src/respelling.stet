@@ -74,29 +74,48 @@ pub fn respellings(
     student = after.student(id)
     spelled = new_spelling(page.text, mention, name.form, before.student(id), student)
     limit = mentions.get(at + 1)?.span.start else page.text.size
-
-    // A new grade or ID doesn't keep a mention from a namesake who arrives along with it.
-    is_kept = if student.details.has_names_of(before.student(id).details) {
-      page.marks.has(Mark { span: mention.span, decision: :student(id) })
-    } else if mention.is_by_grade and is_shared(after, id, spelled) {
-      // A mark would pass for the writer's answer, and the link would stop following its grade.
-      false
-    } else {
-      page.marks.any(mark => mark.span == mention.span)
-        or is_shared(after, id, spelled)
-          and not grade_rules_out_others(after, id, spelled, page.text, mention.span)
-        or spelled != mention.text and student.details.last.is_empty()
-    }
-
+    is_marked = name.form.is_full and needs_mark(page, mention, id, spelled, before, after)
     found.push(Respelling {
       student: id,
       name: spelled,
       change: draft.name_change(page.text, mention.span, spelled, limit),
-      is_marked: name.form.is_full and is_kept,
+      is_marked,
     })
   }
 
   found
+}
+
+// Whether to record that a respelled full name is still this student's. A student whose name is
+// corrected keeps their mentions, so it's recorded wherever the new spelling mightn't be linked.
+fn needs_mark(
+  page: Draft,
+  mention: Mention,
+  id: Id,
+  spelled: Str,
+  before: Roster,
+  after: Roster,
+) -> Bool {
+  // A new grade or ID doesn't keep a mention from a namesake who arrives along with it. Only the
+  // writer's own choice does.
+  if after.student(id).details.has_names_of(before.student(id).details) {
+    return page.marks.has(Mark { span: mention.span, decision: :student(id) })
+  }
+
+  // A mark would pass for the writer's answer, and the link would stop following its grade.
+  if mention.is_by_grade and is_shared(after, id, spelled) { return false }
+
+  has_answer = page.marks.any(mark => mark.span == mention.span)
+  has_answer or may_be_doubted(page, mention, id, spelled, after)
+}
+
+// Whether a mention's new spelling could be taken for another student's, or for no student's.
+fn may_be_doubted(page: Draft, mention: Mention, id: Id, spelled: Str, school: Roster) -> Bool {
+  // A student's only name may be read as an adult's, a stranger's or an ordinary word.
+  if spelled != mention.text and school.student(id).details.last.is_empty() { return true }
+
+  is_shared(school, id, spelled)
+    and not grade_rules_out_others(school, id, spelled, page.text, mention.span)
 }
 
 // The writer's "de la Cruz" stays in lower case, since only they know where a sentence begins.
