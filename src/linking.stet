@@ -385,42 +385,38 @@ spec fn is_linkable(school: Roster, named: Set<Id>, text: Str, id: Id) -> Bool {
   is_full_name(school, id, text) or is_short_name(school, id, text) and named.has(id)
 }
 
+// The writer chose this student for their full name, or else the name is theirs beyond doubt, and
+// could mean nobody else who's named or pending.
+spec fn is_settled(
+  school: Roster,
+  named: Set<Id>,
+  pending: Set<Id>,
+  sighting: Sighting,
+  id: Id,
+) -> Bool {
+  is_chosen(sighting, id) and is_full_name(school, id, sighting.text)
+    or sighting.kind is :spelled(none)
+      and sighting.doubt is none
+      and is_linkable(school, named, sighting.text, id)
+      and every other: Id {
+        other == id
+          or not could_mean(school, named, sighting.text, other)
+            and not could_mean(school, pending, sighting.text, other)
+      }
+}
+
 // `named` has the students who are linked earlier on the page, and `pending` has those who may turn
 // out to be, once an earlier query is settled.
 fn decide(school: Roster, named: Set<Id>, pending: Set<Id>, sighting: Sighting) -> Status {
-  claim if result is :linked(name) { is_linkable(school, named, sighting.text, name.student) }
-  claim if result is :linked(name) {
-    is_chosen(sighting, name.student) and is_full_name(school, name.student, sighting.text)
-      or every other: Id {
-        other == name.student or not could_mean(school, named, sighting.text, other)
-      }
+  // A name is linked exactly when it's settled, and in the form in which it's written.
+  claim every id: Id {
+    (result is :linked(name) and name.student == id)
+      == is_settled(school, named, pending, sighting, id)
   }
 
   claim if result is :linked(name) {
     school.students.get(name.student) is some(student)
       and student.form_of(sighting.text) == name.form
-  }
-
-  // A name that fits just one student is linked, and so is one that the writer has settled.
-  claim every id: Id {
-    if is_chosen(sighting, id) and is_full_name(school, id, sighting.text)
-        or sighting.kind is :spelled(none)
-          and sighting.doubt is none
-          and is_linkable(school, named, sighting.text, id)
-          and every other: Id {
-            other == id
-              or not could_mean(school, named, sighting.text, other)
-                and not could_mean(school, pending, sighting.text, other)
-          } {
-      result is :linked(name) and name.student == id
-    }
-  }
-
-  claim if result is :linked(name) {
-    is_chosen(sighting, name.student) and is_full_name(school, name.student, sighting.text)
-      or sighting.kind is :spelled(none) and sighting.doubt is none and every other: Id {
-        other == name.student or not could_mean(school, pending, sighting.text, other)
-      }
   }
 
   // A full name that may mean someone else too is a query about namesakes.
