@@ -9,7 +9,7 @@ fn mentions_in(students: Roster, page: Draft) -> List<Mention> {
 }
 
 // A link is shown as its student's number, and a query as its reason and its choices.
-fn shown_in(students: Roster, page: Draft) -> Text {
+fn links_in(students: Roster, page: Draft) -> Text {
   mentions_in(students, page)
     .map(mention => match mention.status {
       :linked(name) => "{Int(name.student)}"
@@ -19,7 +19,7 @@ fn shown_in(students: Roster, page: Draft) -> Text {
     .join(" | ")
 }
 
-fn shown(text: Str) -> Text { shown_in(school(), Draft(text)) }
+fn links(text: Str) -> Text { links_in(school(), Draft(text)) }
 
 fn with_first_marked(text: Str, size: Size, decision: Decision) -> Draft {
   var page = Draft(text)
@@ -28,45 +28,45 @@ fn with_first_marked(text: Str, size: Size, decision: Decision) -> Draft {
 }
 
 test "a full name is linked, and then its short forms are" {
-  expect shown("Bobby Diaz. Diaz, Bobby, Robert and Robert Diaz") == "2 | 2 | 2 | 2 | 2"
-  expect shown("Ana de la Cruz won. De la Cruz smiled.") == "3 | 3"
+  expect links("Bobby Diaz. Diaz, Bobby, Robert and Robert Diaz") == "2 | 2 | 2 | 2 | 2"
+  expect links("Ana de la Cruz won. De la Cruz smiled.") == "3 | 3"
 }
 
 test "a first mention has to be in full, even if only one student has the surname" {
-  expect shown("Chen won, said Maya Chen. Chen") == "not_in_full [1] | 1 | 1"
-  expect shown("Kim, Dana Kim, Kim") == "not_in_full [4, 5, 6] | 6 | 6"
+  expect links("Chen won, said Maya Chen. Chen") == "not_in_full [1] | 1 | 1"
+  expect links("Kim, Dana Kim, Kim") == "not_in_full [4, 5, 6] | 6 | 6"
 }
 
 test "namesakes count for nobody until the writer chooses" {
-  expect shown("Alex Kim, Kim") == "namesakes [4, 5] | shared [4, 5]"
-  expect shown_in(school(), with_first_marked("Alex Kim, Kim", 8, :student(younger_alex)))
+  expect links("Alex Kim, Kim") == "namesakes [4, 5] | shared [4, 5]"
+  expect links_in(school(), with_first_marked("Alex Kim, Kim", 8, :student(younger_alex)))
     == "5 | 5"
 }
 
 test "a surname stops being linked once a second student has it" {
   page = with_first_marked("Alex Kim, Kim, Dana Kim, Kim, Dana", 8, :student(older_alex))
-  expect shown_in(school(), page) == "4 | 4 | 6 | shared [4, 6] | 6"
+  expect links_in(school(), page) == "4 | 4 | 6 | shared [4, 6] | 6"
 }
 
 test "an unsettled name above keeps a surname from going to someone else" {
-  expect shown("Dana Kim, Alex Kim, Kim") == "6 | namesakes [4, 5] | shared [4, 5, 6]"
+  expect links("Dana Kim, Alex Kim, Kim") == "6 | namesakes [4, 5] | shared [4, 5, 6]"
 }
 
 test "one student's surname can be another's first name, or their only name" {
   students = roster_of([student("Jordan", "Lee"), student("Al", "Jordan"), student("Lee", "")])
-  expect shown_in(students, Draft("Jordan Lee, Al Jordan, Jordan")) == "1 | 2 | shared [1, 2]"
-  expect shown_in(students, Draft("Lee, Jordan Lee, Lee")) == "3 | 1 | namesakes [1, 3]"
+  expect links_in(students, Draft("Jordan Lee, Al Jordan, Jordan")) == "1 | 2 | shared [1, 2]"
+  expect links_in(students, Draft("Lee, Jordan Lee, Lee")) == "3 | 1 | namesakes [1, 3]"
 }
 
 test "a preferred name can make namesakes" {
   students = roster_of([student("Samuel", "Ng", preferred: "Sam"), student("Sam", "Ng")])
-  expect shown_in(students, Draft("Sam Ng, Samuel Ng")) == "namesakes [1, 2] | 1"
+  expect links_in(students, Draft("Sam Ng, Samuel Ng")) == "namesakes [1, 2] | 1"
 }
 
 test "a name that was chosen for one student never passes to another unasked" {
-  expect shown_in(school(), with_first_marked("Maya Chen", 9, :student(dana)))
+  expect links_in(school(), with_first_marked("Maya Chen", 9, :student(dana)))
     == "roster_changed [1, 6]"
-  expect shown_in(school(), with_first_marked("Maya Chen", 9, :maybe(Id(99))))
+  expect links_in(school(), with_first_marked("Maya Chen", 9, :maybe(Id(99))))
     == "roster_changed [1]"
 }
 

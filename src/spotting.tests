@@ -2,7 +2,8 @@ import json
 import ./roster { Details, Form, Roster, Student }
 import ./samples { roster_of, school, student }
 
-fn shown_in(students: Roster, page: Draft) -> Text {
+// A sighting is shown as its words, with its reason if it's doubtful.
+fn spotted_in(students: Roster, page: Draft) -> Text {
   spot(NameIndex(students), page)
     .map(sighting => match sighting.kind {
       :spelled(_) => "{sighting.text}"
@@ -12,45 +13,45 @@ fn shown_in(students: Roster, page: Draft) -> Text {
     .join(" | ")
 }
 
-fn shown(text: Str) -> Text { shown_in(school(), Draft(text)) }
+fn spotted(text: Str) -> Text { spotted_in(school(), Draft(text)) }
 
 test "full names, preferred names and surnames of several words are found" {
-  expect shown("Bobby Diaz, or Robert Diaz, passes to Ana de la Cruz.")
+  expect spotted("Bobby Diaz, or Robert Diaz, passes to Ana de la Cruz.")
     == "Bobby Diaz | Robert Diaz | Ana de la Cruz"
-  expect shown("De la Cruz's goal, said de la Cruz") == "De la Cruz | de la Cruz"
-  expect shown("(Zoë O'Brien-Kowalski’s)") == "Zoë O'Brien-Kowalski"
+  expect spotted("De la Cruz's goal, said de la Cruz") == "De la Cruz | de la Cruz"
+  expect spotted("(Zoë O'Brien-Kowalski’s)") == "Zoë O'Brien-Kowalski"
 }
 
-test "a name inside a longer word isn't one" { expect shown("Kimono Banana chen") == "" }
+test "a name inside a longer word isn't one" { expect spotted("Kimono Banana chen") == "" }
 
 test "the longest name wins" {
   students = roster_of([student("Maria", "Garcia"), student("Maria", "Garcia Lopez")])
-  expect shown_in(students, Draft("Maria Garcia Lopez, Maria Garcia"))
+  expect spotted_in(students, Draft("Maria Garcia Lopez, Maria Garcia"))
     == "Maria Garcia Lopez | Maria Garcia"
 }
 
 test "a surname after a title is an adult's" {
-  expect shown("Mr. Kim, Coach Chen and Dr. Pat Kim") == ""
-  expect shown("She thanked the coach. Kim smiled.") == "Kim"
+  expect spotted("Mr. Kim, Coach Chen and Dr. Pat Kim") == ""
+  expect spotted("She thanked the coach. Kim smiled.") == "Kim"
 }
 
 test "a short name beside another capitalized word may be someone else's" {
-  expect shown("Pat Kim read Maya Angelou.") == "Pat Kim? stranger | Maya Angelou? stranger"
-  expect shown("Dana Maya Chen") == "Dana | Maya Chen"
-  expect shown("Then Kim, Chen and Senior Diaz") == "Kim | Chen | Diaz"
+  expect spotted("Pat Kim read Maya Angelou.") == "Pat Kim? stranger | Maya Angelou? stranger"
+  expect spotted("Dana Maya Chen") == "Dana | Maya Chen"
+  expect spotted("Then Kim, Chen and Senior Diaz") == "Kim | Chen | Diaz"
 }
 
 test "an everyday word is only queried if a student of that name is on the page" {
-  expect shown("He won.") == ""
-  expect shown("Lin He won. He was glad, said He.") == "Lin He | He? everyday | He"
+  expect spotted("He won.") == ""
+  expect spotted("Lin He won. He was glad, said He.") == "Lin He | He? everyday | He"
 }
 
 test "words that the writer has left alone stay so, until they're part of a full name" {
   var page = Draft("Chen Park")
   page.mark(Span { start: 0, end: 4 }, :not_a_student)
-  expect shown_in(school(), page) == "(Chen)"
+  expect spotted_in(school(), page) == "(Chen)"
   page.replace(Span { start: 0, end: 0 }, "Maya ")
-  expect shown_in(school(), page) == "Maya Chen"
+  expect spotted_in(school(), page) == "Maya Chen"
 }
 
 test "names with odd punctuation are found" {
@@ -61,24 +62,24 @@ test "names with odd punctuation are found" {
     student("王", "小明"),
     student("Sukarno", ""),
   )
-  expect shown_in(roster_of([member]), Draft("by {member.full_name} and")) == member.full_name
+  expect spotted_in(roster_of([member]), Draft("by {member.full_name} and")) == member.full_name
 }
 
 test "punctuation at the start of a name makes it the longer one" {
   students = roster_of([student("Aukai", "Lee"), student("'Aukai", "Lee")])
-  expect shown_in(students, Draft("'Aukai Lee, Aukai Lee")) == "'Aukai Lee | Aukai Lee"
+  expect spotted_in(students, Draft("'Aukai Lee, Aukai Lee")) == "'Aukai Lee | Aukai Lee"
 }
 
 test "any student's full name is found" (details: Details) {
   member = Student(details) catch _ { return }
   name = member.spelled(each(Form.full, Form.formal, Form.straight, Form.curly))
   query = if words.split(name) is [word] and word.is_everyday { "? everyday" } else { "" }
-  expect shown_in(roster_of([member]), Draft(name)) == "{name}{query}"
+  expect spotted_in(roster_of([member]), Draft(name)) == "{name}{query}"
 }
 
 test "a name of hundreds of hyphenated words is found without a search of every run of them" {
   member = student("Li-z-@".repeat(400), "Ng")
-  expect shown_in(roster_of([member]), Draft(member.full_name)) == member.full_name
+  expect spotted_in(roster_of([member]), Draft(member.full_name)) == member.full_name
 }
 
 test "a misspelled full name is queried as a whole" {
@@ -102,14 +103,14 @@ test "a misspelled full name is queried as a whole" {
     "Zoë OBrien Kowalsky",
     "Zoë Kowalski",
   )
-  expect shown("Then {typed}'s turn came.") == "{typed}? near_miss"
+  expect spotted("Then {typed}'s turn came.") == "{typed}? near_miss"
 }
 
 test "a surname that's slightly off is queried if it's long or its student is on the page" {
-  expect shown("Chan won.") == ""
-  expect shown("Maya Chen won. Then Chan sat.") == "Maya Chen | Chan? near_miss"
-  expect shown("said Kowalsky and Zoe") == "Kowalsky? near_miss | Zoe? near_miss"
-  expect shown("Ana de la Cruz, de la Crux, De La Cruz, Cruz")
+  expect spotted("Chan won.") == ""
+  expect spotted("Maya Chen won. Then Chan sat.") == "Maya Chen | Chan? near_miss"
+  expect spotted("said Kowalsky and Zoe") == "Kowalsky? near_miss | Zoe? near_miss"
+  expect spotted("Ana de la Cruz, de la Crux, De La Cruz, Cruz")
     == "Ana de la Cruz | de la Crux? near_miss | De La Cruz? near_miss | Cruz? near_miss"
 }
 
@@ -119,16 +120,16 @@ test "a misspelled surname is queried before a full name, and if its last word h
     ("Ana de la Cruz, said de la cruz", "Ana de la Cruz | de la cruz? near_miss"),
     ("Ana de la Cruz, said de laqCruz", "Ana de la Cruz | de laqCruz? near_miss"),
   )
-  expect shown(text) == expected
+  expect spotted(text) == expected
 }
 
 test "a near miss doesn't swallow the words around a name" {
-  expect shown("A Maya Chen photo. In Dana Kim I trust.") == "Maya Chen | Dana Kim"
-  expect shown("in the U.S. Maya Chen, Jr. Class President") == "Maya Chen"
-  expect shown("Maya then left.") == "Maya"
-  expect shown("A Maya Chne photo") == "Maya Chne? near_miss"
+  expect spotted("A Maya Chen photo. In Dana Kim I trust.") == "Maya Chen | Dana Kim"
+  expect spotted("in the U.S. Maya Chen, Jr. Class President") == "Maya Chen"
+  expect spotted("Maya then left.") == "Maya"
+  expect spotted("A Maya Chne photo") == "Maya Chne? near_miss"
   students = roster_of([student("Theo", "Morgan"), student("Morgan", "Lee")])
-  expect shown_in(students, Draft("Thea Morgan Lee. Then Morgan sat.")) == "Morgan Lee | Morgan"
+  expect spotted_in(students, Draft("Thea Morgan Lee. Then Morgan sat.")) == "Morgan Lee | Morgan"
 }
 
 test "a longer name that's misspelled isn't taken for a shorter one" {
@@ -140,7 +141,7 @@ test "a longer name that's misspelled isn't taken for a shorter one" {
 }
 
 test "a surname isn't cut off from a first name that looks misspelled" {
-  expect shown("Dana Kim thanked Roberta Kim.") == "Dana Kim | Roberta Kim? stranger"
+  expect spotted("Dana Kim thanked Roberta Kim.") == "Dana Kim | Roberta Kim? stranger"
 }
 
 test "answers that overlap, as in a book.json that was edited by hand, don't make sightings that do" {
@@ -150,5 +151,5 @@ test "answers that overlap, as in a book.json that was edited by hand, don't mak
       \{"span": \{"start": 5, "end": 9}, "decision": \{"student": 1}}
     ]}
     """)
-  expect shown_in(school(), page) == "(Maya Chen)"
+  expect spotted_in(school(), page) == "(Maya Chen)"
 }

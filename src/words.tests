@@ -1,15 +1,15 @@
 // Joined words are separated by +, and others by |.
-fn shown(text: Str) -> Text {
+fn with_joins(text: Str) -> Text {
   split(text)
     .map(word => "{if word.is_joined { "+" } else { "|" }}{text[word.span.start..word.span.end]}")
     .join("")
 }
 
-expect shown("O'Brien-Lee's goal") == "|O'Brien-Lee|s+goal"
-expect shown("D’Souza’s, the Jones' dog") == "|D’Souza|s|the+Jones|dog"
-expect shown("Kim--Lee -Park") == "|Kim|Lee|Park"
-expect shown("Maya\nChen. Mr. Kim, J.R. St. John") == "|Maya|Chen|Mr+Kim|J+R+St+John"
-expect shown("Zoe\u{308}\u{a0}王") == "|Zoe\u{308}+王"
+expect with_joins("O'Brien-Lee's goal") == "|O'Brien-Lee|s+goal"
+expect with_joins("D’Souza’s, the Jones' dog") == "|D’Souza|s|the+Jones|dog"
+expect with_joins("Kim--Lee -Park") == "|Kim|Lee|Park"
+expect with_joins("Maya\nChen. Mr. Kim, J.R. St. John") == "|Maya|Chen|Mr+Kim|J+R+St+John"
+expect with_joins("Zoe\u{308}\u{a0}王") == "|Zoe\u{308}+王"
 
 expect key_of("de la Cruz-O’Neíl Jr.") == "delacruzoneiljr"
 expect split("Kim kim 王 9th").map(word => word.is_capitalized) == [true, false, true, false]
