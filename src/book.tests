@@ -1,12 +1,5 @@
 import unicode
-import ./samples { book_of, older_alex, shown, younger_alex }
-
-// Gives the first query on the first page its answer at this position.
-fn answer_first(edit yearbook: Book, position: Size) {
-  mention = yearbook.pages[0].mentions.first_where(each => each.status is :queried(_))
-    else panic("there's a query")
-  _ = yearbook.settle(0, mention.span, yearbook.answers_for(mention)[position])
-}
+import ./samples { answer_at, book_of, book_with, older_alex, shown, younger_alex }
 
 test "each page starts afresh" {
   yearbook = book_of(["Maya Chen ran. Chen won.", "Chen rested."])
@@ -16,26 +9,26 @@ test "each page starts afresh" {
 
 test "choosing a namesake links the name and the surnames after it" {
   var yearbook = book_of(["Alex Kim ran. Kim won."])
-  answer_first(edit yearbook, 1)
+  answer_at(edit yearbook, 1)
   expect shown(yearbook) == "[Alex Kim=5] ran. [Kim=5] won."
 }
 
 test "settling a shared surname or a first mention writes it in full" {
   var yearbook = book_of(["Chen met Dana Kim and Alex Kim. Kim waved."])
-  for position in [0, 0, 1] { answer_first(edit yearbook, position) }
+  for position in [0, 0, 1] { answer_at(edit yearbook, position) }
   expect shown(yearbook) == "[Maya Chen=1] met [Dana Kim=6] and [Alex Kim=4]. [Dana Kim=6] waved."
 }
 
 test "a near miss is respelled in the form that it was written" {
   var yearbook = book_of(["Ana Cruz ran. Cruz won, said Robert Dias and Dias."])
-  for _ in 0..4 { answer_first(edit yearbook, 0) }
+  for _ in 0..4 { answer_at(edit yearbook, 0) }
   expect shown(yearbook)
     == "[Ana de la Cruz=3] ran. [De la Cruz=3] won, said [Robert Diaz=2] and [Diaz=2]."
 }
 
 test "the words around a name can be set aside" {
   var yearbook = book_of(["Dana Kim ran. Goalie Kim dove."])
-  answer_first(edit yearbook, 3)
+  answer_at(edit yearbook, 3)
   expect shown(yearbook) == "[Dana Kim=6] ran. (Goalie) [Kim=6] dove."
 }
 
@@ -91,8 +84,8 @@ test "a name that's written takes in no other mention beside it" {
     ("gave Dana Kim Lee's hat", "gave [Dana Kim=1] [Kim Lee=2]'s hat"),
     ("gave Kym Lee Lee's hat", "gave [Kim Lee=2] [Lee=2]'s hat"),
   )
-  var yearbook = Book(samples.roster_of(people), [Draft(typed)])
-  answer_first(edit yearbook, 0)
+  var yearbook = book_with(people, typed)
+  answer_at(edit yearbook, 0)
   expect shown(yearbook) == expected
 }
 
@@ -116,8 +109,8 @@ test "answering the query on a name with any one wrong letter leaves just the ri
   if not unicode.is_letter(letters[at]) { return }
   letters[at] = if unicode.is_upper(letters[at]) { 'Q' } else { 'q' }
   typed = letters.map(c => "{c}").join("")
-  var yearbook = Book(samples.roster_of([student]), [Draft("by {typed}, who")])
-  answer_first(edit yearbook, 0)
+  var yearbook = book_with([student], "by {typed}, who")
+  answer_at(edit yearbook, 0)
 
   // A misspelled suffix after a comma can't be told from the sentence's next word, so it stays.
   kept = if typed.ends_with(", III") or not typed.has(',') { "" } else { typed.last_bytes(5) }
@@ -129,7 +122,7 @@ test "completing a name from any place in it leaves just that name" {
   name = student.full_name
   begun = name.first_bytes(each(1..=name.size))
   text = "by {each(begun, name)}, who"
-  var yearbook = Book(samples.roster_of([student]), [Draft(text)])
+  var yearbook = book_with([student], text)
   cursor = "by {begun}".size
   found = yearbook.directory.complete(text, cursor) else {
     expect not words.split(text).any(word => word.span.end == cursor)

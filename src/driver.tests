@@ -3,6 +3,7 @@ import extra/term_ui as ui
 import extra/tui { Frame }
 import ./app { App }
 import ./book { Book }
+import ./roster_csv
 import ./samples
 import ./view
 
@@ -27,6 +28,13 @@ pub fn Driver.new(pages: [Str], size: (Int, Int) = (80, 24)) -> Driver {
 
 pub fn Driver.of(take yearbook: Book) -> Driver {
   Driver { state: App(yearbook), session: ui.Session.new((80, 24)) }
+}
+
+// Opens the book with a newer roster, as --roster does.
+pub fn reviewing(take yearbook: Book, file: Str) -> Driver {
+  var writer = Driver.of(yearbook)
+  writer.state.take_in(roster_csv.read(file))
+  writer
 }
 
 pub fn Driver.frame(edit self) -> Frame {

@@ -1,5 +1,6 @@
 import ./roster { Student }
 import ./roster_csv
+import ./roster_files { file_of, without_repeated_ids }
 import ./samples { imported, office_file, student }
 
 // The number of the student whom each row matches, or 0.
@@ -53,37 +54,29 @@ type Number = Int where 1 <= it <= 4
 data Line { id: Number?, name: Digit, preferred: Digit, grade: Digit, note: Digit }
 type Lines = List<Line> where 1 <= it.size <= 5
 
-// A file that repeats an ID is refused, so only the first line keeps it.
-fn without_repeats(lines: [Line]) -> List<Line> {
-  var seen = Set<Int>()
-  lines.map(line => if line.id is some(id) and seen.add(id) {
-    line
-  } else {
-    Line { ..line, id: none }
-  })
+fn rows_of(lines: [Line]) -> List<Details> {
+  without_repeated_ids(lines.map(line => Details {
+    first: "Al",
+    last: "K{line.name}",
+    preferred: "P{line.preferred}",
+    grade: "{line.grade}",
+    note: "{line.note}",
+    school_id: line.id.map(number => "{number}") else "",
+  }))
 }
 
-fn file_of(lines: [Line]) -> Text {
-  var file = "id,first,last,preferred,grade,note"
-  for line in lines {
-    id = line.id.map(number => "{number}") else ""
-    file.add("\n{id},Al,K{line.name},P{line.preferred},{line.grade},{line.note}")
-  }
-
-  file
-}
-
-fn fits_at_step(step: Int, row: Line, known: Line) -> Bool {
-  by_name = row.name == known.name and (row.id is none or known.id is none or row.id == known.id)
+fn fits_at_step(step: Int, row: Details, known: Details) -> Bool {
+  (id, known_id) = (row.school_id, known.school_id)
+  by_name = row.last == known.last and (id == "" or known_id == "" or id == known_id)
   match step {
-    1 => row.id is not none and row.id == known.id
+    1 => id != "" and id == known_id
     2 => by_name
-    else => by_name and Line { ..row, id: none } == Line { ..known, id: none }
+    else => by_name and Details { ..row, school_id: "" } == Details { ..known, school_id: "" }
   }
 }
 
 test "matching agrees with a plain model" (older: Lines, newer: Lines) {
-  (known, rows) = (without_repeats(older), without_repeats(newer))
+  (known, rows) = (rows_of(older), rows_of(newer))
   var expected = List.filled(rows.size, 0)
   for step in 1..=3 {
     var pairs = List<(Int, Int)>()

@@ -1,14 +1,7 @@
 import ./book { Book }
 import ./book_json
-import ./driver { Driver, backspace, ctrl, down, end, escape }
-import ./roster_csv
+import ./driver { Driver, backspace, ctrl, down, end, escape, reviewing }
 import ./samples { imported, office_file }
-
-fn reviewing(take yearbook: Book, file: Str) -> Driver {
-  var writer = Driver.of(yearbook)
-  writer.state.take_in(roster_csv.read(file))
-  writer
-}
 
 // Types the keys, and returns the screen's words without its borders.
 fn Driver.words_after(edit self, typed: Str) -> Text {

@@ -87,6 +87,12 @@ pub fn answer(edit yearbook: Book, is_wanted: fn(Answer) -> Bool) {
   _ = yearbook.settle(0, mention.span, offered[0])
 }
 
+// Gives that query its answer at this position.
+pub fn answer_at(edit yearbook: Book, position: Size) {
+  mention = first_query(yearbook)
+  _ = yearbook.settle(0, mention.span, yearbook.answers_for(mention)[position])
+}
+
 pub fn choose(edit yearbook: Book, id: Id) {
   answer(edit yearbook, each => each is :student(name) and name.student == id)
 }

@@ -2,10 +2,11 @@
 import ./book { Book }
 import ./book_json
 import ./draft { Span }
-import ./driver { Driver, ctrl, down, escape, up }
+import ./driver { Driver, ctrl, down, escape, reviewing, up }
 import ./roster { Details, Id, Student }
 import ./roster_changes
 import ./roster_csv
+import ./roster_files { file_of, without_repeated_ids }
 import ./samples
 import ./sessions
 import ./tally
@@ -21,21 +22,20 @@ type Pick = Int where 0 <= it <= 2
 data Line { id: Pick?, first: Pick, last: Pick, preferred: Pick, grade: Pick }
 type Lines = List<Line> where 1 <= it.size <= 4
 
-// A file that repeats an ID is refused, so only the first line keeps it.
-fn written(lines: [Line]) -> List<Text> {
-  var seen = Set<Int>()
-  lines.map(line => {
-    id: Text = if line.id is some(number) and seen.add(number) { "{number}" } else { "" }
-    "{id},{first_names[line.first]},{surnames[line.last]},{preferred_names[line.preferred]},{grades[line.grade]}"
-  })
+fn rows_of(lines: [Line]) -> List<Details> {
+  without_repeated_ids(lines.map(line => Details {
+    first: first_names[line.first],
+    last: surnames[line.last],
+    preferred: preferred_names[line.preferred],
+    grade: grades[line.grade],
+    school_id: line.id.map(number => "{number}") else "",
+  }))
 }
-
-fn file_of(rows: [Text]) -> Text { "id,first,last,preferred,grade\n{rows.join("\n")}" }
 
 // Each student is named in full and by each bare name, and the first few queries are answered. A
 // second page names them with their grades.
 fn book_about(lines: [Line], answers: Pick) -> Book {
-  file = file_of(written(lines))
+  file = file_of(rows_of(lines))
   sentences = roster_csv.read(file).map(row => {
     student = row.student
     "{student.full_name} saw {student.details.first} and {student.spelled(:surname)}."
@@ -54,12 +54,6 @@ fn book_about(lines: [Line], answers: Pick) -> Book {
   }
 
   yearbook
-}
-
-fn reviewing(yearbook: Book, rows: [Text]) -> Driver {
-  var writer = Driver.of(yearbook)
-  writer.state.take_in(roster_csv.read(file_of(rows)))
-  writer
 }
 
 // Calls every undecided row new, and applies the review if there is one.
@@ -89,7 +83,7 @@ test "no review does harm, and one undo takes it back" (
   steps: Steps,
 ) {
   before = book_about(older, answers)
-  var writer = reviewing(before, written(newer))
+  var writer = reviewing(before, file_of(rows_of(newer)))
   for step in steps {
     if writer.state.review is none { break }
     _ = writer.press(step.keys)
@@ -128,11 +122,11 @@ test "the order of the rows never affects the copy or the counts" (
   swaps: [u8; 4],
 ) {
   before = book_about(older, answers)
-  var rows = written(newer)
-  var first = reviewing(before, rows)
+  var rows = rows_of(newer)
+  var first = reviewing(before, file_of(rows))
   for at in 0..rows.size { rows.swap(at, Int(swaps[at]) % rows.size) }
 
-  var second = reviewing(before, rows)
+  var second = reviewing(before, file_of(rows))
   expect outcome(first.finish()) == outcome(second.finish())
 }
 
@@ -151,7 +145,7 @@ test "a file that repeats what the office said undoes no fix" (
     grade: grades[fix.grade],
   }))
 
-  var writer = reviewing(before, written(lines))
+  var writer = reviewing(before, file_of(rows_of(lines)))
   after = writer.finish()
   expect before.roster.students.all((known, student) => after.roster.students.get(known) == student)
 }
