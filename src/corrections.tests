@@ -2,7 +2,9 @@ import ./book { Book }
 import ./roster { Details, Name }
 import ./roster_changes
 import ./roster_csv
-import ./samples { ana, bobby, book_of, dana, maya, older_alex, shown, student, younger_alex }
+import ./samples {
+  ana, bobby, book_of, book_with, dana, maya, older_alex, shown, student, younger_alex,
+}
 
 test "a correction reaches every linked mention on every page, and nothing else" {
   var yearbook = book_of(["Maya Chen's goal. Chen, Maya and Mr. Chen.", "Chen? Maya Chen!"])
@@ -156,23 +158,19 @@ test "adding a Jr. and dropping it again gives back the text, however its senten
 }
 
 test "dropping a Jr. leaves the sentence its period before a quotation" {
-  var yearbook =
-    Book(samples.roster_of([student("Al", "King Jr.")]), [Draft("said Al King Jr. “We won.”")])
+  var yearbook = book_with([student("Al", "King Jr.")], "said Al King Jr. “We won.”")
   yearbook.correct_student(Id(1), student("Al", "King"))
   expect shown(yearbook) == "said [Al King=1]. “We won.”"
 }
 
 test "a new Jr. doesn't take the period that begins the next name" {
-  var yearbook = Book(samples.roster_of([student("Maya", "Chen"), student(".Al", "Ng")]), [
-    Draft("Maya Chen.Al Ng"),
-  ])
+  var yearbook = book_with([student("Maya", "Chen"), student(".Al", "Ng")], "Maya Chen.Al Ng")
   yearbook.correct_student(maya, student("Maya", "Chen Jr."))
   expect shown(yearbook) == "[Maya Chen Jr.=1][.Al Ng=2]"
 }
 
 test "a name that two students had in full stays open when one of them gains a surname" {
-  var yearbook =
-    Book(samples.roster_of([student("Alex", ""), student("Alex", "")]), [Draft("Alex")])
+  var yearbook = book_with([student("Alex", ""), student("Alex", "")], "Alex")
   yearbook.correct_student(Id(1), student("Alex", "Kim"))
   expect shown(yearbook) == "[Alex?]"
   expect yearbook.answers_for(yearbook.pages[0].mentions[0])
@@ -180,24 +178,20 @@ test "a name that two students had in full stays open when one of them gains a s
 }
 
 test "a shared surname stays open when the near miss above it no longer fits its student" {
-  var yearbook = Book(samples.roster_of([student("Dana", "Kim"), student("Jo", "Kim")]), [
-    Draft("Jo Kim, Dana Kin, Kim"),
-  ])
+  var yearbook = book_with([student("Dana", "Kim"), student("Jo", "Kim")], "Jo Kim, Dana Kin, Kim")
   expect shown(yearbook) == "[Jo Kim=2], [Dana Kin?], [Kim?]"
   yearbook.correct_student(Id(1), student("Bartholomew", "Kim"))
   expect shown(yearbook) == "[Jo Kim=2], [Dana Kin?], [Kim?]"
 }
 
 test "a name that loses its last punctuation doesn't run into the word after it" {
-  var yearbook = Book(samples.roster_of([student("Andre'", "King Jr.")]), [
-    Draft("Andre' King Jr.won. Andre's turn"),
-  ])
+  var yearbook = book_with([student("Andre'", "King Jr.")], "Andre' King Jr.won. Andre's turn")
   yearbook.correct_student(Id(1), student("Andre", "King"))
   expect shown(yearbook) == "[Andre King=1].won. [Andre=1]'s turn"
 }
 
 test "a name that loses its first punctuation doesn't run into the word before it" {
-  var yearbook = samples.book_with([student(".Bo", "Li")], ".Bo Li ran.Bo won.")
+  var yearbook = book_with([student(".Bo", "Li")], ".Bo Li ran.Bo won.")
   yearbook.correct_student(Id(1), student("Bo", "Li"))
   expect shown(yearbook) == "[Bo Li=1] ran.[Bo=1] won."
 }
@@ -210,26 +204,24 @@ test "punctuation that alone parts a name from a word stays, through a correctio
     ("{mark}Bo{mark}", "ran{mark}Bo{mark}won", "ran{mark}[Al=1]{mark}won"),
     ("{mark}Bo{mark}", "ran {mark}Bo{mark} won", "ran [Al=1] won"),
   )
-  var yearbook = samples.book_with([student(name, "Li")], "{name} Li, {text}, {name} Li")
+  var yearbook = book_with([student(name, "Li")], "{name} Li, {text}, {name} Li")
   yearbook.correct_student(Id(1), student("Al", "Li"))
   expect shown(yearbook) == "[Al Li=1], {expected}, [Al Li=1]"
 
-  yearbook = samples.book_with([student(name, "Li", preferred: "Al")], text)
+  yearbook = book_with([student(name, "Li", preferred: "Al")], text)
   samples.choose(edit yearbook, Id(1))
   expect shown(yearbook) == expected.replace("Al", "Al Li")
 }
 
 test "a removed student's mention is queried even after a title" {
-  var yearbook =
-    Book(samples.roster_of([student("Maya", ""), student("Maya", "Chen")]), [Draft("Coach Maya")])
+  var yearbook = book_with([student("Maya", ""), student("Maya", "Chen")], "Coach Maya")
   _ = yearbook.write_name(0, Span { start: 6, end: 10 }, Name { student: Id(1), form: :full })
   yearbook.remove_student(Id(1))
   expect shown(yearbook) == "Coach [Maya?]"
 }
 
 test "a student who has one name isn't taken for others who have it as a surname" {
-  var yearbook =
-    Book(samples.roster_of([student("Lee", "")]), [Draft("Lee, Mr. Lee and Harper Lee")])
+  var yearbook = book_with([student("Lee", "")], "Lee, Mr. Lee and Harper Lee")
   yearbook.correct_student(Id(1), student("Li", ""))
   expect shown(yearbook) == "[Li=1], Mr. Lee and [Harper Lee?]"
 }
@@ -255,14 +247,14 @@ test "a query about the old spelling is still open after the correction" {
 
 test "a link or a query isn't lost in what has become an adult's name" {
   (typed, expected) = each(("Mr. Kim Lee Park", "[Lee Park?]"), ("Mr. Kim Lee Prak", "[Lee Prak?]"))
-  var yearbook = Book(samples.roster_of([student("Lee", "Park")]), [Draft(typed)])
+  var yearbook = book_with([student("Lee", "Park")], typed)
   _ = yearbook.add_student(student("Jo", "Kim Lee"))
   expect shown(yearbook) == "Mr. Kim {expected}"
 }
 
 test "a query that stays open takes in the whole of a name that it overlaps" {
   people = [student("Maya", "Chen Jr."), student("J.R.", "Chen")]
-  var yearbook = Book(samples.roster_of(people), [Draft("Maya Chen Jr., J.R.q Chen Jr.")])
+  var yearbook = book_with(people, "Maya Chen Jr., J.R.q Chen Jr.")
   expect shown(yearbook) == "[Maya Chen Jr.=1], [J.R.q Chen?] [Jr?]."
   yearbook.correct_student(Id(2), student("Alex", "Kim"))
   expect shown(yearbook) == "[Maya Chen Jr.=1], [J.R.q Chen Jr.?]"
@@ -278,21 +270,21 @@ test "correcting a grade keeps an answer that overlaps the student's name" {
 
 test "keeping one query open doesn't close another below it" {
   people = [student("Alex", "", preferred: "Lee"), student("Lee", "de la Cruz", preferred: "Alex")]
-  var yearbook = Book(samples.roster_of(people), [Draft("Mr. Lee de la Cruzq, Alexq")])
+  var yearbook = book_with(people, "Mr. Lee de la Cruzq, Alexq")
   yearbook.remove_student(Id(2))
   expect shown(yearbook) == "Mr. [Lee de la Cruzq?], [Alexq?]"
 }
 
 test "a corrected student keeps a full name whose words didn't change" {
   people = [student("Maya", "Kim Lee"), student("Maya", "", preferred: "Lee")]
-  var yearbook = Book(samples.roster_of(people), [Draft("Lee Lee ran to Maya")])
+  var yearbook = book_with(people, "Lee Lee ran to Maya")
   yearbook.correct_student(Id(2), student("Maya", ""))
   expect yearbook.pages[0].mentions.last()?.student() == Id(2)
 }
 
 test "a query about a removed student stays open when another's name takes part of it" {
   people = [student("Bo", "Ng"), student("Ann", "Lee")]
-  var yearbook = Book(samples.roster_of(people), [Draft("Bo Ng gave Mary Ann Lee's hat")])
+  var yearbook = book_with(people, "Bo Ng gave Mary Ann Lee's hat")
   yearbook.remove_student(Id(2))
   yearbook.correct_student(Id(1), student("Mary Ann", "Ng"))
   expect shown(yearbook) == "[Mary Ann Ng=1] gave [Mary Ann Lee?]'s hat"
