@@ -1,9 +1,10 @@
 // What any change to the roster may do to a book, worked out without corrections.stet.
 import unicode
 import ./book { Book, Page }
-import ./draft { Span }
+import ./draft { Draft, Span }
 import ./linking { Mention }
-import ./roster { Details, Form, Id }
+import ./roster { Details, Form, Id, Student }
+import ./samples { roster_of, shown, student }
 import ./typos
 import ./words
 
@@ -151,4 +152,156 @@ pub fn expect_no_harm(before: Book, after: Book, corrected: [Id]) {
       }
     }
   }
+}
+
+// The rest generates rosters, pages and changes to try against that model.
+
+// These are few, and alike, so that students often share them.
+table First | text: Str {
+  maya      | "Maya"
+  alex      | "Alex"
+  lee       | "Lee"
+  initials  | "J.R."
+  word      | "Will"
+  hyphened  | "Lee-jun"
+}
+
+table Last | text: Str {
+  kim      | "Kim"
+  chen     | "Chen"
+  missing  | ""
+  lee      | "Lee"
+  double   | "Kim Lee"
+  particle | "de la Cruz"
+  junior   | "Chen Jr."
+  everyday | "He"
+  halves   | "Kim-Chen"
+}
+
+table Gap    | text: Str {
+  comma      | ", "
+  period     | ". "
+  words      | " ran à la "
+  possessive | "’s, "
+  line       | "\n"
+  title      | ", Mr. "
+  rank       | ", Sgt. "
+  colon      | ": "
+  dash       | "–"
+  pasted     | "\u{2011}"
+  space      | " "
+  ending     | "-led "
+  particle   | " van "
+  ninth      | " (9) "
+  tenth      | " (10), "
+}
+
+table Grade | text: Str {
+  ninth     | "9"
+  tenth     | "10"
+  blank     | ""
+}
+
+data Person { first: First, last: Last, preferred: First?, grade: Grade }
+
+fn Person.student(self) -> Student {
+  student(@first.text, @last.text, preferred: @preferred?.text else "", grade: @grade.text)
+}
+
+type Seat = Int where 0 <= it < 3
+type Slip = as_spelled | misspelled | chosen | left_alone
+
+data Written { seat: Seat, form: Form, slip: Slip, gap: Gap }
+type Story = List<Written> where it.size <= 6
+type RosterChange = correct(Seat, Person) | remove(Seat) | add(Person)
+type RosterChanges = List<RosterChange> where 1 <= it.size <= 3
+
+fn book_about(people: [Person], story: [Written]) -> Book {
+  var page = Draft()
+  for written in story {
+    start = page.text.size
+    name = people[written.seat].student().spelled(written.form) + ""
+    typed = if written.slip is :misspelled { "{name}q" } else { name }
+    page.replace(Span { start, end: start }, typed + written.gap.text)
+    span = Span { start, end: start + typed.size }
+    if written.slip is :left_alone { page.mark(span, :not_a_student) }
+    if written.slip is :chosen and written.form.is_full {
+      page.mark(span, :student(Id(written.seat + 1)))
+    }
+  }
+
+  Book(roster_of(people.map(person => person.student())), [page])
+}
+
+test "no change to a roster of similar names does harm" (
+  people: [Person; 3],
+  story: Story,
+  changes: RosterChanges,
+) {
+  var yearbook = book_about(people, story)
+  for change in changes {
+    before = yearbook
+    var corrected = List<Id>()
+    match change {
+      :correct(seat, person) => if yearbook.roster.students.has(Id(seat + 1)) {
+        corrected.push(Id(seat + 1))
+        yearbook.correct_student(Id(seat + 1), person.student())
+      }
+      :remove(seat) => yearbook.remove_student(Id(seat + 1))
+      :add(person) => _ = yearbook.add_student(person.student())
+    }
+
+    expect_no_harm(before, yearbook, corrected)
+  }
+}
+
+test "a correction that changes no name changes no words and no links" (
+  people: [Person; 3],
+  story: Story,
+  seat: Seat,
+) {
+  (form, gap) = (each(Form.all), each(Gap.all))
+
+  // The page opens with the student's name twice, so that each of its forms gets linked.
+  opening = Written { seat, form: :full, slip: :chosen, gap }
+  var yearbook = book_about(people, [opening, Written { ..opening, form }] + story)
+  before = shown(yearbook)
+  var details = Details { ..people[seat].student().details, note: "band" }
+
+  // A link may depend on a grade that's in the copy.
+  if not before.contains("({details.grade})") { details.grade = "12" }
+  yearbook.correct_student(Id(seat + 1), Student(details))
+  expect shown(yearbook) == before
+}
+
+type Fate = stays | becomes(Person) | leaves
+
+test "no changes that are made together do harm" (
+  people: [Person; 3],
+  story: Story,
+  fates: [Fate; 3],
+  newcomer: Person?,
+) {
+  before = book_about(people, story)
+  var school = copy before.roster.value, corrected = List<Id>()
+  for seat, fate in fates {
+    id = Id(seat + 1)
+    match fate {
+      :stays => {}
+      :becomes(person) => if person != people[seat] {
+        school.correct(id, person.student())
+
+        // A new grade alone doesn't keep a mention from a namesake who arrives with it.
+        regraded = Person { ..people[seat], grade: person.grade }
+        if person != regraded { corrected.push(id) }
+      }
+      :leaves => school.remove(id)
+    }
+  }
+
+  if newcomer is some(person) { _ = school.add(person.student()) }
+
+  var after = copy before
+  after.change_roster(school)
+  expect_no_harm(before, after, corrected)
 }
