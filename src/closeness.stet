@@ -80,11 +80,11 @@ fn Spotter.has_stray_first_word(
   ends_with_name = nickname is none
     and not @words[at].is_capitalized
     and (end > at + 2 or @words[end - 1].is_capitalized)
-  if not ends_with_name { return false }
+  if not ends_with_name or @can_bear(at, found.distance) { return false }
 
   back = @key_of(at + 1, end, nickname).char_list()
   slips = found.distance - typos.distance_to_start(back.reversed(), found.key.reversed())
-  3 * slips > @words[at].key.char_count()
+  not @can_bear(at, slips)
 }
 
 fn Spotter.has_stray_last_word(
@@ -94,12 +94,14 @@ fn Spotter.has_stray_last_word(
   found: Match,
   nickname: Nickname?,
 ) -> Bool {
-  if end <= at + 2 or 3 * found.distance <= @words[end - 1].key.char_count() { return false }
+  if end <= at + 2 or @can_bear(end - 1, found.distance) { return false }
 
   front = @key_of(at, end - 1, nickname)
   slips = found.distance - typos.distance_to_start(front.char_list(), found.key)
-  3 * slips > @words[end - 1].key.char_count() and not @index.full_names.near(front, 1).is_empty()
+  not @can_bear(end - 1, slips) and not @index.full_names.near(front, 1).is_empty()
 }
+
+fn Spotter.can_bear(self, at: Size, slips: Int) -> Bool { 3 * slips <= @words[at].key.char_count() }
 
 // Whether an ending of this many letters, after a full name, may be the rest of this longer name.
 fn Spotter.is_close_with_ending(self, found: Match, ending_letters: Int) -> Bool {

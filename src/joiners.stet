@@ -18,7 +18,11 @@ pub table Joiner      | char: Char | kind: Kind  | is_lookalike: Bool {
   acute_accent        | '´'        | :apostrophe | true
 }
 
-fn joiner_of(c: Char) -> Joiner? { Joiner.all.first_where(each => each.char == c) }
+fn joiner_of(c: Char) -> Joiner? {
+  // This is asked of every character of every word, and most are plain letters.
+  if c is 'a'..='z' | 'A'..='Z' { return none }
+  Joiner.all.first_where(each => each.char == c)
+}
 
 pub const hyphens_and_dashes: List<Text> =
   Joiner.all.filter(each => each.kind is not :apostrophe).map(each => "{each.char}")

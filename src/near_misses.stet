@@ -145,7 +145,7 @@ fn Spotter.near_full_names(self, at: Size, end: Size) -> List<Name> {
 
 fn Spotter.near_short_names(self, at: Size, end: Size) -> List<Name> {
   if end == at + 1 and not @words[at].is_capitalized and not @is_pasted_surname(at) { return [] }
-  if @words[at].is_everyday { return [] }
+  if @words[at].is_everyday or @follows_sure_title(at) { return [] }
 
   // With a short name after it, this word is the first of a stranger's.
   if @words.get(end) is some(next) and next.is_joined {
@@ -154,11 +154,8 @@ fn Spotter.near_short_names(self, at: Size, end: Size) -> List<Name> {
     }
   }
 
-  matches = @close_short_names(at, end)
-  if matches.is_empty() or @title_before(at) is some(:sure) { return [] }
-
   // Only a surname takes an ending. The students who are on the page come first.
-  matches
+  @close_short_names(at, end)
     .map(found => found.name)
     .filter(name => name.form is :surname or not @words[end - 1].has_ending)
     .sorted_by(name => not @seen.has(name.student))

@@ -16,11 +16,11 @@ fn Spotter.spot_short_name(edit self, at: Size, name: Exact) -> Size {
     return name.end
   }
 
-  if @title_before(at) is some(:sure) { return @end_of_adults_name(at, name.end) }
+  if @follows_sure_title(at) { return @end_of_adults_name(at, name.end) }
   if @is_everyday_opening(at, name) { return @spot_everyday_word(name) }
 
   whole = @whole_name_around(at, name)
-  if whole.first < at and @title_before(whole.first) is some(:sure) {
+  if whole.first < at and @follows_sure_title(whole.first) {
     return @end_of_adults_name(at, whole.end)
   }
 

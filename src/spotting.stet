@@ -229,6 +229,11 @@ fn Spotter.title_before(self, at: Size) -> Title? {
   if ends_a_name { none } else { title }
 }
 
+fn Spotter.follows_sure_title(self, at: Size) -> Bool {
+  first = @before_particles(at)
+  first > 0 and titles.is_sure(@words[first - 1], @words[first])
+}
+
 fn Spotter.decision_on(self, at: Size, span: Span) -> Decision? {
   mark = try @marks[at]
   if mark.span == span { mark.decision } else { none }

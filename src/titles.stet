@@ -29,9 +29,14 @@ pub fn owns_period(word: Word) -> Bool {
   kinds.get(word.key) is some(kind) and kind.can_be_sure and kind.is_abbreviation
 }
 
+// This is the quick part of `given_by`, for a caller who only cares about a sure title.
+pub fn is_sure(previous: Word, word: Word) -> Bool {
+  word.is_joined and previous.is_capitalized and can_be_sure(previous)
+}
+
 // Returns the title that the word before this one gives it, if any.
 pub fn given_by(text: Str, previous: Word, word: Word) -> Title? {
-  if word.is_joined and previous.is_capitalized and can_be_sure(previous) { return :sure }
+  if is_sure(previous, word) { return :sure }
 
   // The last part of "vice-principal" is an ending, which its `Word` leaves out.
   (written, _) = unicode.split_suffix_where(
