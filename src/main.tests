@@ -200,6 +200,39 @@ test "Ctrl-E writes the copy and the list" with scenarios {
   })
 }
 
+test "README.md's first book runs as shown" with scenarios {
+  with_machine(() => {
+    write_file("sample-roster.csv", samples.sample_file)
+    editor = start("my-book --roster sample-roster.csv")
+    caption = "Maya Chen passed to Ana Cruz. Chen hugged Alex Kim."
+    press(editor, "{caption}{ctrl('n')}", "This is close to a name on the roster.")
+    press(editor, "1", "2  Alex Kim (grade 9, D3)")
+    press(editor, "2{ctrl('e')}", "Wrote copy.txt and too-rare.txt.")
+    editor.type_text(quit)
+    expect editor.wait_for_exit(1s) == 0
+
+    expect read_file("my-book/copy.txt")
+      == "=== Page 1 ===\nMaya Chen passed to Ana de la Cruz. Chen hugged Alex Kim.\n"
+    expect read_file("my-book/too-rare.txt") == """
+      Fewer than 3 mentions: 12 of 12 students
+
+      0  Seun Adeyemi (grade 11, B2)
+      0  Bobby Diaz (grade 12, A1)
+      0  Alex Kim (grade 12, A1)
+      0  Dana Kim (grade 10, C2)
+      0  Marcus King Jr. (grade 11, B4)
+      0  Minh Anh Nguyễn (grade 10, C1)
+      0  Zoë O'Brien-Kowalski (grade 9, D1)
+      0  Priya Raghunathan (grade 9, D3)
+      0  Katelyn van der Berg (grade 12, A3)
+      1  Ana de la Cruz (grade 10, C2), on page 1
+      1  Alex Kim (grade 9, D3), on page 1
+      2  Maya Chen (grade 11, B4), on page 1
+
+      """
+  })
+}
+
 test "a book with no roster says so, and can still be written and exported" with scenarios {
   with_machine(() => {
     editor = start("book")

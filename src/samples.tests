@@ -69,7 +69,7 @@ pub fn imported(file: Str, text: Str = "") -> Book {
   yearbook
 }
 
-const sample_file: [u8] = embed "../sample-roster.csv"
+pub const sample_file: [u8] = embed "../sample-roster.csv"
 
 // A book with the roster that README.md has the reader try.
 pub fn sample_book(text: Str) -> Book { imported(sample_file.utf8_lossy(), text) }
