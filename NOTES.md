@@ -20,7 +20,7 @@ README.md's limits give the known exceptions to rules 3 to 6.
 - A name is matched with its case, accents and punctuation. "MAYA CHEN" is a near miss. So is a name with U+2010, U+2011 or an en dash for its hyphen, or with `’`, `‘` or `´` for its straight apostrophe, and it gets one query.
 - Any of those dashes separates two names, as in "Chen–Diaz", unless they spell a hyphenated name on the roster or both are bare and inside a near miss of a full name. It always separates two full names, and never joins a word to one that already has an answer.
 - The longest name wins, and a full name counts even after a title.
-- A student's only name is their full name. But if it's one word, the rules below for a title, a word beside it and a listed word treat it as a bare name. As an everyday word that begins a sentence, it's always queried.
+- A student's only name is their full name. But if it's one word, the rules for a title, a word beside it and a listed word treat it as a bare name. As an everyday word that begins a sentence, it's always queried.
 - A surname or a full name before a hyphen and a lower-case word, as in "Chen-led", is a mention, and its ending always stays. A first name there isn't one. The word is read whole if that makes it a roster name or a near miss of one, as "Min-jun" and "Min-jum" are, or if a capital follows the hyphen.
 - The quotes in `Robert "Bobby" Diaz` may be straight or curly. A full name or a near miss of one is queried whole if its quoted part is misspelled, or is a nickname that the roster lacks. A nickname has no punctuation but hyphens, apostrophes and an abbreviation's periods.
 - A comma before Jr., Jnr., Sr., Snr., II, III or IV doesn't end a name. So "Marcus King, Jr." is a near miss of Marcus King Jr., and "Chen, Jr." is queried.

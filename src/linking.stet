@@ -277,6 +277,8 @@ pub fn link(school: Roster, page: Draft, sightings: [Sighting]) -> List<Mention>
     invariant mentions.size == done
     invariant every id: Id { named.has(id) == is_named(mentions, done, id) }
     invariant every id: Id { pending.has(id) == is_pending(mentions, done, id) }
+
+    // A later mention never changes whether a grade settled an earlier one.
     invariant every at in 0..done {
       every id: Id {
         (mentions[at].student() == id and mentions[at].is_by_grade)
